@@ -1,0 +1,7 @@
+// Money is counted in whole cents, in one currency.
+
+// A difference, which is positive if an owner owes it and negative if it's owed to them.
+pub type Money = Decimal(2)
+
+// A sum that's billed, paid or released.
+pub type Amount = Money where it >= 0, "can't be negative"

@@ -1,0 +1,17 @@
+// The reasons for which the library refuses what the board supplies.
+
+pub type Problem =
+  | unknown_unit(category: Text, unit: Text)
+  | missing_share(category: Text, unit: Text)
+  | nobody_pays(category: Text)
+
+Problem is Shown {
+  fn text(self) -> Text {
+    match self {
+      :unknown_unit(category, unit) => "category {category} names {unit}, which isn't a unit"
+      :missing_share(category, unit) =>
+        "category {category} has shares of its own, but none for unit {unit}"
+      :nobody_pays(category) => "no unit has a share in category {category}"
+    }
+  }
+}
