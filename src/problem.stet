@@ -4,6 +4,7 @@ pub type Problem =
   | unknown_unit(category: Text, unit: Text)
   | missing_share(category: Text, unit: Text)
   | nobody_pays(category: Text)
+  | beyond_calendar
 
 Problem is Shown {
   fn text(self) -> Text {
@@ -12,6 +13,8 @@ Problem is Shown {
       :missing_share(category, unit) =>
         "category {category} has shares of its own, but none for unit {unit}"
       :nobody_pays(category) => "no unit has a share in category {category}"
+      :beyond_calendar =>
+        "a budget year, the look-back or an installment is outside the years 0 to 9999"
     }
   }
 }

@@ -1,0 +1,37 @@
+// Runs of days: budget years, the look-back limit and the part of a cost that falls inside it.
+import time { Date }
+import ./money { Amount }
+import ./problem { Problem }
+
+// The days from `from` up to, but not including, `until`. There's always at least one.
+pub data Period { from: Date, until: Date } where from.day_number() < until.day_number()
+
+pub fn Period.of(from: Date, until: Date) -> Period? {
+  if from.day_number() < until.day_number() { Period { from, until } } else { none }
+}
+
+// A budget year is named for the calendar year in which it starts.
+pub fn Period.budget_year(year: time.Year, first_month: time.Month) -> Period fails Problem {
+  from = Date.of(year, first_month, 1) else panic("every month has a first day")
+  Period { from, until: from.plus_months(12) else fail :beyond_calendar }
+}
+
+// The days that may be reopened, or none if the limit is 0 months.
+pub fn Period.look_back(as_of: Date, months: Size) -> Period? fails Problem {
+  Period.of(as_of.plus_months(-months) else fail :beyond_calendar, as_of)
+}
+
+pub fn Period.days(self) -> Int { time.days_between(@from, @until) }
+
+pub fn Period.last_day(self) -> Date { @until.plus_days(-1) else panic("a period has a day") }
+
+pub fn Period.overlap(self, other: Period) -> Period? {
+  Period.of(max(@from, other.from), min(@until, other.until))
+}
+
+// Returns the part of this period's cost that falls in `part`, to the nearest cent.
+pub fn Period.prorate(self, cost: Amount, part: Period) -> Amount {
+  require part.days() <= @days()
+
+  cost.mul_div(part.days(), @days(), :half_even) else panic("a part is no more than the whole")
+}
