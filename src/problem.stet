@@ -1,10 +1,13 @@
 // The reasons for which the library refuses what the board supplies.
+import time { Date }
 
 pub type Problem =
   | unknown_unit(category: Text, unit: Text)
   | missing_share(category: Text, unit: Text)
   | nobody_pays(category: Text)
   | beyond_calendar
+  | no_owner(unit: Text, on: Date)
+  | two_deeds(unit: Text, on: Date)
 
 Problem is Shown {
   fn text(self) -> Text {
@@ -15,6 +18,8 @@ Problem is Shown {
       :nobody_pays(category) => "no unit has a share in category {category}"
       :beyond_calendar =>
         "a budget year, the look-back or an installment is outside the years 0 to 9999"
+      :no_owner(unit, on) => "unit {unit} has no owner on {on}"
+      :two_deeds(unit, on) => "unit {unit} has two deeds from {on}"
     }
   }
 }
