@@ -1,7 +1,38 @@
 // Helpers that the tests share.
+import json
 import time { Date }
 import ./period { Period }
+import ./records { Records }
 
 pub fn day(text: Str) -> Date { Date.parse(text) else panic("a test's date is valid") }
 
 pub fn span(from: Str, until: Str) -> Period { Period { from: day(from), until: day(until) } }
+
+// A building whose unit 2 was measured too small, and whose ground floor paid for the elevator.
+// Bo sold unit 2 to Cy during 2025.
+pub fn sample_records() -> Records {
+  json.decode_strict<Records>("""
+    \{
+      "as_of": "2026-01-01",
+      "look_back_months": 24,
+      "units": [
+        \{"name": "G", "old_share": 50, "corrected_share": 50,
+          "deeds": [\{"owner": "Ann", "from": "2010-01-01"}]},
+        \{"name": "1", "old_share": 100, "corrected_share": 100,
+          "deeds": [\{"owner": "Di", "from": "2010-01-01"}]},
+        \{"name": "2", "old_share": 50, "corrected_share": 100,
+          "deeds": [\{"owner": "Bo", "from": "2010-01-01"}, \{"owner": "Cy", "from": "2025-03-15"}]}
+      ],
+      "categories": \{"general": \{}, "elevator": \{"corrected_rule": \{"exempt": ["G"]}}},
+      "budgets": [
+        \{"year": 2025, "costs": [
+          \{"category": "general", "amount": 1000}, \{"category": "elevator", "amount": 400}
+        ]},
+        \{"year": 2024, "costs": [\{"category": "general", "amount": 2000}]},
+        \{"year": 2023, "costs": [\{"category": "general", "amount": 3650}]}
+      ]
+    }
+    """) catch e {
+    panic("the sample is valid: {e}")
+  }
+}

@@ -8,6 +8,10 @@ pub type Problem =
   | beyond_calendar
   | no_owner(unit: Text, on: Date)
   | two_deeds(unit: Text, on: Date)
+  | unknown_category(name: Text)
+  | repeated_unit(name: Text)
+  | repeated_year(year: Int)
+  | too_much_money
 
 Problem is Shown {
   fn text(self) -> Text {
@@ -20,6 +24,10 @@ Problem is Shown {
         "a budget year, the look-back or an installment is outside the years 0 to 9999"
       :no_owner(unit, on) => "unit {unit} has no owner on {on}"
       :two_deeds(unit, on) => "unit {unit} has two deeds from {on}"
+      :unknown_category(name) => "a budget names {name}, which isn't a category"
+      :repeated_unit(name) => "unit {name} is listed twice"
+      :repeated_year(year) => "there are two budgets for {year}"
+      :too_much_money => "the amounts are too large to add up"
     }
   }
 }

@@ -1,0 +1,61 @@
+import ./helpers { day, sample_records }
+import ./money { Money }
+
+fn reopened(records: Records) -> List<Text> {
+  records.pools().map(pool => "{pool.year} {pool.category} {pool.reopened}")
+}
+
+test "a year beyond the look-back limit stays closed" {
+  expect reopened(sample_records())
+    == ["2024 general 2000.00", "2025 general 1000.00", "2025 elevator 400.00"]
+  expect reopened(Records { ..sample_records(), look_back_months: 0 }).is_empty()
+}
+
+test "a year that's cut at either end is reopened in part" {
+  expect reopened(Records { ..sample_records(), as_of: day("2025-03-15") }) == [
+    "2023 general 2920.00",
+    "2024 general 2000.00",
+    "2025 general 200.00",
+    "2025 elevator 80.00",
+  ]
+}
+
+test "a budget year may start in another month" {
+  expect reopened(Records { ..sample_records(), year_starts_in_month: 2, look_back_months: 12 })
+    == ["2024 general 169.40", "2025 general 915.07", "2025 elevator 366.03"]
+}
+
+test "costs are merged if they were billed alike" {
+  costs: List<Cost> = [
+    Cost { category: "elevator", amount: 1 },
+    Cost { category: "elevator", amount: 20, billed_as: "general" },
+    Cost { category: "elevator", amount: 300, billed_as: "elevator" },
+  ]
+  expect reopened(Records { ..sample_records(), budgets: [Budget { year: 2025, costs }] })
+    == ["2025 elevator 301.00", "2025 elevator 20.00"]
+}
+
+test "nothing can be listed twice" {
+  records = sample_records()
+  records.check()
+  expect Records { ..records, units: records.units + records.units }.check() fails :repeated_unit(
+    "G"
+  )
+  expect Records {
+    ..records,
+    budgets: records.budgets + records.budgets,
+  }.check() fails :repeated_year(2025)
+}
+
+test "both of a category's rules are checked" {
+  typo = Rule { exempt: Set.of(["g"]) }
+  var records = sample_records()
+  records.categories["pool"] = each(Category { old_rule: typo }, Category { corrected_rule: typo })
+  expect records.check() fails :unknown_unit("pool", "g")
+}
+
+test "budgets that are too large to add up are refused" {
+  var records = sample_records()
+  records.budgets[0].costs[0].amount = Money.units(Int.max_value())
+  expect records.check() fails :too_much_money
+}
