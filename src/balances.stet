@@ -1,0 +1,45 @@
+// Nets each owner's corrections, over all of their units, categories and years.
+import ./money { Money }
+import ./reassessment { Assessment, UnitCorrection, net_cents }
+
+// An owner with a positive balance has to catch up, and one with a negative balance is refunded.
+pub type Balances = Map<Text, Money>
+
+spec fn cents_of(owner: Text, units: [UnitCorrection]) -> Int {
+  units.sum(unit => unit.portions.sum(part => if part.owner == owner {
+    part.amount.units
+  } else {
+    0
+  }))
+}
+
+spec fn balance_of(owner: Text, balances: Balances) -> Int { (balances.get(owner) else 0).units }
+
+pub spec fn total_cents(balances: Balances) -> Int {
+  balances.values().sum(balance => balance.units)
+}
+
+pub fn net(assessments: [Assessment]) -> Balances {
+  // An owner's balance is the sum of their own portions, and of nobody else's.
+  claim every owner: Text {
+    balance_of(owner, result) == assessments.sum(assessment => cents_of(owner, assessment.units))
+  }
+
+  claim total_cents(result) == assessments.sum(assessment => net_cents(assessment.units))
+
+  var balances = Balances()
+  for assessment in assessments { add_units(edit balances, assessment.units) }
+  balances
+}
+
+fn add_units(edit balances: Balances, units: [UnitCorrection]) {
+  claim every owner: Text {
+    balance_of(owner, balances) == balance_of(owner, old balances) + cents_of(owner, units)
+  }
+
+  claim total_cents(balances) == total_cents(old balances) + net_cents(units)
+
+  for unit in units {
+    for part in unit.portions { balances.get_or_insert(part.owner, 0) += part.amount }
+  }
+}
