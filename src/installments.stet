@@ -1,0 +1,44 @@
+// Spreads a catch-up over monthly installments.
+import json { Json }
+import time { Date }
+import ./money { Amount, Money }
+import ./problem { Problem }
+
+pub type Count = Int where it >= 1
+
+// A small catch-up is paid in fewer than `count` installments, so that none is below `minimum`.
+pub data Terms { first_due: Date, count: Count, minimum: Amount = 0 }
+
+pub Terms is Json
+
+pub data Installment { due: Date, amount: Money }
+
+// The installments are equal, except that the earliest ones carry the odd cents.
+pub fn Terms.installments(self, owed: Amount) -> List<Installment> fails Problem {
+  require owed > 0
+  claim if succeeds {
+    result.sum(installment => installment.amount.units) == owed.units
+  }
+
+  claim if succeeds {
+    result.size <= @count and every installment in result { installment.amount > 0 }
+  }
+
+  count = (owed.units / max(@minimum.units, 1)).clamp(1, @count)
+  base = owed.units / count
+  odd_cents = owed.units % count
+
+  var installments = List<Installment>()
+  for at in 0..count {
+    invariant installments.sum(installment => installment.amount.units)
+      == base * at + min(at, odd_cents)
+
+    due = @first_due.plus_months(at) else fail :beyond_calendar
+    installments.push(Installment {
+      due,
+      amount: Money.units(if at < odd_cents { base + 1 } else { base }),
+    })
+  }
+
+  installments
+}
