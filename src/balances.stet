@@ -13,7 +13,9 @@ spec fn cents_of(owner: Text, units: [UnitCorrection]) -> Int {
   }))
 }
 
-spec fn balance_of(owner: Text, balances: Balances) -> Int { (balances.get(owner) else 0).units }
+pub spec fn balance_of(owner: Text, balances: Balances) -> Int {
+  (balances.get(owner) else 0).units
+}
 
 pub spec fn total_cents(balances: Balances) -> Int {
   balances.values().sum(balance => balance.units)

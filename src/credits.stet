@@ -1,0 +1,78 @@
+// Shares out the cash in hand among the owners who are waiting for a refund.
+import json { Json }
+import ./balances { Balances, balance_of, total_cents }
+import ./money { Money }
+
+pub data Refund { owner: Text, amount: Money }
+
+pub Refund is Json
+
+pub spec fn refunded_cents(refunds: [Refund]) -> Int { refunds.sum(refund => refund.amount.units) }
+
+pub spec fn refunded_to(owner: Text, refunds: [Refund]) -> Int {
+  refunds.sum(refund => if refund.owner == owner { refund.amount.units } else { 0 })
+}
+
+// What each owner is still owed.
+pub type Credits { pub readonly waiting: Map<Text, Money> }
+  claim every _, amount in @waiting { amount >= 0 }
+
+pub fn Credits.new(balances: Balances) -> Credits {
+  claim every owner: Text {
+    balance_of(owner, result.waiting) == max(-balance_of(owner, balances), 0)
+  }
+
+  var waiting = Map<Text, Money>()
+  for owner, balance in balances {
+    if balance < 0 { waiting[owner] = -balance }
+  }
+
+  Credits { waiting }
+}
+
+pub fn Credits.total(self) -> Money { @waiting.values().sum(amount => amount) }
+
+// Pays everyone in proportion to what they're still owed.
+pub fn Credits.refund(edit self, cash: Money) -> List<Refund> {
+  require cash >= 0
+
+  // No cash is held back while someone is waiting for it.
+  claim refunded_cents(result) == min(cash.units, total_cents(old @waiting))
+  claim total_cents(@waiting) == total_cents(old @waiting) - refunded_cents(result)
+  claim every owner: Text {
+    balance_of(owner, @waiting) == balance_of(owner, old @waiting) - refunded_to(owner, result)
+  }
+
+  claim every refund in result { refund.amount > 0 }
+
+  payable = min(cash, @total())
+  if payable == 0 { return [] }
+
+  credits = @waiting.entry_list()
+  amounts = payable.split_by_weights(credits.map(credit => credit.value.units))
+    else panic("someone is waiting")
+
+  prove every at in 0..credits.size { 0 <= amounts[at] <= credits[at].value }
+
+  var refunds = List<Refund>()
+  for at, credit in credits {
+    invariant every later in at..credits.size {
+      @waiting.get(credits[later].key) == credits[later].value
+    }
+
+    invariant every _, amount in @waiting { amount >= 0 }
+    invariant refunded_cents(refunds) == amounts[..at].sum(amount => amount.units)
+    invariant total_cents(@waiting) == total_cents(old @waiting) - refunded_cents(refunds)
+    invariant every owner: Text {
+      balance_of(owner, @waiting) == balance_of(owner, old @waiting) - refunded_to(owner, refunds)
+    }
+
+    invariant every refund in refunds { refund.amount > 0 }
+
+    if amounts[at] == 0 { continue }
+    @waiting[credit.key] -= amounts[at]
+    refunds.push(Refund { owner: credit.key, amount: amounts[at] })
+  }
+
+  refunds
+}
