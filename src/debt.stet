@@ -1,0 +1,67 @@
+// One owner's catch-up, and what has become of it.
+import json { Json }
+import time { Date }
+import ./installments { Installment }
+import ./money { Amount, Money }
+
+pub type Debt {
+  pub readonly owed: Amount,
+  pub readonly paid: Amount,
+  pub readonly written_off: Amount,
+}
+  claim @paid.units + @written_off.units <= @owed.units
+
+// An installment, with the part of it that hasn't been paid or written off.
+pub data Bill { due: Date, amount: Money, outstanding: Money }
+
+pub Bill is Json
+
+pub fn Debt.new(owed: Amount) -> Debt { Debt { owed, paid: 0, written_off: 0 } }
+
+pub fn Debt.outstanding(self) -> Amount { @owed - @paid - @written_off }
+
+// Returns false for an overpayment, which isn't the association's to pass on as refunds. An owner
+// may still pay what was written off.
+pub fn Debt.pay(edit self, amount: Amount) -> Bool {
+  claim result == (old @paid.units + amount.units <= @owed.units)
+  claim @owed == old @owed
+  claim if result { @paid.units == old @paid.units + amount.units } else { self == old self }
+
+  if amount > @owed - @paid { return false }
+  @paid += amount
+  @written_off = min(@written_off, @owed - @paid)
+  true
+}
+
+// Returns false if the amount is more than is outstanding.
+pub fn Debt.write_off(edit self, amount: Amount) -> Bool {
+  claim @owed == old @owed and @paid == old @paid
+
+  if amount > @outstanding() { return false }
+  @written_off += amount
+  true
+}
+
+// Payments settle the earliest installments, and write-offs cancel the latest.
+pub fn Debt.bills(self, installments: [Installment]) -> List<Bill> {
+  proved require installments.sum(installment => installment.amount.units) == @owed.units
+  proved require every installment in installments { installment.amount > 0 }
+  claim result.sum(bill => bill.amount.units) == @owed.units
+  claim result.sum(bill => bill.outstanding.units) == @owed.units - @paid.units - @written_off.units
+
+  collectible = @owed - @written_off
+  var bills = List<Bill>(), start: Money = 0
+  for at, installment in installments {
+    invariant start.units == installments[..at].sum(installment => installment.amount.units)
+    invariant start.units == bills.sum(bill => bill.amount.units)
+    invariant bills.sum(bill => bill.outstanding.units)
+      == max(min(start.units, collectible.units) - @paid.units, 0)
+
+    end = start + installment.amount
+    outstanding = max(min(end, collectible) - max(start, @paid), 0)
+    bills.push(Bill { due: installment.due, amount: installment.amount, outstanding })
+    start = end
+  }
+
+  bills
+}

@@ -1,0 +1,25 @@
+import ./helpers { day }
+import ./installments { Terms }
+
+fn Debt.outstanding_in_thirds(self) -> List<Money> {
+  installments = Terms { first_due: day("2026-02-01"), count: 3 }.installments(@owed)
+  @bills(installments).map(bill => bill.outstanding)
+}
+
+test "payments settle the first installments, and write-offs the last" {
+  var debt = Debt.new(300)
+  expect debt.pay(110) and debt.outstanding_in_thirds() == [0, 90, 100]
+  expect debt.write_off(120) and debt.outstanding_in_thirds() == [0, 70, 0]
+}
+
+test "no more can be paid or written off than is left" {
+  var debt = Debt.new(300)
+  expect debt.pay(100) and not debt.pay(200.01) and not debt.write_off(200.01)
+  expect debt.write_off(200) and not debt.write_off(0.01)
+}
+
+test "money that was written off can still be recovered" {
+  var debt = Debt.new(300)
+  expect debt.write_off(200) and debt.pay(250)
+  expect debt.written_off == 50 and debt.outstanding() == 0
+}
