@@ -1,12 +1,27 @@
 // Helpers that the tests share.
 import json
 import time { Date }
+import ./journal { Entry, Posting, Release, Run }
+import ./money { Amount }
+import ./ownership { Name }
 import ./period { Period }
 import ./records { Records }
 
 pub fn day(text: Str) -> Date { Date.parse(text) else panic("a test's date is valid") }
 
 pub fn span(from: Str, until: Str) -> Period { Period { from: day(from), until: day(until) } }
+
+pub fn payment(date: Str, owner: Name, amount: Amount) -> Entry {
+  :payment(Posting { date: day(date), owner, amount })
+}
+
+pub fn write_off(date: Str, owner: Name, amount: Amount) -> Entry {
+  :write_off(Posting { date: day(date), owner, amount })
+}
+
+pub fn release(date: Str, amount: Amount) -> Entry { :release(Release { date: day(date), amount }) }
+
+pub fn refund_run(date: Str) -> Entry { :refund_run(Run { date: day(date) }) }
 
 // A building whose unit 2 was measured too small, and whose ground floor paid for the elevator.
 // Bo sold unit 2 to Cy during 2025.

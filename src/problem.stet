@@ -12,6 +12,10 @@ pub type Problem =
   | repeated_unit(name: Text)
   | repeated_year(year: Int)
   | too_much_money
+  | owes_nothing(owner: Text)
+  | overpaid(owner: Text, on: Date)
+  | write_off_too_large(owner: Text, on: Date)
+  | backdated_run(on: Date)
 
 Problem is Shown {
   fn text(self) -> Text {
@@ -28,6 +32,11 @@ Problem is Shown {
       :repeated_unit(name) => "unit {name} is listed twice"
       :repeated_year(year) => "there are two budgets for {year}"
       :too_much_money => "the amounts are too large to add up"
+      :owes_nothing(owner) => "the journal names {owner}, who has no catch-up to pay"
+      :overpaid(owner, on) => "the payment by {owner} on {on} is more than is left to pay"
+      :write_off_too_large(owner, on) =>
+        "the write-off for {owner} on {on} is more than is outstanding"
+      :backdated_run(on) => "the refund run on {on} is dated before an entry above it"
     }
   }
 }

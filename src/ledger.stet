@@ -1,0 +1,109 @@
+// Follows the journal, and pays refunds only out of the money that it shows has come in.
+import json { Json }
+import time { Date }
+import ./balances { Balances, balance_of, total_cents }
+import ./credits { Credits, Refund, refunded_cents, refunded_to }
+import ./debt { Debt }
+import ./journal { Entry, cents_in_by }
+import ./money { Money }
+import ./problem { Problem }
+
+pub data RefundRun { date: Date, refunds: List<Refund> }
+
+pub RefundRun is Json
+
+spec fn refunded_by(day: Int, runs: [RefundRun]) -> Int {
+  runs.sum(run => if run.date.day_number() <= day { refunded_cents(run.refunds) } else { 0 })
+}
+
+spec fn received_by(day: Int, journal: [Entry]) -> Int {
+  journal.sum(entry => cents_in_by(day, entry))
+}
+
+// There's no day by which more has been refunded than was collected or released.
+pub spec fn is_paced(runs: [RefundRun], journal: [Entry]) -> Bool {
+  every day: Int { refunded_by(day, runs) <= received_by(day, journal) }
+}
+
+pub spec fn refunded_in_all(owner: Text, runs: [RefundRun]) -> Int {
+  runs.sum(run => refunded_to(owner, run.refunds))
+}
+
+pub type Ledger {
+  pub readonly balances: Balances,
+  pub readonly journal: List<Entry> = [],
+  pub readonly runs: List<RefundRun> = [],
+  pub readonly debts: Map<Text, Debt>,
+  pub readonly credits: Credits,
+  pub readonly received: Money = 0,  // payments and releases
+  pub readonly refunded: Money = 0,
+  latest_day: Int = Int.min_value(),  // the day number of the latest entry, if there is one
+}
+  claim is_paced(@runs, @journal)
+
+  // What an owner has been refunded and what they're waiting for add up to their credit.
+  claim every owner: Text {
+    refunded_in_all(owner, @runs) + balance_of(owner, @credits.waiting)
+      == max(-balance_of(owner, @balances), 0)
+  }
+
+  // From the latest entry on, the totals are the journal's and the runs'.
+  claim 0 <= @refunded <= @received
+  claim every day: Int {
+    if day >= @latest_day {
+      received_by(day, @journal) == @received.units and refunded_by(day, @runs) == @refunded.units
+    }
+  }
+
+pub fn Ledger.new(balances: Balances) -> Ledger {
+  claim identical(result.balances, balances) and result.journal.is_empty()
+
+  var debts = Map<Text, Debt>()
+  for owner, balance in balances {
+    if balance > 0 { debts[owner] = Debt.new(balance) }
+  }
+
+  Ledger { balances, debts, credits: Credits.new(balances) }
+}
+
+pub fn Ledger.cash(self) -> Money { @received - @refunded }
+
+// Adds an entry to the journal, or refuses it and changes nothing.
+pub fn Ledger.record(edit self, entry: Entry) fails Problem {
+  claim if succeeds { @journal == old @journal + [entry] } else { identical(self, old self) }
+  claim identical(@balances, old @balances)
+
+  // Refunds that have been paid stay as they were.
+  claim @runs.size >= old @runs.size and @runs[..old @runs.size] == old @runs
+
+  // After a run, either the cash is gone or everyone has been refunded in full.
+  claim if succeeds and entry is :refund_run(_) {
+    @refunded == @received or total_cents(@credits.waiting) == 0
+  }
+
+  match entry {
+    :payment(payment) => {
+      received = @received.checked_add(payment.amount) else fail :too_much_money
+      edit debt = @debts.get(payment.owner) else fail :owes_nothing(payment.owner)
+      if not debt.pay(payment.amount) { fail :overpaid(payment.owner, payment.date) }
+      @received = received
+    }
+    :write_off(write_off) => {
+      edit debt = @debts.get(write_off.owner) else fail :owes_nothing(write_off.owner)
+      if not debt.write_off(write_off.amount) {
+        fail :write_off_too_large(write_off.owner, write_off.date)
+      }
+    }
+    :release(release) => @received = @received.checked_add(release.amount) else fail :too_much_money
+    :refund_run(run) => {
+      // A backdated run would spend money before the day that it came in.
+      if run.date.day_number() < @latest_day { fail :backdated_run(run.date) }
+      refunds = @credits.refund(@received - @refunded)
+      @refunded += refunds.sum(refund => refund.amount)
+      if not refunds.is_empty() { @runs.push(RefundRun { date: run.date, refunds }) }
+    }
+  }
+
+  @latest_day = max(@latest_day, entry.date().day_number())
+  @journal.push(entry)
+}
