@@ -41,6 +41,11 @@ pub type Ledger {
 }
   claim is_paced(@runs, @journal)
 
+  // Just the owners with a positive balance have a debt, and it's for that balance.
+  claim every owner: Text {
+    (@debts.get(owner)?.owed else 0).units == max(balance_of(owner, @balances), 0)
+  }
+
   // What an owner has been refunded and what they're waiting for add up to their credit.
   claim every owner: Text {
     refunded_in_all(owner, @runs) + balance_of(owner, @credits.waiting)

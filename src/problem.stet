@@ -16,6 +16,7 @@ pub type Problem =
   | overpaid(owner: Text, on: Date)
   | write_off_too_large(owner: Text, on: Date)
   | backdated_run(on: Date)
+  | future_entry(dated: Date, on: Date)
 
 Problem is Shown {
   fn text(self) -> Text {
@@ -37,6 +38,8 @@ Problem is Shown {
       :write_off_too_large(owner, on) =>
         "the write-off for {owner} on {on} is more than is outstanding"
       :backdated_run(on) => "the refund run on {on} is dated before an entry above it"
+      :future_entry(dated, on) =>
+        "the schedule is for {on}, but the journal has an entry for {dated}"
     }
   }
 }

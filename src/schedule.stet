@@ -1,0 +1,143 @@
+// The catch-up installments and the matching refunds, as they stand on a given day.
+import json { Json }
+import time { Date }
+import ./balances { Balances, balance_of }
+import ./debt { Bill }
+import ./installments { Terms }
+import ./journal { Entry, Posting, Run }
+import ./ledger { Ledger, RefundRun, is_paced, refunded_in_all }
+import ./money { Money }
+import ./problem { Problem }
+
+pub data CatchUp {
+  owner: Text,
+  owed: Money,
+  paid: Money,
+  written_off: Money,
+  overdue: Money,
+  installments: List<Bill>,
+}
+
+// `owed` is the sum of the other three amounts.
+pub data Credit { owner: Text, owed: Money, refunded: Money, forecast: Money, unfunded: Money }
+
+pub data Schedule {
+  on: Date,
+  catch_ups: List<CatchUp>,
+  credits: List<Credit>,
+  paid_runs: List<RefundRun>,  // those in the journal
+  // those to come, if the installments that aren't overdue are paid
+  forecast_runs: List<RefundRun>,
+  released: Money,
+  cash: Money,     // collected or released, and not yet refunded
+  surplus: Money,  // the cash that will be left for the reserve after the forecast
+}
+
+pub Schedule is Json
+
+pub fn Schedule.new(balances: Balances, terms: Terms, journal: [Entry], on: Date) -> Schedule
+    fails Problem {
+  claim if succeeds { is_paced(result.paid_runs, journal) }
+  claim if succeeds {
+    every owner: Text {
+      refunded_in_all(owner, result.paid_runs + result.forecast_runs)
+        <= max(-balance_of(owner, balances), 0)
+    }
+  }
+
+  claim if succeeds {
+    every catch_up in result.catch_ups { bills_the_balance(catch_up, balances) }
+  }
+
+  var ledger = Ledger.new(balances)
+  for at, entry in journal {
+    invariant ledger.journal == journal[..at] and identical(ledger.balances, balances)
+
+    if entry.date() > on { fail :future_entry(entry.date(), on) }
+    ledger.record(entry)
+  }
+
+  catch_ups = list_catch_ups(ledger, terms, on)
+  future = forecast(ledger, expected_entries(catch_ups, on))
+  Schedule {
+    on,
+    catch_ups,
+    credits: list_credits(ledger, future),
+    paid_runs: ledger.runs,
+    forecast_runs: future.runs[ledger.runs.size..],
+    released: ledger.received - catch_ups.sum(catch_up => catch_up.paid),
+    cash: ledger.cash(),
+    surplus: future.cash(),
+  }
+}
+
+// The installments add up to the owner's balance, and ask for nothing that's paid or written off.
+spec fn bills_the_balance(catch_up: CatchUp, balances: Balances) -> Bool {
+  balance = balance_of(catch_up.owner, balances)
+  catch_up.installments.sum(bill => bill.amount.units) == balance
+    and catch_up.installments.sum(bill => bill.outstanding.units)
+      == balance - catch_up.paid.units - catch_up.written_off.units
+}
+
+fn list_catch_ups(ledger: Ledger, terms: Terms, on: Date) -> List<CatchUp> fails Problem {
+  claim if succeeds {
+    every catch_up in result { bills_the_balance(catch_up, ledger.balances) }
+  }
+
+  var catch_ups = List<CatchUp>()
+  for owner, debt in ledger.debts {
+    installments = debt.bills(terms.installments(debt.owed))
+    overdue = installments.filter(bill => bill.due < on).sum(bill => bill.outstanding)
+    catch_ups.push(CatchUp {
+      owner,
+      owed: debt.owed,
+      paid: debt.paid,
+      written_off: debt.written_off,
+      overdue,
+      installments,
+    })
+  }
+
+  catch_ups
+}
+
+// The journal to come: each installment is paid on its due date, and a refund run follows. Overdue
+// money isn't counted on, and the first run pays out the cash that's already in hand.
+fn expected_entries(catch_ups: [CatchUp], on: Date) -> List<Entry> {
+  var payments = Map<Date, List<Entry>>.of_pairs([(on, [])])
+  for catch_up in catch_ups {
+    for bill in catch_up.installments {
+      if bill.due < on or bill.outstanding == 0 { continue }
+      payment = Posting { date: bill.due, owner: catch_up.owner, amount: bill.outstanding }
+      payments.get_or_insert(bill.due, []).push(:payment(payment))
+    }
+  }
+
+  var entries = List<Entry>()
+  for date in payments.keys().sorted() {
+    entries.extend(payments[date])
+    entries.push(:refund_run(Run { date }))
+  }
+
+  entries
+}
+
+// The forecast runs on a copy of the ledger, so it's held to the same rules as real refunds.
+fn forecast(ledger: Ledger, expected: [Entry]) -> Ledger fails Problem {
+  claim if succeeds { identical(result.balances, ledger.balances) }
+  claim if succeeds {
+    result.runs.size >= ledger.runs.size and result.runs[..ledger.runs.size] == ledger.runs
+  }
+
+  var future = ledger
+  for entry in expected { future.record(entry) }
+  future
+}
+
+fn list_credits(ledger: Ledger, future: Ledger) -> List<Credit> {
+  ledger.credits.waiting.map((owner, waiting) => {
+    owed = -ledger.balances[owner]
+    unfunded = future.credits.waiting[owner]
+    Credit { owner, owed, refunded: owed - waiting, forecast: waiting - unfunded, unfunded }
+  })
+}
