@@ -1,0 +1,49 @@
+// The library's front door: from what the board supplies to corrections and a schedule.
+import json { Json }
+import time { Date }
+import ./balances { Balances, total_cents }
+import ./installments { Terms }
+import ./journal { Entry }
+import ./ledger { is_paced }
+import ./problem { Problem }
+import ./reassessment { Assessment, net_cents, reassess }
+import ./records { Records }
+import ./schedule { Schedule }
+
+pub data Case { records: Records, installments: Terms, journal: List<Entry> = [] }
+
+pub Case is Json
+
+pub data Corrections { assessments: List<Assessment>, balances: Balances }
+
+pub Corrections is Json
+
+// Refuses unknown fields, since a misspelled `exempt` would otherwise bill an exempt unit.
+pub fn Case.from_json(source: [u8]) -> Case fails json.Error { json.decode_strict<Case>(source) }
+
+// The journal plays no part here, so these are the corrections before any write-off.
+pub fn Case.corrections(self) -> Corrections fails Problem {
+  claim if succeeds {
+    every year: Int, category: Text { category_cents(result.assessments, year, category) == 0 }
+  }
+
+  // The catch-ups match the refunds.
+  claim if succeeds { total_cents(result.balances) == 0 }
+
+  assessments = reassess(@records)
+  Corrections { assessments, balances: balances.net(assessments) }
+}
+
+spec fn category_cents(assessments: [Assessment], year: Int, category: Text) -> Int {
+  assessments.sum(one => if one.pool.year == year and one.pool.category == category {
+    net_cents(one.units)
+  } else {
+    0
+  })
+}
+
+pub fn Case.schedule(self, on: Date) -> Schedule fails Problem {
+  claim if succeeds { is_paced(result.paid_runs, @journal) }
+
+  Schedule.new(@corrections().balances, @installments, @journal, on)
+}
