@@ -1,14 +1,18 @@
 // The command, which reads a case from a file and prints what the library makes of it.
 import cli
 import io
-import json
+import json { Json }
 import system
 import time { Date }
 import ./condo { Case }
 import ./problem { Problem }
+import ./report
 
 // Reassesses past condominium charges, and schedules the catch-ups and refunds.
-data Options { command: Command }
+data Options {
+  json: Bool,  // print JSON and not tables
+  command: Command,
+}
 
 type Command =
   | corrections(file: cli.File)            // show each difference, and whose it is
@@ -23,10 +27,18 @@ ScheduleDay is cli.Cli { on as "--on DATE" }
 
 fn read_case(file: cli.File) -> Case { Case.from_json(io.read(file.path())) }
 
+fn json_text<T: Json>(value: T) -> Text { json.pretty(json.encode(value)) + "\n" }
+
 fn answer(options: Options) -> Text {
   match options.command {
-    :corrections(file) => json.pretty(json.encode(read_case(file).corrections())) + "\n"
-    :schedule(file, day) => json.pretty(json.encode(read_case(file).schedule(day.on))) + "\n"
+    :corrections(file) => {
+      corrections = read_case(file).corrections()
+      if options.json { json_text(corrections) } else { report.corrections_text(corrections) }
+    }
+    :schedule(file, day) => {
+      schedule = read_case(file).schedule(day.on)
+      if options.json { json_text(schedule) } else { report.schedule_text(schedule) }
+    }
   }
 }
 

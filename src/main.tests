@@ -2,6 +2,8 @@
 import server/scenarios { CommandResult, run_command }
 
 const example: [u8] = embed "../examples/linden-court.json"
+const expected_corrections: [u8] = embed "../examples/corrections.txt"
+const expected_schedule: [u8] = embed "../examples/schedule.txt"
 
 // Runs the command where the file `case` holds the example, with one piece of text replaced.
 fn run_edited(arguments: Str, original: Str, replacement: Str) -> CommandResult {
@@ -22,10 +24,27 @@ fn refusal(message: Str) -> CommandResult {
   CommandResult { exit_code: 1, stderr: "condo: {message}\n" }
 }
 
+test "the example's reports" with scenarios {
+  expect run("corrections case") == CommandResult { stdout: expected_corrections.utf8_lossy() }
+  expect run("schedule case --on 2026-08-15")
+    == CommandResult { stdout: expected_schedule.utf8_lossy() }
+}
+
+test "an empty look-back is reported" with scenarios {
+  expect run_edited("corrections case", `months": 24`, `months": 0`).stdout
+    == "No cost is inside the look-back limit.\n"
+}
+
+test "a name can't send control codes to the terminal" with scenarios {
+  name = each("elevator", "Ana")
+  outcome = run_edited("corrections case", name, `x\u001b[2J`)
+  expect outcome.exit_code == 0 and not outcome.stdout.contains("\u{1b}")
+}
+
 test "both commands write JSON" with scenarios {
-  corrections = json.parse(run("corrections case").stdout)
+  corrections = json.parse(run("corrections case --json").stdout)
   expect corrections.at("assessments").items().count() == 7
-  schedule = json.parse(run("schedule case --on 2026-08-15").stdout)
+  schedule = json.parse(run("schedule case --on 2026-08-15 --json").stdout)
   expect schedule.at("paid_runs").item(0).at("date").text() == "2026-08-10"
 }
 

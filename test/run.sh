@@ -21,7 +21,10 @@ expect_text() {
 }
 
 expect_exit 0 "$PROGRAM" corrections "$examples/linden-court.json"
-expect_text out 'Ana Ruiz'
+diff "$examples/corrections.txt" out
+
+expect_exit 0 "$PROGRAM" schedule "$examples/linden-court.json" --on 2026-08-15
+diff "$examples/schedule.txt" out
 
 expect_exit 1 "$PROGRAM" schedule "$examples/linden-court.json" --on 2026-08-01
 expect_text err 'the journal has an entry for 2026-08-03'
