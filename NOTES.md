@@ -5,6 +5,7 @@ SPEC.md leaves these open. Each has the answer that the program gives today.
 
 - **Does a difference follow the person or the unit?** The person: it belongs to whoever owned the unit on the days that were billed. Where the law or a deed passes it to the buyer, the board marks that deed.
 - **What about a year that the look-back limit cuts in two?** Its costs are reopened in proportion to the days inside the limit, for all units alike. The limit is the same for catch-ups and refunds, or they couldn't sum to zero.
+- **Can shares or exemptions change during the look-back?** No. One old set and one corrected set cover all of it. A category whose rule changed can be listed under two names.
 - **Who bears a write-off?** The association. No refund is reduced, and no neighbor pays more. That much of the refunds waits until the board releases reserve money.
 - **Who is refunded first when money is short?** Nobody. Each refund run pays everyone in proportion to what they're still owed.
 - **What if a payment bounces after it has funded a refund?** There's no way to take one back, so record a payment only once it has cleared.
@@ -17,3 +18,20 @@ SPEC.md leaves these open. Each has the answer that the program gives today.
 5. My installments add up to exactly what I owe, and I'm never made to pay more.
 6. I'm never refunded more than I'm owed, and I get all of it once the money is there.
 7. A refund that has been paid doesn't change when more is added to the journal.
+
+## Other rules
+- What a unit was billed is worked out from the budget and the old shares, so it may differ by odd cents from the real invoices. Arrears on those invoices and interest play no part.
+- A year's costs are spread evenly over its days. Days from `as_of` on aren't corrected, and nor is a year that has no budget.
+- Costs with the same year, category and `billed_as` are added up before they're divided. A misfiled cost is corrected under its true category. No cost can be negative.
+- Odd cents go to the largest remainders, and on a tie to the unit or owner that comes first.
+- The day of a sale is the buyer's. A deed dated after `as_of` is ignored. A reopened day with no owner is refused, and so are two deeds for a unit on one date.
+- Names are compared exactly. One name is one owner, whose debts and credits are netted over all units, categories and years. Joint owners share a name.
+- A category's own shares have to cover every unit that isn't exempt. A reopened cost that no unit would bear is refused.
+- A unit or a budget year that's listed twice is refused, and so is an unknown field, a rule's unknown unit or a reopened cost's unknown category.
+- Present and former owners get the same installment terms. The earliest installments carry the odd cents, and a catch-up below the minimum is due all at once.
+- Payments settle the earliest installments, and write-offs cancel the latest. A payment of more than is left is refused, but what was written off can still be paid.
+- An installment is overdue from the day after it's due, and the forecast then stops counting on it.
+- The forecast has a refund run on the schedule's day, for the cash in hand, and one on each due date to come.
+- A refund run spends only what's above it in the journal, and can't be dated before any of those entries. No entry can be dated after the schedule's day.
+- Past refunds are worked out again from the case each time, so changing the records or an earlier entry changes them.
+- Cash that's left once everyone is refunded is shown as left for the reserve.
