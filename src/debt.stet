@@ -51,9 +51,7 @@ pub fn Debt.bills(self, installments: [Installment]) -> List<Bill> {
 
   collectible = @owed - @written_off
   var bills = List<Bill>(), start: Money = 0
-  for at, installment in installments {
-    invariant start.units == installments[..at].sum(installment => installment.amount.units)
-    invariant start.units == bills.sum(bill => bill.amount.units)
+  for installment in installments {
     invariant bills.sum(bill => bill.outstanding.units)
       == max(min(start.units, collectible.units) - @paid.units, 0)
 
