@@ -52,6 +52,7 @@ been paid, those that the coming installments will fund, and those that nothing 
 For every case that the library accepts:
 
 - Corrections across all owners sum to zero cents in every category and year, before any write-off. So do the owners' balances, each of which is the sum of that owner's own corrections.
+- Each reopened cost is assessed. The units' corrected charges add up to it, and each unit's whole difference is assigned to owners.
 - An exempt unit's corrected charge is zero. Its owners are credited all that it was billed for the reopened days, and none of them is charged.
 - There's no day by which the refunds paid exceed the payments and releases that the journal shows up to that day.
 - No owner's refunds, paid and forecast together, exceed what they're owed. After a refund run, either no cash is left or everyone has been refunded in full.

@@ -35,7 +35,9 @@ pub fn Debt.pay(edit self, amount: Amount) -> Bool {
 
 // Returns false if the amount is more than is outstanding.
 pub fn Debt.write_off(edit self, amount: Amount) -> Bool {
+  claim result == (@paid.units + old @written_off.units + amount.units <= @owed.units)
   claim @owed == old @owed and @paid == old @paid
+  claim @written_off.units == old @written_off.units + if result { amount.units } else { 0 }
 
   if amount > @outstanding() { return false }
   @written_off += amount

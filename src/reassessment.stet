@@ -41,6 +41,16 @@ spec fn spares_the_exempt(records: Records, assessment: Assessment) -> Bool {
   }
 }
 
+// Every unit is assessed, the corrected charges cover the cost, and owners get the whole
+// difference.
+spec fn is_complete(records: Records, pool: Pool, units: [UnitCorrection]) -> Bool {
+  units.size == records.units.size
+    and units.sum(unit => unit.corrected.units) == pool.reopened.units
+    and every unit in units {
+      unit.portions.sum(portion => portion.amount.units) == unit.corrected.units - unit.billed.units
+    }
+}
+
 // Returns an assessment of every unit for each reopened cost, oldest year first.
 pub fn reassess(records: Records) -> List<Assessment> fails Problem {
   claim if succeeds {
@@ -51,11 +61,22 @@ pub fn reassess(records: Records) -> List<Assessment> fails Problem {
     every assessment in result { spares_the_exempt(records, assessment) }
   }
 
+  claim if succeeds { result.map(assessment => assessment.pool) == records.pools() }
+  claim if succeeds {
+    every assessment in result { is_complete(records, assessment.pool, assessment.units) }
+  }
+
   records.check()
   titles = records.units.map(unit => Title.new(unit.name, unit.deeds, records.as_of))
 
+  pools = records.pools()
   var assessments = List<Assessment>()
-  for pool in records.pools() { assessments.push(assess(records, titles, pool)) }
+  for at, pool in pools {
+    invariant assessments.map(assessment => assessment.pool) == pools[..at]
+
+    assessments.push(assess(records, titles, pool))
+  }
+
   assessments
 }
 
