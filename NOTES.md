@@ -25,6 +25,7 @@ SPEC.md leaves these open. Each has the answer that the program gives today.
 - Costs with the same year, category and `billed_as` are added up before they're divided. A misfiled cost is corrected under its true category. No cost can be negative.
 - Odd cents go to the largest remainders, and on a tie to the unit or owner that comes first.
 - The day of a sale is the buyer's. A deed dated after `as_of` is ignored. A reopened day with no owner is refused, and so are two deeds for a unit on one date.
+- A deed that takes over the past takes all that the seller then answered for on that unit, including any earlier time that they owned it.
 - Names are compared exactly. One name is one owner, whose debts and credits are netted over all units, categories and years. Joint owners share a name.
 - A category's own shares have to cover every unit that isn't exempt. A reopened cost that no unit would bear is refused.
 - A unit or a budget year that's listed twice is refused, and so is an unknown field, a rule's unknown unit or a reopened cost's unknown category.

@@ -98,11 +98,16 @@ fn shared_out(cents: Int, weights: [Int]) -> List<Int> {
   parts.map(part => part * cents.sign())
 }
 
-// Follows the deeds from the owner on that day, for as long as buyers took over the past.
+// Starts with the owner on that day, and passes the day on whenever its holder sells to a buyer who
+// takes over the past.
 fn answerable(deeds: [Deed], day: Date) -> Text {
-  var at = deeds.count(deed => deed.from <= day) - 1
-  while at + 1 < deeds.size and deeds[at + 1].takes_over_past { at += 1 }
-  deeds[at].owner
+  held = deeds.count(deed => deed.from <= day) - 1
+  var owner = copy deeds[held].owner
+  for at in held + 1..deeds.size {
+    if deeds[at].takes_over_past and deeds[at - 1].owner == owner { owner = deeds[at].owner }
+  }
+
+  owner
 }
 
 fn World.expected(self) -> List<Text> {

@@ -33,14 +33,23 @@ pub fn Title.new(unit: Str, deeds: [Deed], as_of: Date) -> Title fails Problem {
   history = deeds.filter(deed => deed.from <= as_of).sorted_by(deed => deed.from)
   latest = history.last() else fail :no_owner(unit, as_of)
 
-  var tenures = List<Tenure>(), answerable = copy latest.owner
-  if Period.of(latest.from, as_of) is some(period) { tenures.push(Tenure { period, answerable }) }
+  var tenures = List<Tenure>()
+  if Period.of(latest.from, as_of) is some(period) {
+    tenures.push(Tenure { period, answerable: latest.owner })
+  }
+
+  // Going back through the sales, this has who ends up with each seller's debts and credits. It
+  // goes by name, since a seller may have held the unit more than once.
+  var heirs = Map<Text, Text>()
   for at in reverse 1..history.size {
     seller = history[at - 1]
     buyer = history[at]
     period = Period.of(seller.from, buyer.from) else fail :two_deeds(unit, buyer.from)
-    if not buyer.takes_over_past { answerable = seller.owner }
-    tenures.push(Tenure { period, answerable })
+    if buyer.takes_over_past {
+      heirs[seller.owner] = heirs.get(buyer.owner) else buyer.owner
+    }
+
+    tenures.push(Tenure { period, answerable: heirs.get(seller.owner) else seller.owner })
   }
 
   Title { unit, tenures: tenures.reversed(), present_owner: latest.owner }

@@ -40,6 +40,18 @@ test "an owner who buys a unit back has one portion" {
   expect assigned(365, deeds) == "present Ann 355.00, former Bo 10.00"
 }
 
+test "a deed takes over the seller's earlier time in the unit too" {
+  ann = sale("Ann", "2010-05-01")
+  cy = takeover("Cy", "2025-01-01")
+  expect assigned(365, [ann, sale("Bo", "2023-01-11"), sale("Ann", "2023-01-21"), cy])
+    == "present Cy 355.00, former Bo 10.00"
+  expect assigned(365, [ann, sale("Ann", "2023-01-11"), cy]) == "present Cy 365.00"
+
+  // Ann had already passed her first days on to Bo.
+  expect assigned(365, [ann, takeover("Bo", "2023-01-11"), sale("Ann", "2023-01-21"), cy])
+    == "former Bo 20.00, present Cy 345.00"
+}
+
 test "a sale counts on the day that the correction takes effect, but not after it" {
   ann = sale("Ann", "2010-05-01")
   expect assigned(1, [ann, takeover("Bo", "2026-07-01")]) == "present Bo 1.00"
