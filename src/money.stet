@@ -5,3 +5,8 @@ pub type Money = Decimal(2)
 
 // A sum that's billed, paid or released.
 pub type Amount = Money where it >= 0, "can't be negative"
+
+// Whether `part` is less than a cent away from `weight / whole` of `total`.
+pub spec fn is_in_proportion(part: Int, total: Int, weight: Int, whole: Int) -> Bool {
+  -whole < part * whole - total * weight < whole
+}

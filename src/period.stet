@@ -25,7 +25,22 @@ pub fn Period.days(self) -> Int { time.days_between(@from, @until) }
 
 pub fn Period.last_day(self) -> Date { @until.plus_days(-1) else panic("a period has a day") }
 
+// How many of this period's days are on or after `from`, and before `until`.
+pub spec fn Period.days_within(self, from: Date, until: Date) -> Int {
+  max(min(@until.day_number(), until.day_number()) - max(@from.day_number(), from.day_number()), 0)
+}
+
 pub fn Period.overlap(self, other: Period) -> Period? {
+  claim (result is none) == (other.days_within(@from, @until) == 0)
+  claim if result is some(both) {
+    both.from.day_number() == max(@from.day_number(), other.from.day_number())
+      and both.until.day_number() == min(@until.day_number(), other.until.day_number())
+  }
+
+  proof time.epoch_day_is_monotonic(@from, other.from)
+  proof time.epoch_day_is_monotonic(other.from, @from)
+  proof time.epoch_day_is_monotonic(@until, other.until)
+  proof time.epoch_day_is_monotonic(other.until, @until)
   Period.of(max(@from, other.from), min(@until, other.until))
 }
 
