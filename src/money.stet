@@ -10,3 +10,8 @@ pub type Amount = Money where it >= 0, "can't be negative"
 pub spec fn is_in_proportion(part: Int, total: Int, weight: Int, whole: Int) -> Bool {
   -whole < part * whole - total * weight < whole
 }
+
+// The same, to within half a cent.
+pub spec fn is_nearest_cent(part: Int, total: Int, weight: Int, whole: Int) -> Bool {
+  -whole <= 2 * (part * whole - total * weight) <= whole
+}

@@ -1,6 +1,6 @@
 // Runs of days: budget years, the look-back limit and the part of a cost that falls inside it.
 import time { Date }
-import ./money { Amount }
+import ./money { Amount, is_nearest_cent }
 import ./problem { Problem }
 
 // The days from `from` up to, but not including, `until`. There's always at least one.
@@ -12,6 +12,11 @@ pub fn Period.of(from: Date, until: Date) -> Period? {
 
 // A budget year is named for the calendar year in which it starts.
 pub fn Period.budget_year(year: time.Year, first_month: time.Month) -> Period fails Problem {
+  claim if succeeds {
+    Date.of(year, first_month, 1) == result.from
+      and Date.of(year + 1, first_month, 1) == result.until
+  }
+
   from = Date.of(year, first_month, 1) else panic("every month has a first day")
   Period { from, until: from.plus_months(12) else fail :beyond_calendar }
 }
@@ -47,6 +52,7 @@ pub fn Period.overlap(self, other: Period) -> Period? {
 // Returns the part of this period's cost that falls in `part`, to the nearest cent.
 pub fn Period.prorate(self, cost: Amount, part: Period) -> Amount {
   require part.days() <= @days()
+  claim is_nearest_cent(result.units, cost.units, part.days(), @days())
 
   cost.mul_div(part.days(), @days(), :half_even) else panic("a part is no more than the whole")
 }

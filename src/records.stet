@@ -1,7 +1,7 @@
 // What the board supplies about the past, and the costs in it that may be reopened.
 import json { Json }
 import time { Date }
-import ./money { Amount }
+import ./money { Amount, is_nearest_cent }
 import ./ownership { Deed, Name }
 import ./period { Period }
 import ./problem { Problem }
@@ -66,18 +66,124 @@ pub fn Records.check(self) fails Problem {
   }
 }
 
+// The day number on which a budget year starts. One that's outside the calendar never does.
+spec fn Records.year_start(self, year: Int) -> Int {
+  if not 0 <= year <= 9999 { return Int.max_value() }
+  Date { year, month: @year_starts_in_month, day: 1 }.day_number()
+}
+
+// The day numbers of a budget year that may be reopened run from this one up to `open_until`.
+spec fn Records.open_from(self, year: Int) -> Int {
+  limit = @as_of.plus_months(-@look_back_months) else return @year_start(year)
+  max(@year_start(year), limit.day_number())
+}
+
+spec fn Records.open_until(self, year: Int) -> Int {
+  min(@year_start(year + 1), @as_of.day_number())
+}
+
+// A pool is for just the days of its year that are inside the look-back limit, and reopens their
+// part of the budget.
+pub spec fn Records.limits(self, pool: Pool) -> Bool {
+  pool.period.from.day_number() == @open_from(pool.year)
+    and pool.period.until.day_number() == @open_until(pool.year)
+    and is_nearest_cent(
+      pool.reopened.units,
+      pool.budgeted.units,
+      pool.period.days(),
+      @year_start(pool.year + 1) - @year_start(pool.year),
+    )
+}
+
+spec fn cost_cents(costs: [Cost], category: Text, billed_as: Text) -> Int {
+  costs.sum(
+    cost => if cost.category == category and (cost.billed_as else cost.category) == billed_as {
+      cost.amount.units
+    } else {
+      0
+    }
+  )
+}
+
+spec fn budgeted_cents(budgets: [Budget], year: Int, category: Text, billed_as: Text) -> Int {
+  budgets.sum(budget => if budget.year == year {
+    cost_cents(budget.costs, category, billed_as)
+  } else {
+    0
+  })
+}
+
+spec fn pooled_cents(pools: [Pool], year: Int, category: Text, billed_as: Text) -> Int {
+  pools.sum(
+    pool => if pool.year == year and pool.category == category and pool.billed_as == billed_as {
+      pool.budgeted.units
+    } else {
+      0
+    }
+  )
+}
+
+// If a year has a day inside the limit, each of its costs is pooled once, under the right names.
+pub spec fn Records.is_pooled_in(self, pools: [Pool]) -> Bool {
+  every year: Int, category: Text, billed_as: Text {
+    if @open_from(year) < @open_until(year) {
+      pooled_cents(pools, year, category, billed_as)
+        == budgeted_cents(@budgets, year, category, billed_as)
+    }
+  }
+}
+
 // Returns the costs that have days inside the look-back limit, oldest year first.
 pub fn Records.pools(self) -> List<Pool> fails Problem {
+  claim if succeeds {
+    every pool in result { @limits(pool) }
+  }
+
+  claim if succeeds { @is_pooled_in(result) }
+
   look_back = Period.look_back(@as_of, @look_back_months) else return []
 
   var pools = List<Pool>()
-  for budget in @budgets.sorted_by(budget => budget.year) {
-    year = Period.budget_year(budget.year, @year_starts_in_month)
-    period = year.overlap(look_back) else continue
-    for (category, billed_as), budgeted in budget.merged_costs() {
-      reopened = year.prorate(budgeted, period)
-      pools.push(Pool { year: budget.year, category, billed_as, budgeted, period, reopened })
+  budgets = @budgets.sorted_by(budget => budget.year)
+  for at, budget in budgets {
+    invariant every pool in pools { @limits(pool) }
+    invariant every year: Int, category: Text, billed_as: Text {
+      if @open_from(year) < @open_until(year) {
+        pooled_cents(pools, year, category, billed_as)
+          == budgeted_cents(budgets[..at], year, category, billed_as)
+      }
     }
+
+    whole_year = Period.budget_year(budget.year, @year_starts_in_month)
+    period = whole_year.overlap(look_back) else continue
+    pools.append(budget.pools(whole_year, period))
+  }
+
+  pools
+}
+
+fn Budget.pools(self, whole_year: Period, period: Period) -> List<Pool> {
+  require period.days() <= whole_year.days()
+  claim every pool in result {
+    pool.year == @year
+      and pool.period == period
+      and is_nearest_cent(
+        pool.reopened.units,
+        pool.budgeted.units,
+        period.days(),
+        whole_year.days(),
+      )
+  }
+
+  claim every year: Int, category: Text, billed_as: Text {
+    pooled_cents(result, year, category, billed_as)
+      == if year == @year { cost_cents(@costs, category, billed_as) } else { 0 }
+  }
+
+  var pools = List<Pool>()
+  for (category, billed_as), budgeted in @merged_costs() {
+    reopened = whole_year.prorate(budgeted, period)
+    pools.push(Pool { year: @year, category, billed_as, budgeted, period, reopened })
   }
 
   pools
@@ -85,6 +191,10 @@ pub fn Records.pools(self) -> List<Pool> fails Problem {
 
 // Like costs are added up before they're divided, so that a unit gets at most one odd cent of them.
 fn Budget.merged_costs(self) -> Map<(Text, Text), Amount> {
+  claim every category: Text, billed_as: Text {
+    (result.get((category, billed_as)) else 0).units == cost_cents(@costs, category, billed_as)
+  }
+
   var totals = Map<(Text, Text), Amount>()
   for cost in @costs {
     totals.get_or_insert((cost.category, cost.billed_as else cost.category), 0) += cost.amount
