@@ -1,6 +1,6 @@
 // Divides a category's cost among the units.
 import json { Json }
-import ./money { Amount, Money }
+import ./money { Amount, Money, is_in_proportion }
 import ./problem { Problem }
 
 // Only the ratios of shares matter, so they can be areas, percentages or thousandths.
@@ -26,7 +26,18 @@ pub fn Rule.check_units(self, category: Str, units: Set<Text>) fails Problem {
   }
 }
 
+// The share that a unit pays by: none if it's exempt, or else the rule's own, if it has any.
+pub spec fn Rule.share_of(self, unit: Str, general: Share) -> Int {
+  match @shares {
+    _ if @exempt.has(unit) => 0
+    some(own_shares) => (own_shares.get(unit) else 0).units
+    none => general.units
+  }
+}
+
 fn Rule.weight(self, category: Str, general: UnitShare) -> Int fails Problem {
+  claim if succeeds { result == @share_of(general.unit, general.share) }
+
   if @exempt.has(general.unit) { return 0 }
   own_shares = @shares else return general.share.units
 
@@ -52,6 +63,14 @@ pub fn Rule.divide(self, category: Str, cost: Amount, units: [UnitShare]) -> Lis
   claim if succeeds {
     every at in 0..units.size {
       if @exempt.has(units[at].unit) { result[at] == 0 }
+    }
+  }
+
+  // Each charge is less than a cent away from the unit's exact share.
+  spec whole = units.sum(one => @share_of(one.unit, one.share))
+  claim if succeeds {
+    every at, one in units {
+      is_in_proportion(result[at].units, cost.units, @share_of(one.unit, one.share), whole)
     }
   }
 
