@@ -21,12 +21,15 @@ pub spec fn total_cents(balances: Balances) -> Int {
   balances.values().sum(balance => balance.units)
 }
 
-pub fn net(assessments: [Assessment]) -> Balances {
-  // An owner's balance is the sum of their own portions, and of nobody else's.
-  claim every owner: Text {
-    balance_of(owner, result) == assessments.sum(assessment => cents_of(owner, assessment.units))
+// An owner's balance is the sum of their own portions, and of nobody else's.
+pub spec fn is_net_of(balances: Balances, assessments: [Assessment]) -> Bool {
+  every owner: Text {
+    balance_of(owner, balances) == assessments.sum(assessment => cents_of(owner, assessment.units))
   }
+}
 
+pub fn net(assessments: [Assessment]) -> Balances {
+  claim is_net_of(result, assessments)
   claim total_cents(result) == assessments.sum(assessment => net_cents(assessment.units))
 
   var balances = Balances()

@@ -1,12 +1,14 @@
 // The library's front door: from what the board supplies to corrections and a schedule.
 import json { Json }
 import time { Date }
-import ./balances { Balances, total_cents }
+import ./balances { Balances, is_net_of, total_cents }
 import ./installments { Terms }
 import ./journal { Entry }
 import ./ledger { is_paced }
 import ./problem { Problem }
-import ./reassessment { Assessment, net_cents, reassess }
+import ./reassessment {
+  Assessment, follows_owners, follows_shares, is_complete, net_cents, reassess, spares_the_exempt,
+}
 import ./records { Records }
 import ./schedule { Schedule }
 
@@ -27,7 +29,30 @@ pub fn Case.corrections(self) -> Corrections fails Problem {
     every year: Int, category: Text { category_cents(result.assessments, year, category) == 0 }
   }
 
-  // The catch-ups match the refunds.
+  claim if succeeds {
+    every one in result.assessments { spares_the_exempt(@records, one) }
+  }
+
+  // Every cost is assessed for its days inside the look-back limit, and for no others.
+  claim if succeeds {
+    @records.is_pooled_in(result.assessments.map(one => one.pool))
+  }
+
+  claim if succeeds {
+    every one in result.assessments { @records.limits(one.pool) }
+  }
+
+  // All of it is divided by the units' shares, and each difference by the unit's deeds.
+  claim if succeeds {
+    every one in result.assessments {
+      is_complete(@records, one.pool, one.units)
+        and follows_shares(@records, one.pool, one.units)
+        and follows_owners(@records, one.pool, one.units)
+    }
+  }
+
+  // The balances are those of the assessments, so the catch-ups match the refunds.
+  claim if succeeds { is_net_of(result.balances, result.assessments) }
   claim if succeeds { total_cents(result.balances) == 0 }
 
   assessments = reassess(@records)

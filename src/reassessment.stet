@@ -31,7 +31,7 @@ spec fn is_exempt(records: Records, category: Str, unit: Str) -> Bool {
 }
 
 // An exempt unit is left with no cost: its owners get back all that it was billed, and pay nothing.
-spec fn spares_the_exempt(records: Records, assessment: Assessment) -> Bool {
+pub spec fn spares_the_exempt(records: Records, assessment: Assessment) -> Bool {
   every unit in assessment.units {
     if is_exempt(records, assessment.pool.category, unit.unit) {
       unit.corrected == 0
@@ -43,7 +43,7 @@ spec fn spares_the_exempt(records: Records, assessment: Assessment) -> Bool {
 
 // Every unit is assessed, the corrected charges cover the cost, and owners get the whole
 // difference.
-spec fn is_complete(records: Records, pool: Pool, units: [UnitCorrection]) -> Bool {
+pub spec fn is_complete(records: Records, pool: Pool, units: [UnitCorrection]) -> Bool {
   units.size == records.units.size
     and units.sum(unit => unit.corrected.units) == pool.reopened.units
     and every unit in units {
@@ -114,6 +114,14 @@ pub fn reassess(records: Records) -> List<Assessment> fails Problem {
   }
 
   claim if succeeds { result.map(assessment => assessment.pool) == records.pools() }
+  claim if succeeds {
+    records.is_pooled_in(result.map(assessment => assessment.pool))
+  }
+
+  claim if succeeds {
+    every assessment in result { records.limits(assessment.pool) }
+  }
+
   claim if succeeds {
     every assessment in result { is_complete(records, assessment.pool, assessment.units) }
   }
