@@ -26,6 +26,7 @@ pub fn Debt.pay(edit self, amount: Amount) -> Bool {
   claim result == (old @paid.units + amount.units <= @owed.units)
   claim @owed == old @owed
   claim if result { @paid.units == old @paid.units + amount.units } else { self == old self }
+  claim @written_off.units == min(old @written_off.units, @owed.units - @paid.units)
 
   if amount > @owed - @paid { return false }
   @paid += amount

@@ -32,3 +32,28 @@ pub spec fn cents_in_by(day: Int, entry: Entry) -> Int {
     :write_off(_) | :refund_run(_) => 0
   }
 }
+
+pub spec fn paid_by(owner: Text, journal: [Entry]) -> Int {
+  journal.sum(entry => if entry is :payment(payment) and payment.owner == owner {
+    payment.amount.units
+  } else {
+    0
+  })
+}
+
+// What the board has written off for an owner, including any of it that they've since paid.
+pub spec fn written_off_for(owner: Text, journal: [Entry]) -> Int {
+  journal.sum(entry => if entry is :write_off(write_off) and write_off.owner == owner {
+    write_off.amount.units
+  } else {
+    0
+  })
+}
+
+pub spec fn collected_cents(journal: [Entry]) -> Int {
+  journal.sum(entry => if entry is :payment(payment) { payment.amount.units } else { 0 })
+}
+
+pub spec fn released_cents(journal: [Entry]) -> Int {
+  journal.sum(entry => if entry is :release(release) { release.amount.units } else { 0 })
+}

@@ -4,7 +4,7 @@ import time { Date }
 import ./balances { Balances, balance_of, total_cents }
 import ./credits { Credits, Refund, refunded_cents, refunded_to }
 import ./debt { Debt }
-import ./journal { Entry, cents_in_by }
+import ./journal { Entry, cents_in_by, collected_cents, paid_by, released_cents, written_off_for }
 import ./money { Money }
 import ./problem { Problem }
 
@@ -29,6 +29,33 @@ pub spec fn refunded_in_all(owner: Text, runs: [RefundRun]) -> Int {
   runs.sum(run => refunded_to(owner, run.refunds))
 }
 
+pub spec fn total_refunded(runs: [RefundRun]) -> Int {
+  runs.sum(run => refunded_cents(run.refunds))
+}
+
+spec fn last_day_of(journal: [Entry]) -> Int {
+  entry = journal.last() else return Int.min_value()
+  max(last_day_of(journal[..journal.size - 1]), entry.date().day_number())
+}
+
+// Whether an entry may be added to a journal.
+spec fn is_acceptable(entry: Entry, journal: [Entry], balances: Balances) -> Bool {
+  room = Int.max_value() - collected_cents(journal) - released_cents(journal)
+  match entry {
+    :payment(payment) => {
+      balance = balance_of(payment.owner, balances)
+      balance > 0 and payment.amount.units <= min(balance - paid_by(payment.owner, journal), room)
+    }
+    :write_off(write_off) => {
+      balance = balance_of(write_off.owner, balances)
+      left = balance - paid_by(write_off.owner, journal) - written_off_for(write_off.owner, journal)
+      balance > 0 and write_off.amount.units <= max(left, 0)
+    }
+    :release(release) => release.amount.units <= room
+    :refund_run(run) => run.date.day_number() >= last_day_of(journal)
+  }
+}
+
 pub type Ledger {
   pub readonly balances: Balances,
   pub readonly journal: List<Entry> = [],
@@ -46,14 +73,29 @@ pub type Ledger {
     (@debts.get(owner)?.owed else 0).units == max(balance_of(owner, @balances), 0)
   }
 
+  claim every owner: Text { @debts.has(owner) == (balance_of(owner, @balances) > 0) }
+
+  // Each payment and write-off has reached its own owner's debt, and no other.
+  claim every owner: Text {
+    (@debts.get(owner)?.paid else 0).units == paid_by(owner, @journal)
+  }
+  claim every owner, debt in @debts {
+    debt.written_off.units
+      == min(written_off_for(owner, @journal), debt.owed.units - debt.paid.units)
+  }
+  claim @debts.values().sum(debt => debt.paid.units) == collected_cents(@journal)
+
   // What an owner has been refunded and what they're waiting for add up to their credit.
   claim every owner: Text {
     refunded_in_all(owner, @runs) + balance_of(owner, @credits.waiting)
       == max(-balance_of(owner, @balances), 0)
   }
 
-  // From the latest entry on, the totals are the journal's and the runs'.
+  // The totals are the journal's and the runs', and they're complete by the latest entry's day.
+  claim @received.units == collected_cents(@journal) + released_cents(@journal)
+  claim @refunded.units == total_refunded(@runs)
   claim 0 <= @refunded <= @received
+  claim @latest_day == last_day_of(@journal)
   claim every day: Int {
     if day >= @latest_day {
       received_by(day, @journal) == @received.units and refunded_by(day, @runs) == @refunded.units
@@ -75,6 +117,7 @@ pub fn Ledger.cash(self) -> Money { @received - @refunded }
 
 // Adds an entry to the journal, or refuses it and changes nothing.
 pub fn Ledger.record(edit self, entry: Entry) fails Problem {
+  claim succeeds == is_acceptable(entry, old @journal, @balances)
   claim if succeeds { @journal == old @journal + [entry] } else { identical(self, old self) }
   claim identical(@balances, old @balances)
 
