@@ -10,7 +10,7 @@ import ./reassessment {
   Assessment, follows_owners, follows_shares, is_complete, net_cents, reassess, spares_the_exempt,
 }
 import ./records { Records }
-import ./schedule { Schedule }
+import ./schedule { Schedule, are_catch_ups }
 
 pub data Case { records: Records, installments: Terms, journal: List<Entry> = [] }
 
@@ -68,7 +68,11 @@ spec fn category_cents(assessments: [Assessment], year: Int, category: Text) -> 
 }
 
 pub fn Case.schedule(self, on: Date) -> Schedule fails Problem {
+  spec owed = @corrections().balances
   claim if succeeds { is_paced(result.paid_runs, @journal) }
+  claim if succeeds {
+    result.on == on and are_catch_ups(result.catch_ups, owed, @installments, @journal, on)
+  }
 
   Schedule.new(@corrections().balances, @installments, @journal, on)
 }

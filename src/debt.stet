@@ -52,6 +52,12 @@ pub fn Debt.bills(self, installments: [Installment]) -> List<Bill> {
   claim result.sum(bill => bill.amount.units) == @owed.units
   claim result.sum(bill => bill.outstanding.units) == @owed.units - @paid.units - @written_off.units
 
+  claim result.size == installments.size and every at, bill in result {
+    bill.due == installments[at].due
+      and bill.amount == installments[at].amount
+      and 0 <= bill.outstanding <= bill.amount
+  }
+
   collectible = @owed - @written_off
   var bills = List<Bill>(), start: Money = 0
   for installment in installments {

@@ -13,6 +13,14 @@ pub Terms is Json
 
 pub data Installment { due: Date, amount: Money }
 
+// Whether this may be installment `at` of `size`. They're due month by month, and only a lone one
+// is below the minimum.
+pub spec fn Terms.allows(self, at: Int, size: Int, due: Date, amount: Money) -> Bool {
+  0 <= at < size <= @count
+    and @first_due.plus_months(at) == due
+    and (size == 1 or amount >= @minimum)
+}
+
 // The installments are equal, except that the earliest ones carry the odd cents.
 pub fn Terms.installments(self, owed: Amount) -> List<Installment> fails Problem {
   require owed > 0
@@ -22,6 +30,12 @@ pub fn Terms.installments(self, owed: Amount) -> List<Installment> fails Problem
 
   claim if succeeds {
     result.size <= @count and every installment in result { installment.amount > 0 }
+  }
+
+  claim if succeeds {
+    every at, installment in result {
+      @allows(at, result.size, installment.due, installment.amount)
+    }
   }
 
   count = (owed.units / max(@minimum.units, 1)).clamp(1, @count)

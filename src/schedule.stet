@@ -4,7 +4,7 @@ import time { Date }
 import ./balances { Balances, balance_of }
 import ./debt { Bill }
 import ./installments { Terms }
-import ./journal { Entry, Posting, Run }
+import ./journal { Entry, Posting, Run, paid_by, written_off_for }
 import ./ledger { Ledger, RefundRun, is_paced, refunded_in_all }
 import ./money { Money }
 import ./problem { Problem }
@@ -46,7 +46,7 @@ pub fn Schedule.new(balances: Balances, terms: Terms, journal: [Entry], on: Date
   }
 
   claim if succeeds {
-    every catch_up in result.catch_ups { bills_the_balance(catch_up, balances) }
+    result.on == on and are_catch_ups(result.catch_ups, balances, terms, journal, on)
   }
 
   var ledger = Ledger.new(balances)
@@ -71,23 +71,64 @@ pub fn Schedule.new(balances: Balances, terms: Terms, journal: [Entry], on: Date
   }
 }
 
+// Each owner with a positive balance has one catch-up, and nobody else has any.
+pub spec fn are_catch_ups(
+  catch_ups: [CatchUp],
+  balances: Balances,
+  terms: Terms,
+  journal: [Entry],
+  on: Date,
+) -> Bool {
+  (every owner: Text {
+    catch_ups.count(catch_up => catch_up.owner == owner)
+      == if balance_of(owner, balances) > 0 { 1 } else { 0 }
+  })
+    and every catch_up in catch_ups {
+      bills_the_balance(catch_up, balances)
+        and follows_journal(catch_up, journal)
+        and follows_terms(catch_up, terms, on)
+    }
+}
+
 // The installments add up to the owner's balance, and ask for nothing that's paid or written off.
 spec fn bills_the_balance(catch_up: CatchUp, balances: Balances) -> Bool {
   balance = balance_of(catch_up.owner, balances)
-  catch_up.installments.sum(bill => bill.amount.units) == balance
+  catch_up.owed.units == balance
+    and catch_up.installments.sum(bill => bill.amount.units) == balance
     and catch_up.installments.sum(bill => bill.outstanding.units)
       == balance - catch_up.paid.units - catch_up.written_off.units
 }
 
+// What was written off and then paid after all counts as paid.
+spec fn follows_journal(catch_up: CatchUp, journal: [Entry]) -> Bool {
+  paid = paid_by(catch_up.owner, journal)
+  catch_up.paid.units == paid
+    and paid <= catch_up.owed.units
+    and catch_up.written_off.units
+      == min(written_off_for(catch_up.owner, journal), catch_up.owed.units - paid)
+}
+
+spec fn overdue_cents(bills: [Bill], on: Date) -> Int {
+  bills.sum(bill => if bill.due < on { bill.outstanding.units } else { 0 })
+}
+
+spec fn follows_terms(catch_up: CatchUp, terms: Terms, on: Date) -> Bool {
+  bills = catch_up.installments
+  catch_up.overdue.units == overdue_cents(bills, on) and every at, bill in bills {
+    terms.allows(at, bills.size, bill.due, bill.amount) and 0 <= bill.outstanding <= bill.amount
+  }
+}
+
 fn list_catch_ups(ledger: Ledger, terms: Terms, on: Date) -> List<CatchUp> fails Problem {
   claim if succeeds {
-    every catch_up in result { bills_the_balance(catch_up, ledger.balances) }
+    are_catch_ups(result, ledger.balances, terms, ledger.journal, on)
   }
 
   var catch_ups = List<CatchUp>()
   for owner, debt in ledger.debts {
     installments = debt.bills(terms.installments(debt.owed))
     overdue = installments.filter(bill => bill.due < on).sum(bill => bill.outstanding)
+    prove overdue.units == overdue_cents(installments, on)
     catch_ups.push(CatchUp {
       owner,
       owed: debt.owed,
