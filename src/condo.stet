@@ -74,5 +74,9 @@ pub fn Case.schedule(self, on: Date) -> Schedule fails Problem {
     result.on == on and are_catch_ups(result.catch_ups, owed, @installments, @journal, on)
   }
 
+  claim if succeeds {
+    result.accounts_for_credits(owed) and result.accounts_for_cash(@journal)
+  }
+
   Schedule.new(@corrections().balances, @installments, @journal, on)
 }

@@ -22,6 +22,10 @@ pub fn Credits.new(balances: Balances) -> Credits {
     balance_of(owner, result.waiting) == max(-balance_of(owner, balances), 0)
   }
 
+  claim every owner: Text {
+    result.waiting.has(owner) == (balance_of(owner, balances) < 0)
+  }
+
   var waiting = Map<Text, Money>()
   for owner, balance in balances {
     if balance < 0 { waiting[owner] = -balance }
@@ -44,6 +48,7 @@ pub fn Credits.refund(edit self, cash: Money) -> List<Refund> {
   }
 
   claim every refund in result { refund.amount > 0 }
+  claim every owner: Text { @waiting.has(owner) == (old @waiting).has(owner) }
 
   payable = min(cash, @total())
   if payable == 0 { return [] }
@@ -68,6 +73,7 @@ pub fn Credits.refund(edit self, cash: Money) -> List<Refund> {
     }
 
     invariant every refund in refunds { refund.amount > 0 }
+    invariant every owner: Text { @waiting.has(owner) == (old @waiting).has(owner) }
 
     if amounts[at] == 0 { continue }
     @waiting[credit.key] -= amounts[at]

@@ -33,6 +33,13 @@ pub spec fn total_refunded(runs: [RefundRun]) -> Int {
   runs.sum(run => refunded_cents(run.refunds))
 }
 
+// A negative refund could otherwise hide one that's too large in a total.
+pub spec fn takes_nothing_back(runs: [RefundRun]) -> Bool {
+  every run in runs {
+    every refund in run.refunds { refund.amount > 0 }
+  }
+}
+
 spec fn last_day_of(journal: [Entry]) -> Int {
   entry = journal.last() else return Int.min_value()
   max(last_day_of(journal[..journal.size - 1]), entry.date().day_number())
@@ -90,6 +97,11 @@ pub type Ledger {
     refunded_in_all(owner, @runs) + balance_of(owner, @credits.waiting)
       == max(-balance_of(owner, @balances), 0)
   }
+
+  claim every owner: Text {
+    @credits.waiting.has(owner) == (balance_of(owner, @balances) < 0)
+  }
+  claim takes_nothing_back(@runs)
 
   // The totals are the journal's and the runs', and they're complete by the latest entry's day.
   claim @received.units == collected_cents(@journal) + released_cents(@journal)

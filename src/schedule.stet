@@ -4,8 +4,8 @@ import time { Date }
 import ./balances { Balances, balance_of }
 import ./debt { Bill }
 import ./installments { Terms }
-import ./journal { Entry, Posting, Run, paid_by, written_off_for }
-import ./ledger { Ledger, RefundRun, is_paced, refunded_in_all }
+import ./journal { Entry, Posting, Run, collected_cents, paid_by, released_cents, written_off_for }
+import ./ledger { Ledger, RefundRun, is_paced, refunded_in_all, takes_nothing_back, total_refunded }
 import ./money { Money }
 import ./problem { Problem }
 
@@ -48,6 +48,9 @@ pub fn Schedule.new(balances: Balances, terms: Terms, journal: [Entry], on: Date
   claim if succeeds {
     result.on == on and are_catch_ups(result.catch_ups, balances, terms, journal, on)
   }
+
+  claim if succeeds { result.accounts_for_credits(balances) }
+  claim if succeeds { result.accounts_for_cash(journal) }
 
   var ledger = Ledger.new(balances)
   for at, entry in journal {
@@ -119,7 +122,46 @@ spec fn follows_terms(catch_up: CatchUp, terms: Terms, on: Date) -> Bool {
   }
 }
 
+// Each owner with a negative balance has one credit, and nobody else has any. Its figures are those
+// of the refund runs.
+pub spec fn Schedule.accounts_for_credits(self, balances: Balances) -> Bool {
+  takes_nothing_back(@paid_runs)
+    and takes_nothing_back(@forecast_runs)
+    and are_credits(@credits, balances, @paid_runs, @forecast_runs)
+}
+
+spec fn are_credits(
+  credits: [Credit],
+  balances: Balances,
+  paid: [RefundRun],
+  forecast: [RefundRun],
+) -> Bool {
+  (every owner: Text {
+    credits.count(credit => credit.owner == owner)
+      == if balance_of(owner, balances) < 0 { 1 } else { 0 }
+  })
+    and every credit in credits {
+      credit.owed.units == -balance_of(credit.owner, balances)
+        and credit.refunded.units == refunded_in_all(credit.owner, paid)
+        and credit.forecast.units == refunded_in_all(credit.owner, forecast)
+        and credit.unfunded.units
+          == credit.owed.units - credit.refunded.units - credit.forecast.units
+        and credit.unfunded >= 0
+    }
+}
+
+pub spec fn Schedule.accounts_for_cash(self, journal: [Entry]) -> Bool {
+  @released.units == released_cents(journal)
+    and @cash.units
+      == collected_cents(journal) + released_cents(journal) - total_refunded(@paid_runs)
+    and @cash >= 0
+}
+
 fn list_catch_ups(ledger: Ledger, terms: Terms, on: Date) -> List<CatchUp> fails Problem {
+  claim if succeeds {
+    result.sum(catch_up => catch_up.paid.units) == collected_cents(ledger.journal)
+  }
+
   claim if succeeds {
     are_catch_ups(result, ledger.balances, terms, ledger.journal, on)
   }
@@ -176,6 +218,10 @@ fn forecast(ledger: Ledger, expected: [Entry]) -> Ledger fails Problem {
 }
 
 fn list_credits(ledger: Ledger, future: Ledger) -> List<Credit> {
+  proved require identical(future.balances, ledger.balances)
+  proved require ledger.runs.is_prefix_of(future.runs)
+  claim are_credits(result, ledger.balances, ledger.runs, future.runs[ledger.runs.size..])
+
   ledger.credits.waiting.map((owner, waiting) => {
     owed = -ledger.balances[owner]
     unfunded = future.credits.waiting[owner]
