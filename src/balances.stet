@@ -21,6 +21,11 @@ pub spec fn total_cents(balances: Balances) -> Int {
   balances.values().sum(balance => balance.units)
 }
 
+// What the association owes, over all of the owners who are to be refunded.
+pub spec fn total_credit(balances: Balances) -> Int {
+  balances.values().sum(balance => max(-balance.units, 0))
+}
+
 // An owner's balance is the sum of their own portions, and of nobody else's.
 pub spec fn is_net_of(balances: Balances, assessments: [Assessment]) -> Bool {
   every owner: Text {

@@ -4,7 +4,7 @@ import time { Date }
 import ./balances { Balances, is_net_of, total_cents }
 import ./installments { Terms }
 import ./journal { Entry }
-import ./ledger { is_paced }
+import ./ledger { follows_runs, is_paced }
 import ./problem { Problem }
 import ./reassessment {
   Assessment, follows_owners, follows_shares, is_complete, net_cents, reassess, spares_the_exempt,
@@ -70,6 +70,7 @@ spec fn category_cents(assessments: [Assessment], year: Int, category: Text) -> 
 pub fn Case.schedule(self, on: Date) -> Schedule fails Problem {
   spec owed = @corrections().balances
   claim if succeeds { is_paced(result.paid_runs, @journal) }
+  claim if succeeds { follows_runs(result.paid_runs, @journal, owed) }
   claim if succeeds {
     result.on == on and are_catch_ups(result.catch_ups, owed, @installments, @journal, on)
   }

@@ -1,7 +1,7 @@
 // Shares out the cash in hand among the owners who are waiting for a refund.
 import json { Json }
-import ./balances { Balances, balance_of, total_cents }
-import ./money { Money }
+import ./balances { Balances, balance_of, total_cents, total_credit }
+import ./money { Money, is_in_proportion }
 
 pub data Refund { owner: Text, amount: Money }
 
@@ -25,6 +25,8 @@ pub fn Credits.new(balances: Balances) -> Credits {
   claim every owner: Text {
     result.waiting.has(owner) == (balance_of(owner, balances) < 0)
   }
+
+  claim total_cents(result.waiting) == total_credit(balances)
 
   var waiting = Map<Text, Money>()
   for owner, balance in balances {
@@ -50,6 +52,18 @@ pub fn Credits.refund(edit self, cash: Money) -> List<Refund> {
   claim every refund in result { refund.amount > 0 }
   claim every owner: Text { @waiting.has(owner) == (old @waiting).has(owner) }
 
+  // Nobody is refunded ahead of a neighbor, by as much as a cent.
+  claim if total_cents(old @waiting) > 0 {
+    every owner: Text {
+      is_in_proportion(
+        refunded_to(owner, result),
+        refunded_cents(result),
+        balance_of(owner, old @waiting),
+        total_cents(old @waiting),
+      )
+    }
+  }
+
   payable = min(cash, @total())
   if payable == 0 { return [] }
 
@@ -59,8 +73,17 @@ pub fn Credits.refund(edit self, cash: Money) -> List<Refund> {
 
   prove every at in 0..credits.size { 0 <= amounts[at] <= credits[at].value }
 
+  spec whole = total_cents(@waiting)
+  prove every at, credit in credits {
+    is_in_proportion(amounts[at].units, payable.units, credit.value.units, whole)
+  }
+
   var refunds = List<Refund>()
   for at, credit in credits {
+    invariant every done in 0..at {
+      refunded_to(credits[done].key, refunds) == amounts[done].units
+    }
+
     invariant every later in at..credits.size {
       @waiting.get(credits[later].key) == credits[later].value
     }
@@ -78,6 +101,22 @@ pub fn Credits.refund(edit self, cash: Money) -> List<Refund> {
     if amounts[at] == 0 { continue }
     @waiting[credit.key] -= amounts[at]
     refunds.push(Refund { owner: credit.key, amount: amounts[at] })
+  }
+
+  prove refunded_cents(refunds) == payable.units
+  prove every credit in credits {
+    is_in_proportion(refunded_to(credit.key, refunds), payable.units, credit.value.units, whole)
+  }
+
+  prove every owner: Text {
+    is_in_proportion(
+      refunded_to(owner, refunds),
+      payable.units,
+      balance_of(owner, old @waiting),
+      whole,
+    )
+  } by {
+    cases (old @waiting).has(owner)
   }
 
   refunds

@@ -1,11 +1,11 @@
 // Follows the journal, and pays refunds only out of the money that it shows has come in.
 import json { Json }
 import time { Date }
-import ./balances { Balances, balance_of, total_cents }
+import ./balances { Balances, balance_of, total_cents, total_credit }
 import ./credits { Credits, Refund, refunded_cents, refunded_to }
 import ./debt { Debt }
 import ./journal { Entry, cents_in_by, collected_cents, paid_by, released_cents, written_off_for }
-import ./money { Money }
+import ./money { Money, is_in_proportion }
 import ./problem { Problem }
 
 pub data RefundRun { date: Date, refunds: List<Refund> }
@@ -38,6 +38,18 @@ pub spec fn takes_nothing_back(runs: [RefundRun]) -> Bool {
   every run in runs {
     every refund in run.refunds { refund.amount > 0 }
   }
+}
+
+// Refunds are paid only on the days of the journal's runs. If it ends with one, they've used all of
+// the money that has come in, or else all that's owed has been refunded.
+pub spec fn follows_runs(runs: [RefundRun], journal: [Entry], balances: Balances) -> Bool {
+  (every run in runs {
+    any entry in journal { entry is :refund_run(ordered) and ordered.date == run.date }
+  })
+    and if journal.last() is some(:refund_run(_)) {
+      total_refunded(runs)
+        == min(collected_cents(journal) + released_cents(journal), total_credit(balances))
+    }
 }
 
 spec fn last_day_of(journal: [Entry]) -> Int {
@@ -101,7 +113,9 @@ pub type Ledger {
   claim every owner: Text {
     @credits.waiting.has(owner) == (balance_of(owner, @balances) < 0)
   }
+  claim @refunded.units + total_cents(@credits.waiting) == total_credit(@balances)
   claim takes_nothing_back(@runs)
+  claim follows_runs(@runs, @journal, @balances)
 
   // The totals are the journal's and the runs', and they're complete by the latest entry's day.
   claim @received.units == collected_cents(@journal) + released_cents(@journal)
@@ -139,6 +153,18 @@ pub fn Ledger.record(edit self, entry: Entry) fails Problem {
   // After a run, either the cash is gone or everyone has been refunded in full.
   claim if succeeds and entry is :refund_run(_) {
     @refunded == @received or total_cents(@credits.waiting) == 0
+  }
+
+  // A run is shared out in proportion to what each owner was still owed.
+  claim if total_cents(old @credits.waiting) > 0 {
+    every owner: Text {
+      is_in_proportion(
+        refunded_in_all(owner, @runs) - refunded_in_all(owner, old @runs),
+        @refunded.units - old @refunded.units,
+        balance_of(owner, old @credits.waiting),
+        total_cents(old @credits.waiting),
+      )
+    }
   }
 
   match entry {

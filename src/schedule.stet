@@ -5,7 +5,9 @@ import ./balances { Balances, balance_of }
 import ./debt { Bill }
 import ./installments { Terms }
 import ./journal { Entry, Posting, Run, collected_cents, paid_by, released_cents, written_off_for }
-import ./ledger { Ledger, RefundRun, is_paced, refunded_in_all, takes_nothing_back, total_refunded }
+import ./ledger {
+  Ledger, RefundRun, follows_runs, is_paced, refunded_in_all, takes_nothing_back, total_refunded,
+}
 import ./money { Money }
 import ./problem { Problem }
 
@@ -38,6 +40,7 @@ pub Schedule is Json
 pub fn Schedule.new(balances: Balances, terms: Terms, journal: [Entry], on: Date) -> Schedule
     fails Problem {
   claim if succeeds { is_paced(result.paid_runs, journal) }
+  claim if succeeds { follows_runs(result.paid_runs, journal, balances) }
   claim if succeeds {
     every owner: Text {
       refunded_in_all(owner, result.paid_runs + result.forecast_runs)
