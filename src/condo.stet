@@ -79,5 +79,7 @@ pub fn Case.schedule(self, on: Date) -> Schedule fails Problem {
     result.accounts_for_credits(owed) and result.accounts_for_cash(@journal)
   }
 
+  claim if succeeds { result.matches_installments(owed) }
+
   Schedule.new(@corrections().balances, @installments, @journal, on)
 }

@@ -12,7 +12,7 @@ pub data RefundRun { date: Date, refunds: List<Refund> }
 
 pub RefundRun is Json
 
-spec fn refunded_by(day: Int, runs: [RefundRun]) -> Int {
+pub spec fn refunded_by(day: Int, runs: [RefundRun]) -> Int {
   runs.sum(run => if run.date.day_number() <= day { refunded_cents(run.refunds) } else { 0 })
 }
 
@@ -149,6 +149,13 @@ pub fn Ledger.record(edit self, entry: Entry) fails Problem {
 
   // Refunds that have been paid stay as they were.
   claim @runs.size >= old @runs.size and @runs[..old @runs.size] == old @runs
+
+  // Only a run pays new ones, and it pays them on its own day.
+  claim if entry is not :refund_run(_) { @runs == old @runs }
+  claim every day: Int {
+    refunded_by(day, @runs) - refunded_by(day, old @runs)
+      == if entry.date().day_number() <= day { @refunded.units - old @refunded.units } else { 0 }
+  }
 
   // After a run, either the cash is gone or everyone has been refunded in full.
   claim if succeeds and entry is :refund_run(_) {

@@ -1,12 +1,14 @@
 // The catch-up installments and the matching refunds, as they stand on a given day.
 import json { Json }
 import time { Date }
-import ./balances { Balances, balance_of }
+import ./balances { Balances, balance_of, total_credit }
 import ./debt { Bill }
+import ./forecast { due_by, forecast }
 import ./installments { Terms }
-import ./journal { Entry, Posting, Run, collected_cents, paid_by, released_cents, written_off_for }
+import ./journal { Entry, collected_cents, paid_by, released_cents, written_off_for }
 import ./ledger {
-  Ledger, RefundRun, follows_runs, is_paced, refunded_in_all, takes_nothing_back, total_refunded,
+  Ledger, RefundRun, follows_runs, is_paced, refunded_by, refunded_in_all, takes_nothing_back,
+  total_refunded,
 }
 import ./money { Money }
 import ./problem { Problem }
@@ -54,6 +56,7 @@ pub fn Schedule.new(balances: Balances, terms: Terms, journal: [Entry], on: Date
 
   claim if succeeds { result.accounts_for_credits(balances) }
   claim if succeeds { result.accounts_for_cash(journal) }
+  claim if succeeds { result.matches_installments(balances) }
 
   var ledger = Ledger.new(balances)
   for at, entry in journal {
@@ -64,7 +67,7 @@ pub fn Schedule.new(balances: Balances, terms: Terms, journal: [Entry], on: Date
   }
 
   catch_ups = list_catch_ups(ledger, terms, on)
-  future = forecast(ledger, expected_entries(catch_ups, on))
+  future = forecast(ledger, catch_ups, on)
   Schedule {
     on,
     catch_ups,
@@ -137,7 +140,7 @@ spec fn are_credits(
   credits: [Credit],
   balances: Balances,
   paid: [RefundRun],
-  forecast: [RefundRun],
+  to_come: [RefundRun],
 ) -> Bool {
   (every owner: Text {
     credits.count(credit => credit.owner == owner)
@@ -146,7 +149,7 @@ spec fn are_credits(
     and every credit in credits {
       credit.owed.units == -balance_of(credit.owner, balances)
         and credit.refunded.units == refunded_in_all(credit.owner, paid)
-        and credit.forecast.units == refunded_in_all(credit.owner, forecast)
+        and credit.forecast.units == refunded_in_all(credit.owner, to_come)
         and credit.unfunded.units
           == credit.owed.units - credit.refunded.units - credit.forecast.units
         and credit.unfunded >= 0
@@ -158,6 +161,22 @@ pub spec fn Schedule.accounts_for_cash(self, journal: [Entry]) -> Bool {
     and @cash.units
       == collected_cents(journal) + released_cents(journal) - total_refunded(@paid_runs)
     and @cash >= 0
+}
+
+// By each day to come, the forecast has refunded just the cash in hand and the installments that
+// have come due, until nobody is owed any more. What's left of that money is the surplus.
+pub spec fn Schedule.matches_installments(self, balances: Balances) -> Bool {
+  waiting = total_credit(balances) - total_refunded(@paid_runs)
+  @surplus.units
+      == @cash.units + due_by(Int.max_value(), @catch_ups, @on) - total_refunded(@forecast_runs)
+    and every day: Int {
+      refunded_by(day, @forecast_runs)
+        == if day < @on.day_number() {
+          0
+        } else {
+          min(@cash.units + due_by(day, @catch_ups, @on), waiting)
+        }
+    }
 }
 
 fn list_catch_ups(ledger: Ledger, terms: Terms, on: Date) -> List<CatchUp> fails Problem {
@@ -185,39 +204,6 @@ fn list_catch_ups(ledger: Ledger, terms: Terms, on: Date) -> List<CatchUp> fails
   }
 
   catch_ups
-}
-
-// The journal to come: each installment is paid on its due date, and a refund run follows. Overdue
-// money isn't counted on, and the first run pays out the cash that's already in hand.
-fn expected_entries(catch_ups: [CatchUp], on: Date) -> List<Entry> {
-  var payments = Map<Date, List<Entry>>.of_pairs([(on, [])])
-  for catch_up in catch_ups {
-    for bill in catch_up.installments {
-      if bill.due < on or bill.outstanding == 0 { continue }
-      payment = Posting { date: bill.due, owner: catch_up.owner, amount: bill.outstanding }
-      payments.get_or_insert(bill.due, []).push(:payment(payment))
-    }
-  }
-
-  var entries = List<Entry>()
-  for date in payments.keys().sorted() {
-    entries.extend(payments[date])
-    entries.push(:refund_run(Run { date }))
-  }
-
-  entries
-}
-
-// The forecast runs on a copy of the ledger, so it's held to the same rules as real refunds.
-fn forecast(ledger: Ledger, expected: [Entry]) -> Ledger fails Problem {
-  claim if succeeds { identical(result.balances, ledger.balances) }
-  claim if succeeds {
-    result.runs.size >= ledger.runs.size and result.runs[..ledger.runs.size] == ledger.runs
-  }
-
-  var future = ledger
-  for entry in expected { future.record(entry) }
-  future
 }
 
 fn list_credits(ledger: Ledger, future: Ledger) -> List<Credit> {
