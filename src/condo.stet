@@ -4,7 +4,7 @@ import time { Date }
 import ./balances { Balances, is_net_of, total_cents }
 import ./installments { Terms }
 import ./journal { Entry }
-import ./ledger { follows_runs, is_paced }
+import ./ledger { follows_runs, is_paced, ledger_after, runs_only_grow }
 import ./problem { Problem }
 import ./reassessment {
   Assessment, follows_owners, follows_shares, is_complete, net_cents, reassess, spares_the_exempt,
@@ -70,6 +70,10 @@ spec fn category_cents(assessments: [Assessment], year: Int, category: Text) -> 
 pub fn Case.schedule(self, on: Date) -> Schedule fails Problem {
   spec owed = @corrections().balances
   claim if succeeds { is_paced(result.paid_runs, @journal) }
+  claim if succeeds {
+    ledger_after(owed, @journal) is some(after) and result.paid_runs == after.runs
+  }
+
   claim if succeeds { follows_runs(result.paid_runs, @journal, owed) }
   claim if succeeds {
     result.on == on and are_catch_ups(result.catch_ups, owed, @installments, @journal, on)
@@ -82,4 +86,17 @@ pub fn Case.schedule(self, on: Date) -> Schedule fails Problem {
   claim if succeeds { result.matches_installments(owed) }
 
   Schedule.new(@corrections().balances, @installments, @journal, on)
+}
+
+// A refund that has been paid stays as it was when more is added to the journal, whatever the day
+// of the schedule, and even if the installment terms have changed.
+pub proof fn paid_refunds_stand(case: Case, on: Date, later: Case, later_on: Date) {
+  require identical(case.records, later.records), case.journal.is_prefix_of(later.journal)
+  claim if case.schedule(on) returns first and later.schedule(later_on) returns second {
+    first.paid_runs.is_prefix_of(second.paid_runs)
+  }
+
+  if case.corrections() returns corrections {
+    runs_only_grow(corrections.balances, case.journal, later.journal)
+  }
 }

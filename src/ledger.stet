@@ -200,3 +200,28 @@ pub fn Ledger.record(edit self, entry: Entry) fails Problem {
   @latest_day = max(@latest_day, entry.date().day_number())
   @journal.push(entry)
 }
+
+// The ledger that a journal leads to, or none if an entry is refused.
+pub spec fn ledger_after(balances: Balances, journal: [Entry]) -> Ledger? {
+  entry = journal.last() else return opened(balances)
+  recorded(try ledger_after(balances, journal[..journal.size - 1]), entry)
+}
+
+// These two give `new` and `record` a form that a spec function can call.
+fn opened(balances: Balances) -> Ledger? { Ledger.new(balances) }
+
+fn recorded(ledger: Ledger, entry: Entry) -> Ledger? {
+  var next = copy ledger
+  next.record(entry) catch _ { return none }
+  next
+}
+
+// However many entries are added, the earlier runs stay as they were.
+pub proof fn runs_only_grow(balances: Balances, journal: [Entry], longer: [Entry]) {
+  require journal.is_prefix_of(longer)
+  claim if ledger_after(balances, longer) returns some(later) {
+    ledger_after(balances, journal) is some(earlier) and earlier.runs.is_prefix_of(later.runs)
+  }
+
+  if journal.size < longer.size { runs_only_grow(balances, journal, longer[..longer.size - 1]) }
+}

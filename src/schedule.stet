@@ -7,8 +7,8 @@ import ./forecast { due_by, forecast }
 import ./installments { Terms }
 import ./journal { Entry, collected_cents, paid_by, released_cents, written_off_for }
 import ./ledger {
-  Ledger, RefundRun, follows_runs, is_paced, refunded_by, refunded_in_all, takes_nothing_back,
-  total_refunded,
+  Ledger, RefundRun, follows_runs, is_paced, ledger_after, refunded_by, refunded_in_all,
+  takes_nothing_back, total_refunded,
 }
 import ./money { Money }
 import ./problem { Problem }
@@ -54,6 +54,10 @@ pub fn Schedule.new(balances: Balances, terms: Terms, journal: [Entry], on: Date
     result.on == on and are_catch_ups(result.catch_ups, balances, terms, journal, on)
   }
 
+  claim if succeeds {
+    ledger_after(balances, journal) is some(after) and result.paid_runs == after.runs
+  }
+
   claim if succeeds { result.accounts_for_credits(balances) }
   claim if succeeds { result.accounts_for_cash(journal) }
   claim if succeeds { result.matches_installments(balances) }
@@ -61,6 +65,7 @@ pub fn Schedule.new(balances: Balances, terms: Terms, journal: [Entry], on: Date
   var ledger = Ledger.new(balances)
   for at, entry in journal {
     invariant ledger.journal == journal[..at] and identical(ledger.balances, balances)
+    invariant ledger_after(balances, journal[..at]) is some(after) and identical(after, ledger)
 
     if entry.date() > on { fail :future_entry(entry.date(), on) }
     ledger.record(entry)
