@@ -4,7 +4,9 @@ import time { Date }
 import ./balances { Balances, is_net_of, total_cents }
 import ./installments { Terms }
 import ./journal { Entry }
-import ./ledger { follows_runs, is_paced, ledger_after, runs_only_grow }
+import ./ledger {
+  follows_runs, is_paced, is_shared_fairly, ledger_after, runs_only_grow, stays_within_credits,
+}
 import ./problem { Problem }
 import ./reassessment {
   Assessment, follows_owners, follows_shares, is_complete, net_cents, reassess, spares_the_exempt,
@@ -69,12 +71,8 @@ spec fn category_cents(assessments: [Assessment], year: Int, category: Text) -> 
 
 pub fn Case.schedule(self, on: Date) -> Schedule fails Problem {
   spec owed = @corrections().balances
-  claim if succeeds { is_paced(result.paid_runs, @journal) }
-  claim if succeeds {
-    ledger_after(owed, @journal) is some(after) and result.paid_runs == after.runs
-  }
 
-  claim if succeeds { follows_runs(result.paid_runs, @journal, owed) }
+  // Everyone who owes is billed for it, and everyone who is owed is listed.
   claim if succeeds {
     result.on == on and are_catch_ups(result.catch_ups, owed, @installments, @journal, on)
   }
@@ -83,7 +81,28 @@ pub fn Case.schedule(self, on: Date) -> Schedule fails Problem {
     result.accounts_for_credits(owed) and result.accounts_for_cash(@journal)
   }
 
+  // The paid refunds are the journal's, and never run ahead of its income.
+  claim if succeeds { is_paced(result.paid_runs, @journal) }
+  claim if succeeds { follows_runs(result.paid_runs, @journal, owed) }
+  claim if succeeds {
+    ledger_after(owed, @journal) is some(after) and result.paid_runs == after.runs
+  }
+
+  // The forecast counts on no money before it comes in.
+  claim if succeeds {
+    every entry in @journal { entry.date() <= on }
+  }
+
   claim if succeeds { result.matches_installments(owed) }
+
+  // Paid or forecast, no refund is more than its owner's due or their part of the run.
+  claim if succeeds {
+    stays_within_credits(result.paid_runs + result.forecast_runs, owed)
+  }
+
+  claim if succeeds {
+    is_shared_fairly(result.paid_runs + result.forecast_runs, owed)
+  }
 
   Schedule.new(@corrections().balances, @installments, @journal, on)
 }

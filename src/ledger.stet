@@ -52,6 +52,29 @@ pub spec fn follows_runs(runs: [RefundRun], journal: [Entry], balances: Balances
     }
 }
 
+// Each run is shared out in proportion to what the runs before it left each owner waiting for.
+pub spec fn is_shared_fairly(runs: [RefundRun], balances: Balances) -> Bool {
+  every at, run in runs { is_fair_after(runs[..at], run.refunds, balances) }
+}
+
+spec fn is_fair_after(earlier: [RefundRun], refunds: [Refund], balances: Balances) -> Bool {
+  whole = total_credit(balances) - total_refunded(earlier)
+  every owner: Text {
+    is_in_proportion(
+      refunded_to(owner, refunds),
+      refunded_cents(refunds),
+      max(-balance_of(owner, balances), 0) - refunded_in_all(owner, earlier),
+      whole,
+    )
+  }
+}
+
+pub spec fn stays_within_credits(runs: [RefundRun], balances: Balances) -> Bool {
+  every owner: Text {
+    refunded_in_all(owner, runs) <= max(-balance_of(owner, balances), 0)
+  }
+}
+
 spec fn last_day_of(journal: [Entry]) -> Int {
   entry = journal.last() else return Int.min_value()
   max(last_day_of(journal[..journal.size - 1]), entry.date().day_number())
@@ -115,6 +138,7 @@ pub type Ledger {
   }
   claim @refunded.units + total_cents(@credits.waiting) == total_credit(@balances)
   claim takes_nothing_back(@runs)
+  claim is_shared_fairly(@runs, @balances)
   claim follows_runs(@runs, @journal, @balances)
 
   // The totals are the journal's and the runs', and they're complete by the latest entry's day.
@@ -192,6 +216,7 @@ pub fn Ledger.record(edit self, entry: Entry) fails Problem {
       // A backdated run would spend money before the day that it came in.
       if run.date.day_number() < @latest_day { fail :backdated_run(run.date) }
       refunds = @credits.refund(@received - @refunded)
+      prove if not refunds.is_empty() { is_fair_after(@runs, refunds, @balances) }
       @refunded += refunds.sum(refund => refund.amount)
       if not refunds.is_empty() { @runs.push(RefundRun { date: run.date, refunds }) }
     }

@@ -7,8 +7,8 @@ import ./forecast { due_by, forecast }
 import ./installments { Terms }
 import ./journal { Entry, collected_cents, paid_by, released_cents, written_off_for }
 import ./ledger {
-  Ledger, RefundRun, follows_runs, is_paced, ledger_after, refunded_by, refunded_in_all,
-  takes_nothing_back, total_refunded,
+  Ledger, RefundRun, follows_runs, is_paced, is_shared_fairly, ledger_after, refunded_by,
+  refunded_in_all, stays_within_credits, takes_nothing_back, total_refunded,
 }
 import ./money { Money }
 import ./problem { Problem }
@@ -44,10 +44,15 @@ pub fn Schedule.new(balances: Balances, terms: Terms, journal: [Entry], on: Date
   claim if succeeds { is_paced(result.paid_runs, journal) }
   claim if succeeds { follows_runs(result.paid_runs, journal, balances) }
   claim if succeeds {
-    every owner: Text {
-      refunded_in_all(owner, result.paid_runs + result.forecast_runs)
-        <= max(-balance_of(owner, balances), 0)
-    }
+    stays_within_credits(result.paid_runs + result.forecast_runs, balances)
+  }
+
+  claim if succeeds {
+    is_shared_fairly(result.paid_runs + result.forecast_runs, balances)
+  }
+
+  claim if succeeds {
+    every entry in journal { entry.date() <= on }
   }
 
   claim if succeeds {
@@ -73,6 +78,7 @@ pub fn Schedule.new(balances: Balances, terms: Terms, journal: [Entry], on: Date
 
   catch_ups = list_catch_ups(ledger, terms, on)
   future = forecast(ledger, catch_ups, on)
+  prove ledger.runs + future.runs[ledger.runs.size..] == future.runs
   Schedule {
     on,
     catch_ups,
