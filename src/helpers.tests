@@ -23,6 +23,18 @@ pub fn release(date: Str, amount: Amount) -> Entry { :release(Release { date: da
 
 pub fn refund_run(date: Str) -> Entry { :refund_run(Run { date: day(date) }) }
 
+// Hands out the odd cents one at a time, each to whoever is furthest below their exact share.
+pub fn shared_out(cents: Int, weights: [Int]) -> List<Int> {
+  whole = weights.sum()
+  var parts = weights.map(weight => cents.abs() * weight / whole)
+  while parts.sum() < cents.abs() {
+    gaps = List.filled_by(parts.size, at => cents.abs() * weights[at] - parts[at] * whole)
+    parts[gaps.find(gaps.max() else 0) else panic("the largest gap is listed")] += 1
+  }
+
+  parts.map(part => part * cents.sign())
+}
+
 // A building whose unit 2 was measured too small, and whose ground floor paid for the elevator.
 // Bo sold unit 2 to Cy during 2025.
 pub fn sample_records() -> Records {

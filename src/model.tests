@@ -1,5 +1,6 @@
 // Compares the reassessment with a slow model that walks through each year a day at a time.
 import time { Date }
+import ./helpers { shared_out }
 import ./money { Money }
 import ./ownership { Deed }
 import ./reassessment
@@ -84,18 +85,6 @@ fn World.records(self) -> Records {
     ]),
     budgets,
   }
-}
-
-// Hands out the odd cents one at a time, each to whoever is furthest below their exact share.
-fn shared_out(cents: Int, weights: [Int]) -> List<Int> {
-  whole = weights.sum()
-  var parts = weights.map(weight => cents.abs() * weight / whole)
-  while parts.sum() < cents.abs() {
-    gaps = List.filled_by(parts.size, at => cents.abs() * weights[at] - parts[at] * whole)
-    parts[gaps.find(gaps.max() else 0) else panic("the largest gap is listed")] += 1
-  }
-
-  parts.map(part => part * cents.sign())
 }
 
 // Starts with the owner on that day, and passes the day on whenever its holder sells to a buyer who
