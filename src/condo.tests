@@ -1,3 +1,6 @@
+import ./helpers { release }
+import ./money { Money }
+
 const example: [u8] = embed "../examples/linden-court.json"
 
 fn unfunded_refunds(source: [u8], today: Date) -> List<Text> {
@@ -13,4 +16,47 @@ test "the example in README.md" {
 test "a write-off doesn't change the corrections" {
   case = Case.from_json(example)
   expect case.corrections() == Case { ..case, journal: [] }.corrections()
+}
+
+// The limit leaves January to June 2024 of a budget year that began in July: 182 of its 366 days.
+test "a case may use every optional field" {
+  case = Case.from_json("""
+    \{
+      "records": \{
+        "as_of": "2026-01-01", "look_back_months": 24, "year_starts_in_month": 7,
+        "units": [
+          \{"name": "A", "old_share": 1, "corrected_share": 1, "deeds": [
+            \{"owner": "Bo", "from": "2025-01-01", "takes_over_past": true},
+            \{"owner": "Ann", "from": "2010-01-01"}]},
+          \{"name": "B", "old_share": 1, "corrected_share": 1, "deeds": [
+            \{"owner": "Cy", "from": "2010-01-01"}, \{"owner": "Di", "from": "2024-04-01"}]},
+          \{"name": "C", "old_share": 1, "corrected_share": 1, "deeds": [
+            \{"owner": "Ed", "from": "2024-01-01"}]}
+        ],
+        "categories": \{
+          "heat": \{"old_rule": \{"shares": \{"A": 0.25, "B": 0.25, "C": 0.5}}},
+          "stairs": \{"corrected_rule": \{"exempt": ["C"], "shares": \{"A": 1, "B": 3}}}
+        },
+        "budgets": [
+          \{"year": 2023, "costs": [\{"category": "stairs", "amount": 732, "billed_as": "heat"}]},
+          \{"year": 2024, "costs": [\{"category": "heat", "amount": 100}]},
+          \{"year": 2022, "costs": [\{"category": "long gone", "amount": 1}]}
+        ]
+      },
+      "installments": \{"first_due": "2026-02-01", "count": 12, "minimum": 45}
+    }
+    """)
+
+  expect case.corrections().balances
+    == Map.of_pairs([("Bo", 0), ("Cy", 91), ("Di", 91), ("Ed", -182)])
+  schedule = case.schedule(Date { year: 2026, month: 1, day: 1 })
+  expect schedule.catch_ups.map(one => (one.owner, Int(one.installments.size)))
+    == [("Cy", 2), ("Di", 2)]
+  expect schedule.credits.map(one => (one.owner, one.forecast)) == [("Ed", 182)]
+}
+
+test "a forecast that's too large to add up is refused" {
+  journal: List<Entry> = [release("2026-07-20", Money.units(Int.max_value()))]
+  case = Case { ..Case.from_json(example), journal }
+  expect case.schedule(Date { year: 2026, month: 7, day: 20 }) fails :too_much_money
 }

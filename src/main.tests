@@ -62,6 +62,50 @@ test "a mistake in the case is explained" with scenarios {
     == refusal(`"records.budgets[2].costs[2].amount": must have at most 2 digits after the point`)
 }
 
+test "a refusal names what the board has to mend" with scenarios {
+  (original, replacement, message) = each(
+    (`"name": "1A"`, `"name": "G1"`, "unit G1 is listed twice"),
+    (`"year": 2023`, `"year": 2024`, "there are two budgets for 2024"),
+    (
+      `"billed_as": "general"`,
+      `"billed_as": "roof"`,
+      "a budget names roof, which isn't a category",
+    ),
+    (`"G2"]`, `"G2", "1A", "2A"]`, "no unit has a share in category elevator"),
+    (
+      `"G2"]`,
+      `"G2"], "shares": {"1A": 1}`,
+      "category elevator has shares of its own, but none for unit 2A",
+    ),
+    ("2019-02-01", "2024-07-02", "unit 1A has no owner on 2024-07-01"),
+    ("2010-06-01", "2025-03-15", "unit 2A has two deeds from 2025-03-15"),
+    (
+      `"first_due": "2026-08`,
+      `"first_due": "9999-11`,
+      "a budget year, the look-back or an installment is outside the years 0 to 9999",
+    ),
+    ("11000.00", "92233720368547758.07", "the amounts are too large to add up"),
+    (
+      `"Femi Cole", "amount"`,
+      `"Ana Ruiz", "amount"`,
+      "the journal names Ana Ruiz, who has no catch-up to pay",
+    ),
+    (": 500.00", ": 1491.66", "the payment by Femi Cole on 2026-08-03 is more than is left to pay"),
+    (
+      ": 200.00",
+      ": 725.42",
+      "the write-off for Eva Lind on 2026-08-12 is more than is outstanding",
+    ),
+    ("2026-08-10", "2026-08-02", "the refund run on 2026-08-02 is dated before an entry above it"),
+  )
+  expect run_edited("schedule case --on 2026-08-15", original, replacement) == refusal(message)
+}
+
+test "a second entry for a category can't hide its exemptions" with scenarios {
+  expect run_edited("corrections case", `"G2"]}}`, `"G2"]}}, "elevator": {}`)
+    == refusal(`"records.categories.*, line 20": appears twice`)
+}
+
 test "a missing file or date is a mistake in the command line" with scenarios {
   expect run("corrections x")
     == CommandResult { exit_code: 2, stderr: "condo: \"x\": no such file or folder\n" }
