@@ -1,5 +1,7 @@
 // These tests run the real main on a simulated machine.
 import server/scenarios { CommandResult, run_command }
+import ./condo { Corrections }
+import ./schedule { Schedule }
 
 const example: [u8] = embed "../examples/linden-court.json"
 const expected_corrections: [u8] = embed "../examples/corrections.txt"
@@ -30,6 +32,27 @@ test "the example's reports" with scenarios {
     == CommandResult { stdout: expected_schedule.utf8_lossy() }
 }
 
+// In the example, two of the totals are zero, so they could change places unnoticed.
+test "each total is printed under its own name" with scenarios {
+  write_off = `"write_off", "date": "2026-08-12", "owner": "Eva Lind", "amount": 200.00`
+  release = `"release", "date": "2026-08-12", "amount": 1000.00`
+  outcome = run_edited("schedule case --on 2026-08-15", write_off, release)
+  expect outcome.stdout.cut_text("Totals on 2026-08-15\n").1 == """
+    Collected                                 800.00
+    Released from the reserve                1300.00
+    Refunded                                 1100.00
+    Cash in hand                             1000.00
+    Unfunded after the forecast                 0.00
+    Left for the reserve after the forecast  1058.19
+
+    """
+}
+
+test "a table with no rows is left out" with scenarios {
+  outcome = run_edited("schedule case --on 2026-08-15", `"refund_run"`, `"release", "amount": 0`)
+  expect outcome.stdout.contains("Refunds forecast") and not outcome.stdout.contains("Refunds paid")
+}
+
 test "an empty look-back is reported" with scenarios {
   expect run_edited("corrections case", `months": 24`, `months": 0`).stdout
     == "No cost is inside the look-back limit.\n"
@@ -46,6 +69,14 @@ test "both commands write JSON" with scenarios {
   expect corrections.at("assessments").items().count() == 7
   schedule = json.parse(run("schedule case --on 2026-08-15 --json").stdout)
   expect schedule.at("paid_runs").item(0).at("date").text() == "2026-08-10"
+}
+
+test "the JSON reads back as just what the library returned" with scenarios {
+  case = Case.from_json(example)
+  expect json.decode_strict<Corrections>(run("corrections case --json").stdout)
+    == case.corrections()
+  expect json.decode_strict<Schedule>(run("schedule case --on 2026-08-15 --json").stdout)
+    == case.schedule(Date { year: 2026, month: 8, day: 15 })
 }
 
 test "a mistake in the case is explained" with scenarios {

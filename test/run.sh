@@ -32,5 +32,9 @@ expect_text err 'the journal has an entry for 2026-08-03'
 expect_exit 2 "$PROGRAM" corrections missing
 expect_text err 'no such file or folder'
 
+# Standard output is closed, so the report is lost.
+expect_exit 3 sh -c '"$@" >&-' sh "$PROGRAM" corrections "$examples/linden-court.json"
+expect_text err 'the output is incomplete'
+
 expect_exit 0 "$PROGRAM" --help
 expect_text out usage
