@@ -26,7 +26,11 @@ pub fn Period.look_back(as_of: Date, months: Size) -> Period? fails Problem {
   Period.of(as_of.plus_months(-months) else fail :beyond_calendar, as_of)
 }
 
-pub fn Period.days(self) -> Int { time.days_between(@from, @until) }
+pub fn Period.days(self) -> Int {
+  claim result == @until.day_number() - @from.day_number()
+
+  time.days_between(@from, @until)
+}
 
 pub fn Period.last_day(self) -> Date { @until.plus_days(-1) else panic("a period has a day") }
 
