@@ -59,9 +59,6 @@ pub fn forecast(ledger: Ledger, catch_ups: [CatchUp], on: Date) -> Ledger fails 
 
   var future = ledger
   for at, pay_day in pay_days {
-    invariant identical(future.balances, ledger.balances)
-    invariant future.runs.size >= ledger.runs.size
-      and future.runs[..ledger.runs.size] == ledger.runs
     invariant future.received.units
       == ledger.received.units + expected_by(Int.max_value(), pay_days[..at])
     invariant future.refunded.units

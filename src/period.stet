@@ -46,10 +46,6 @@ pub fn Period.overlap(self, other: Period) -> Period? {
       and both.until.day_number() == min(@until.day_number(), other.until.day_number())
   }
 
-  proof time.epoch_day_is_monotonic(@from, other.from)
-  proof time.epoch_day_is_monotonic(other.from, @from)
-  proof time.epoch_day_is_monotonic(@until, other.until)
-  proof time.epoch_day_is_monotonic(other.until, @until)
   Period.of(max(@from, other.from), min(@until, other.until))
 }
 

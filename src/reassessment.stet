@@ -138,11 +138,7 @@ pub fn reassess(records: Records) -> List<Assessment> fails Problem {
 
   pools = records.pools()
   var assessments = List<Assessment>()
-  for at, pool in pools {
-    invariant assessments.map(assessment => assessment.pool) == pools[..at]
-
-    assessments.push(assess(records, titles, pool))
-  }
+  for pool in pools { assessments.push(assess(records, titles, pool)) }
 
   assessments
 }

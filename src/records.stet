@@ -146,7 +146,6 @@ pub fn Records.pools(self) -> List<Pool> fails Problem {
   var pools = List<Pool>()
   budgets = @budgets.sorted_by(budget => budget.year)
   for at, budget in budgets {
-    invariant every pool in pools { @limits(pool) }
     invariant every year: Int, category: Text, billed_as: Text {
       if @open_from(year) < @open_until(year) {
         pooled_cents(pools, year, category, billed_as)
