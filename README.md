@@ -49,22 +49,46 @@ With an empty journal, the schedule is the plan. As the journal grows, it shows 
 been paid, those that the coming installments will fund, and those that nothing funds yet.
 
 ## What's proved
-For every case that the library accepts:
+These hold of what `Case.corrections` and `Case.schedule` return, for every case that they accept. The
+claims are in src/condo.stet. "Within a cent" means less than a cent away from the exact fraction.
 
+**The corrections**
 - Corrections across all owners sum to zero cents in every category and year, before any write-off. So do the owners' balances, each of which is the sum of that owner's own corrections.
-- Each reopened cost is assessed. The units' corrected charges add up to it, and each unit's whole difference is assigned to owners.
+- If a budget year has a day inside the look-back limit, each of its costs is assessed once. It's reopened for just those days, and in proportion to them, to the nearest cent.
+- Each unit in the records is assessed for each of those costs. What it was billed is within a cent of its old share, and its corrected charge is within a cent of its corrected share. Each set of charges adds up to the reopened cost.
 - An exempt unit's corrected charge is zero. Its owners are credited all that it was billed for the reopened days, and none of them is charged.
+- A unit's whole difference goes to those who owned it on the reopened days, or whose deeds took those days over. Each one's portion is within a cent of their part of the days.
+
+**The catch-ups**
+- Each owner who owes has one catch-up, and nobody else has any. Its installments add up to their balance, and are due month by month. There are no more than `count` of them, and only a lone one is below the `minimum`.
+- What a catch-up shows as paid is that owner's payments in the journal, and is never more than they owe. What it shows as written off is their write-offs, less any of that money which they've since paid.
+- What's outstanding on the installments adds up to the rest. The overdue amount is the part of it that was due before the schedule's day.
+
+**The refunds**
 - There's no day by which the refunds paid exceed the payments and releases that the journal shows up to that day.
-- No owner's refunds, paid and forecast together, exceed what they're owed. After a refund run, either no cash is left or everyone has been refunded in full.
-- Each catch-up's installments add up to that owner's balance, and what's outstanding on them adds up to what is neither paid nor written off.
-- Recording a journal entry doesn't change an earlier refund.
+- Refunds are paid only on the days of the journal's runs. After a run, either no cash is left or everyone has been refunded in full.
+- Refunds that have been paid don't change when entries are added to the end of the journal, if the records stay the same.
+- By each day to come, the forecast has refunded just the cash in hand and what's outstanding on the installments due by then, until nobody is owed more. It doesn't count on overdue ones.
+- No owner's refunds, paid and forecast together, exceed what they're owed. Each run is shared in proportion to what owners were still owed, to within a cent.
+- Each owner who is owed has one credit, and nobody else has any. Its refunded, forecast and unfunded amounts agree with the runs. So do the cash in hand and the surplus, and the money released is the journal's.
+
+`Ledger.record` is also proved to refuse just these entries, and to change nothing when it does: a
+payment or a write-off for an owner with no catch-up or for more than is left, a backdated run, and
+income that's too large to add up.
+
+The proofs start from a `Case` and end at the values returned. They rely on the standard library's
+claims about dates, sorting and splitting an amount. They don't say that a call can't panic: overflow
+and indexes are checked at run time. A case whose amounts are too large to add up is refused, but
+balances that you pass straight to `Ledger.new` or `Schedule.new` aren't checked for that.
 
 ## What's only tested
-- Which costs and days are inside the look-back limit, the size of each unit's charge, and which owner answers for it. These are compared with a day-by-day model on generated buildings.
-- That refunds are shared in proportion, that a payment is credited to its owner, the due dates, the payments that the forecast expects, and the overdue and unfunded amounts.
-- Which cases are accepted or refused, and the text and JSON that are printed.
-- Size: 1,000 units with 20 categories over 10 years take under a second.
+- Who gets an odd cent, and that like costs are added up before they're divided.
+- That a catch-up has as many installments as the terms allow, that they're equal, and which of them a payment or a write-off reaches.
+- Which records and terms are accepted or refused, and so that a sound case gets an answer at all.
+- Reading the case file, the text and JSON that are printed, the order of their rows, and the exit codes.
+- Size: 1,000 units with 20 categories over 10 years give the right totals. Timed by hand, they take under a second.
 
-Overflow and indexes are checked at run time. Amounts too large to add up are refused as they come in.
+Besides examples, the tests compare the corrections with a model that walks through each day, and the
+schedule with one that follows each cent, on generated buildings and journals.
 
 [NOTES.md](NOTES.md) has the decisions that SPEC.md left open.
