@@ -32,6 +32,10 @@ pub fn Case.corrections(self) -> Corrections fails Problem {
   }
 
   claim if succeeds {
+    every one in result.assessments { net_cents(one.units) == 0 }
+  }
+
+  claim if succeeds {
     every one in result.assessments { spares_the_exempt(@records, one) }
   }
 
