@@ -1,0 +1,42 @@
+#!/bin/sh
+# Adds the library to a new project, as its users do, and calls it from there.
+set -eu
+
+library="$(cd "$(dirname "$0")/.." && pwd)"
+scratch="$(mktemp -d)"
+trap 'rm -rf "$scratch"' EXIT
+
+stet new "$scratch/caller" tool empty > /dev/null
+cd "$scratch/caller"
+stet add "$library" board/condo
+cp "$library/examples/linden-court.json" src/case.json
+
+cat > src/main.stet <<'STET'
+import time { Date }
+import board/condo { Case, Ledger, Posting }
+
+const source: [u8] = embed "case.json"
+
+fn main() {
+  today = Date { year: 2026, month: 8, day: 15 }
+  case = Case.from_json(source)
+  for credit in case.schedule(today).credits { Console.print("{credit.owner} {credit.unfunded}") }
+
+  var ledger = Ledger.new(case.corrections().balances)
+  for entry in case.journal { ledger.record(entry) }
+
+  payment = Posting { date: today, owner: "Dev Shah", amount: 500 }
+  ledger.record(:payment(payment))
+  ledger.record(:payment(payment)) catch refusal { Console.print("{refusal}") }
+  Console.print("cash {ledger.cash()}, Dev Shah owes {ledger.debts["Dev Shah"].outstanding()}")
+}
+STET
+
+stet build --dev -o caller
+./caller > out
+diff - out <<'TEXT'
+Ana Ruiz 68.09
+Chloe Park 73.72
+the payment by Dev Shah on 2026-08-15 is more than is left to pay
+cash 500.00, Dev Shah owes 52.60
+TEXT
