@@ -1,11 +1,10 @@
 // The command, which reads a case from a file and prints what the library makes of it.
 import cli
+import condo { Case, Problem }
 import io
 import json { Json }
 import system
 import time { Date }
-import ./condo { Case }
-import ./problem { Problem }
 import ./report
 
 // Reassesses past condominium charges, and schedules the catch-ups and refunds.

@@ -1,7 +1,6 @@
 // These tests run the real main on a simulated machine.
+import condo { Corrections, Schedule }
 import server/scenarios { CommandResult, run_command }
-import ./condo { Corrections }
-import ./schedule { Schedule }
 
 const example: [u8] = embed "../examples/linden-court.json"
 const expected_corrections: [u8] = embed "../examples/corrections.txt"

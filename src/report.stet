@@ -1,11 +1,7 @@
 // Lays out the corrections and the schedule as text, for the board to read.
+import condo { Assessment, Corrections, Money, RefundRun, Schedule }
 import printf
 import unicode { Align }
-import ./condo { Corrections }
-import ./ledger { RefundRun }
-import ./money { Money }
-import ./reassessment { Assessment }
-import ./schedule { Schedule }
 
 type Row = List<Text>
 
