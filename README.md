@@ -7,19 +7,20 @@ drives it.
 
 ## Running it
 
-    stet build
-    tmp/main corrections examples/linden-court.json
-    tmp/main schedule examples/linden-court.json --on 2026-08-15
+    stet build src/condo/main.stet -o tmp/condo
+    tmp/condo corrections examples/linden-court.json
+    tmp/condo schedule examples/linden-court.json --on 2026-08-15
 
 These print [examples/corrections.txt](examples/corrections.txt) and
 [examples/schedule.txt](examples/schedule.txt). Add `--json` for JSON. The exit code is 1 if the case
 is refused, 2 for a wrong command line or a file that can't be read, and 3 if output was lost.
 
-From Stet, start with src/condo.stet. The library reads no files and no clock.
+To use the library in a Stet project, run `stet add DIR board/condo` there, where DIR is this folder.
+condo.stet has all that it offers. It reads no files and no clock.
 
 ```stet
 import time { Date }
-import ./condo { Case }
+import board/condo { Case }
 
 fn unfunded_refunds(source: [u8], today: Date) -> List<Text> {
   schedule = Case.from_json(source).schedule(today)
@@ -27,8 +28,7 @@ fn unfunded_refunds(source: [u8], today: Date) -> List<Text> {
 }
 ```
 
-`Case.corrections()` gives the differences, and `Ledger` in src/ledger.stet takes a journal one entry
-at a time.
+`Case.corrections()` gives the differences, and a `Ledger` takes a journal one entry at a time.
 
 ## The case file
 [examples/linden-court.json](examples/linden-court.json) is one to start from. Amounts have up to two
@@ -50,7 +50,7 @@ been paid, those that the coming installments will fund, and those that nothing 
 
 ## What's proved
 These hold of what `Case.corrections` and `Case.schedule` return, for every case that they accept. The
-claims are in src/condo.stet. "Within a cent" means less than a cent away from the exact fraction.
+claims are in condo.stet. "Within a cent" means less than a cent away from the exact fraction.
 
 **The corrections**
 - Corrections across all owners sum to zero cents in every category and year, before any write-off. So do the owners' balances, each of which is the sum of that owner's own corrections.

@@ -17,7 +17,7 @@ pub spec fn refunded_to(owner: Text, refunds: [Refund]) -> Int {
 pub type Credits { pub readonly waiting: Map<Text, Money> }
   claim every _, amount in @waiting { amount >= 0 }
 
-pub fn Credits.new(balances: Balances) -> Credits {
+internal fn Credits.new(balances: Balances) -> Credits {
   claim every owner: Text {
     balance_of(owner, result.waiting) == max(-balance_of(owner, balances), 0)
   }
@@ -39,7 +39,7 @@ pub fn Credits.new(balances: Balances) -> Credits {
 pub fn Credits.total(self) -> Money { @waiting.values().sum(amount => amount) }
 
 // Pays everyone in proportion to what they're still owed.
-pub fn Credits.refund(edit self, cash: Money) -> List<Refund> {
+internal fn Credits.refund(edit self, cash: Money) -> List<Refund> {
   require cash >= 0
 
   // No cash is held back while someone is waiting for it.

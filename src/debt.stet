@@ -16,13 +16,13 @@ pub data Bill { due: Date, amount: Money, outstanding: Money }
 
 pub Bill is Json
 
-pub fn Debt.new(owed: Amount) -> Debt { Debt { owed, paid: 0, written_off: 0 } }
+internal fn Debt.new(owed: Amount) -> Debt { Debt { owed, paid: 0, written_off: 0 } }
 
 pub fn Debt.outstanding(self) -> Amount { @owed - @paid - @written_off }
 
 // Returns false for an overpayment, which isn't the association's to pass on as refunds. An owner
 // may still pay what was written off.
-pub fn Debt.pay(edit self, amount: Amount) -> Bool {
+internal fn Debt.pay(edit self, amount: Amount) -> Bool {
   claim result == (old @paid.units + amount.units <= @owed.units)
   claim @owed == old @owed
   claim if result { @paid.units == old @paid.units + amount.units } else { self == old self }
@@ -35,7 +35,7 @@ pub fn Debt.pay(edit self, amount: Amount) -> Bool {
 }
 
 // Returns false if the amount is more than is outstanding.
-pub fn Debt.write_off(edit self, amount: Amount) -> Bool {
+internal fn Debt.write_off(edit self, amount: Amount) -> Bool {
   claim result == (@paid.units + old @written_off.units + amount.units <= @owed.units)
   claim @owed == old @owed and @paid == old @paid
   claim @written_off.units == old @written_off.units + if result { amount.units } else { 0 }
@@ -46,7 +46,7 @@ pub fn Debt.write_off(edit self, amount: Amount) -> Bool {
 }
 
 // Payments settle the earliest installments, and write-offs cancel the latest.
-pub fn Debt.bills(self, installments: [Installment]) -> List<Bill> {
+internal fn Debt.bills(self, installments: [Installment]) -> List<Bill> {
   proved require installments.sum(installment => installment.amount.units) == @owed.units
   proved require every installment in installments { installment.amount > 0 }
   claim result.sum(bill => bill.amount.units) == @owed.units

@@ -22,7 +22,7 @@ pub spec fn Terms.allows(self, at: Int, size: Int, due: Date, amount: Money) -> 
 }
 
 // The installments are equal, except that the earliest ones carry the odd cents.
-pub fn Terms.installments(self, owed: Amount) -> List<Installment> fails Problem {
+internal fn Terms.installments(self, owed: Amount) -> List<Installment> fails Problem {
   require owed > 0
   claim if succeeds {
     result.sum(installment => installment.amount.units) == owed.units

@@ -11,7 +11,7 @@ pub fn Period.of(from: Date, until: Date) -> Period? {
 }
 
 // A budget year is named for the calendar year in which it starts.
-pub fn Period.budget_year(year: time.Year, first_month: time.Month) -> Period fails Problem {
+internal fn Period.budget_year(year: time.Year, first_month: time.Month) -> Period fails Problem {
   claim if succeeds {
     Date.of(year, first_month, 1) == result.from
       and Date.of(year + 1, first_month, 1) == result.until
@@ -22,7 +22,7 @@ pub fn Period.budget_year(year: time.Year, first_month: time.Month) -> Period fa
 }
 
 // The days that may be reopened, or none if the limit is 0 months.
-pub fn Period.look_back(as_of: Date, months: Size) -> Period? fails Problem {
+internal fn Period.look_back(as_of: Date, months: Size) -> Period? fails Problem {
   Period.of(as_of.plus_months(-months) else fail :beyond_calendar, as_of)
 }
 
@@ -50,7 +50,7 @@ pub fn Period.overlap(self, other: Period) -> Period? {
 }
 
 // Returns the part of this period's cost that falls in `part`, to the nearest cent.
-pub fn Period.prorate(self, cost: Amount, part: Period) -> Amount {
+internal fn Period.prorate(self, cost: Amount, part: Period) -> Amount {
   require part.days() <= @days()
   claim is_nearest_cent(result.units, cost.units, part.days(), @days())
 

@@ -38,12 +38,12 @@ pub data Pool {
   reopened: Amount,  // the part of the budget that's for those days
 }
 
-pub fn Records.category(self, name: Str) -> read Category fails Problem {
+internal fn Records.category(self, name: Str) -> read Category fails Problem {
   @categories.get(name) else fail :unknown_category(name)
 }
 
 // Refuses records that would charge something twice or that name what doesn't exist.
-pub fn Records.check(self) fails Problem {
+internal fn Records.check(self) fails Problem {
   var units = Set<Text>()
   for unit in @units {
     if units.has(unit.name) { fail :repeated_unit(unit.name) }
@@ -134,7 +134,7 @@ pub spec fn Records.is_pooled_in(self, pools: [Pool]) -> Bool {
 }
 
 // Returns the costs that have days inside the look-back limit, oldest year first.
-pub fn Records.pools(self) -> List<Pool> fails Problem {
+internal fn Records.pools(self) -> List<Pool> fails Problem {
   claim if succeeds {
     every pool in result { @limits(pool) }
   }

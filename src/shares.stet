@@ -15,7 +15,7 @@ pub Rule is Json
 pub data UnitShare { unit: Text, share: Share }
 
 // Refuses a rule that names an unknown unit, since a misspelled exemption would go on being billed.
-pub fn Rule.check_units(self, category: Str, units: Set<Text>) fails Problem {
+internal fn Rule.check_units(self, category: Str, units: Set<Text>) fails Problem {
   for unit in @exempt {
     if not units.has(unit) { fail :unknown_unit(category, unit) }
   }
@@ -48,7 +48,7 @@ fn Rule.weight(self, category: Str, general: UnitShare) -> Int fails Problem {
 
 // Returns each unit's charge. Odd cents go to the largest remainders, and on a tie to the unit
 // that's listed first.
-pub fn Rule.divide(self, category: Str, cost: Amount, units: [UnitShare]) -> List<Money>
+internal fn Rule.divide(self, category: Str, cost: Amount, units: [UnitShare]) -> List<Money>
     fails Problem {
   // Every cent is charged, and no unit is paid for having a share.
   claim if succeeds {

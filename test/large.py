@@ -7,6 +7,7 @@ import json
 import os
 import random
 import subprocess
+import tempfile
 from collections import Counter
 from decimal import Decimal
 
@@ -52,11 +53,12 @@ case = {
 
 
 def run(*arguments):
-    with open("case.json", "w") as file:
+    with tempfile.NamedTemporaryFile("w", suffix=".json") as file:
         json.dump(case, file)
-    command = [os.environ["PROGRAM"], *arguments, "case.json"]
-    assert subprocess.run(command, check=True, capture_output=True).stdout
-    output = subprocess.run(command + ["--json"], check=True, capture_output=True).stdout
+        file.flush()
+        command = [os.environ["PROGRAM"], *arguments, file.name]
+        assert subprocess.run(command, check=True, capture_output=True).stdout
+        output = subprocess.run(command + ["--json"], check=True, capture_output=True).stdout
     return json.loads(output, parse_float=Decimal)
 
 

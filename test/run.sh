@@ -1,8 +1,11 @@
 #!/bin/sh
-# Tests the output and exit codes of the built program, $PROGRAM. It runs in an empty folder.
+# Tests the output and exit codes of the built program, $PROGRAM.
 set -eu
 
-examples="$(dirname "$0")/../examples"
+examples="$(cd "$(dirname "$0")/../examples" && pwd)"
+scratch="$(mktemp -d)"
+trap 'rm -rf "$scratch"' EXIT
+cd "$scratch"
 
 # Runs a command, saves what it prints in the files out and err, and checks its exit code.
 expect_exit() {

@@ -1,18 +1,69 @@
 // The library's front door: from what the board supplies to corrections and a schedule.
+
+pub module
+
 import json { Json }
 import time { Date }
-import ./balances { Balances, is_net_of, total_cents }
-import ./installments { Terms }
-import ./journal { Entry }
-import ./ledger {
+import ./src/balances { is_net_of, total_cents }
+import ./src/credits
+import ./src/debt
+import ./src/installments
+import ./src/journal
+import ./src/ledger {
   follows_runs, is_paced, is_shared_fairly, ledger_after, runs_only_grow, stays_within_credits,
 }
-import ./problem { Problem }
-import ./reassessment {
-  Assessment, follows_owners, follows_shares, is_complete, net_cents, reassess, spares_the_exempt,
+import ./src/money
+import ./src/ownership
+import ./src/period
+import ./src/problem
+import ./src/reassessment {
+  follows_owners, follows_shares, is_complete, net_cents, reassess, spares_the_exempt,
 }
-import ./records { Records }
-import ./schedule { Schedule, are_catch_ups }
+import ./src/records
+import ./src/schedule { are_catch_ups }
+import ./src/shares
+
+pub type Money = money.Money
+pub type Amount = money.Amount
+pub type Name = ownership.Name
+pub type Problem = problem.Problem
+
+// What the board supplies.
+pub type Records = records.Records
+pub type Unit = records.Unit
+pub type Share = shares.Share
+pub type Deed = ownership.Deed
+pub type Category = records.Category
+pub type Rule = shares.Rule
+pub type Budget = records.Budget
+pub type Cost = records.Cost
+pub type Terms = installments.Terms
+pub type Count = installments.Count
+pub type Entry = journal.Entry
+pub type Posting = journal.Posting
+pub type Release = journal.Release
+pub type Run = journal.Run
+
+// The parts of the corrections.
+pub type Assessment = reassessment.Assessment
+pub type Pool = records.Pool
+pub type Period = period.Period
+pub type UnitCorrection = reassessment.UnitCorrection
+pub type Portion = ownership.Portion
+pub type Balances = balances.Balances
+
+// The schedule and its parts.
+pub type Schedule = schedule.Schedule
+pub type CatchUp = schedule.CatchUp
+pub type Bill = debt.Bill
+pub type Credit = schedule.Credit
+pub type RefundRun = ledger.RefundRun
+pub type Refund = credits.Refund
+
+// For taking a journal one entry at a time.
+pub type Ledger = ledger.Ledger
+pub type Debt = debt.Debt
+pub type Credits = credits.Credits
 
 pub data Case { records: Records, installments: Terms, journal: List<Entry> = [] }
 

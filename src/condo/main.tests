@@ -2,9 +2,9 @@
 import condo { Corrections, Schedule }
 import server/scenarios { CommandResult, run_command }
 
-const example: [u8] = embed "../examples/linden-court.json"
-const expected_corrections: [u8] = embed "../examples/corrections.txt"
-const expected_schedule: [u8] = embed "../examples/schedule.txt"
+const example: [u8] = embed "../../examples/linden-court.json"
+const expected_corrections: [u8] = embed "../../examples/corrections.txt"
+const expected_schedule: [u8] = embed "../../examples/schedule.txt"
 
 // Runs the command where the file `case` holds the example, with one piece of text replaced.
 fn run_edited(arguments: Str, original: Str, replacement: Str) -> CommandResult {

@@ -1,7 +1,6 @@
-import ./helpers { release }
-import ./money { Money }
+import ./src/helpers { release }
 
-const example: [u8] = embed "../examples/linden-court.json"
+const example: [u8] = embed "examples/linden-court.json"
 
 fn unfunded_refunds(source: [u8], today: Date) -> List<Text> {
   schedule = Case.from_json(source).schedule(today)
