@@ -45,6 +45,13 @@ test "the journal can't hold what hasn't happened yet" {
   expect schedule_on("2026-01-10", [release("2026-01-11", 1)]) fails :future_entry(_, _)
 }
 
+test "credits that are too large to add up are refused" {
+  (first, second) = each((Int.min_value(), 0), (-Int.max_value(), -1))
+  balances: Balances = Map.of_pairs([("Ann", Money.units(first)), ("Di", Money.units(second))])
+  terms = Terms { first_due: day("2026-02-01"), count: 2 }
+  expect Schedule.new(balances, terms, [], day("2026-01-01")) fails :too_much_money
+}
+
 type Cents = Int where 0 <= it <= 3000
 type Balance = Int where -3000 <= it <= 3000
 type Day = Int where 0 <= it <= 120
