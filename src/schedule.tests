@@ -1,4 +1,5 @@
 import ./helpers { day, payment, refund_run, release, write_off }
+import ./money { Amount }
 
 // Ann and Di are owed 100 and 300, which Bo and Cy pay on the first of February and of March.
 fn schedule_on(date: Str, journal: [Entry]) -> Schedule {
@@ -50,6 +51,11 @@ test "credits that are too large to add up are refused" {
   balances: Balances = Map.of_pairs([("Ann", Money.units(first)), ("Di", Money.units(second))])
   terms = Terms { first_due: day("2026-02-01"), count: 2 }
   expect Schedule.new(balances, terms, [], day("2026-01-01")) fails :too_much_money
+}
+
+test "a balance can't belong to a blank name" {
+  expect json.decode_strict<Balances>(`{"Bo": 1}`).size == 1
+  expect json.decode_strict<Balances>(`{" ": 1}`) fails json.Error { .. }
 }
 
 type Cents = Int where 0 <= it <= 3000
@@ -130,4 +136,26 @@ test "whatever happens, the schedule accounts for every cent" (
     due = bills.filter(bill => schedule.on <= bill.due <= run.date).sum(bill => bill.outstanding)
     expect spent <= schedule.cash + due
   }
+}
+
+test "any balances get a schedule, unless they're too large to add up" (
+  balances: Balances,
+  released: Amount,
+  count: Months,
+) {
+  var income = i128(released.units), owed: i128 = 0
+  for _, balance in balances {
+    if balance > 0 { income += i128(balance.units) } else { owed -= i128(balance.units) }
+  }
+
+  terms = Terms { first_due: day("2026-02-01"), count }
+  journal = [release("2026-01-01", released), refund_run("2026-01-01")]
+  if max(income, owed) > i128(Int.max_value()) {
+    expect Schedule.new(balances, terms, journal, day("2026-01-01")) fails :too_much_money
+    return
+  }
+
+  schedule = Schedule.new(balances, terms, journal, day("2026-01-01"))
+  expect i128(schedule.credits.sum(credit => credit.unfunded.units)) == max(owed - income, 0)
+  expect i128(schedule.surplus.units) == max(income - owed, 0)
 }
