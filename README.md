@@ -78,8 +78,7 @@ income that's too large to add up.
 
 The proofs start from a `Case` and end at the values returned. They rely on the standard library's
 claims about dates, sorting and splitting an amount. They don't say that a call can't panic: overflow
-and indexes are checked at run time. A case whose amounts are too large to add up is refused, but
-balances that you pass straight to `Ledger.new` or `Schedule.new` aren't checked for that.
+and indexes are checked at run time. Amounts that are too large to add up are refused.
 
 ## What's only tested
 - Who gets an odd cent, and that like costs are added up before they're divided.

@@ -1,9 +1,10 @@
 // Nets each owner's corrections, over all of their units, categories and years.
 import ./money { Money }
+import ./ownership { Name }
 import ./reassessment { Assessment, UnitCorrection, net_cents }
 
 // An owner with a positive balance has to catch up, and one with a negative balance is refunded.
-pub type Balances = Map<Text, Money>
+pub type Balances = Map<Name, Money>
 
 spec fn cents_of(owner: Text, units: [UnitCorrection]) -> Int {
   units.sum(unit => unit.portions.sum(part => if part.owner == owner {

@@ -2,6 +2,8 @@
 import json { Json }
 import ./balances { Balances, balance_of, total_cents, total_credit }
 import ./money { Money, is_in_proportion }
+import ./ownership { Name }
+import ./problem { Problem }
 
 pub data Refund { owner: Text, amount: Money }
 
@@ -14,23 +16,31 @@ pub spec fn refunded_to(owner: Text, refunds: [Refund]) -> Int {
 }
 
 // What each owner is still owed.
-pub type Credits { pub readonly waiting: Map<Text, Money> }
+pub type Credits { pub readonly waiting: Map<Name, Money> }
   claim every _, amount in @waiting { amount >= 0 }
 
-internal fn Credits.new(balances: Balances) -> Credits {
-  claim every owner: Text {
-    balance_of(owner, result.waiting) == max(-balance_of(owner, balances), 0)
+// The total has to fit, since each refund run is shared out by it.
+internal fn Credits.new(balances: Balances) -> Credits fails Problem {
+  claim succeeds == (total_credit(balances) <= Int.max_value())
+  claim if succeeds {
+    every owner: Text {
+      balance_of(owner, result.waiting) == max(-balance_of(owner, balances), 0)
+    }
   }
 
-  claim every owner: Text {
-    result.waiting.has(owner) == (balance_of(owner, balances) < 0)
+  claim if succeeds {
+    every owner: Text {
+      result.waiting.has(owner) == (balance_of(owner, balances) < 0)
+    }
   }
 
-  claim total_cents(result.waiting) == total_credit(balances)
+  claim if succeeds { total_cents(result.waiting) == total_credit(balances) }
 
-  var waiting = Map<Text, Money>()
+  var waiting = Map<Name, Money>(), total: Money = 0
   for owner, balance in balances {
-    if balance < 0 { waiting[owner] = -balance }
+    if balance >= 0 { continue }
+    total = total.checked_sub(balance) else fail :too_much_money
+    waiting[owner] = -balance
   }
 
   Credits { waiting }

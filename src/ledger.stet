@@ -6,6 +6,7 @@ import ./credits { Credits, Refund, refunded_cents, refunded_to }
 import ./debt { Debt }
 import ./journal { Entry, cents_in_by, collected_cents, paid_by, released_cents, written_off_for }
 import ./money { Money, is_in_proportion }
+import ./ownership { Name }
 import ./problem { Problem }
 
 pub data RefundRun { date: Date, refunds: List<Refund> }
@@ -102,7 +103,7 @@ pub type Ledger {
   pub readonly balances: Balances,
   pub readonly journal: List<Entry> = [],
   pub readonly runs: List<RefundRun> = [],
-  pub readonly debts: Map<Text, Debt>,
+  pub readonly debts: Map<Name, Debt>,
   pub readonly credits: Credits,
   pub readonly received: Money = 0,  // payments and releases
   pub readonly refunded: Money = 0,
@@ -152,10 +153,13 @@ pub type Ledger {
     }
   }
 
-pub fn Ledger.new(balances: Balances) -> Ledger {
-  claim identical(result.balances, balances) and result.journal.is_empty()
+pub fn Ledger.new(balances: Balances) -> Ledger fails Problem {
+  claim succeeds == (total_credit(balances) <= Int.max_value())
+  claim if succeeds {
+    identical(result.balances, balances) and result.journal.is_empty()
+  }
 
-  var debts = Map<Text, Debt>()
+  var debts = Map<Name, Debt>()
   for owner, balance in balances {
     if balance > 0 { debts[owner] = Debt.new(balance) }
   }
@@ -233,7 +237,9 @@ pub spec fn ledger_after(balances: Balances, journal: [Entry]) -> Ledger? {
 }
 
 // These two give `new` and `record` a form that a spec function can call.
-fn opened(balances: Balances) -> Ledger? { Ledger.new(balances) }
+fn opened(balances: Balances) -> Ledger? {
+  Ledger.new(balances) catch _ { return none }
+}
 
 fn recorded(ledger: Ledger, entry: Entry) -> Ledger? {
   var next = copy ledger

@@ -11,10 +11,11 @@ import ./ledger {
   refunded_in_all, stays_within_credits, takes_nothing_back, total_refunded,
 }
 import ./money { Money }
+import ./ownership { Name }
 import ./problem { Problem }
 
 pub data CatchUp {
-  owner: Text,
+  owner: Name,
   owed: Money,
   paid: Money,
   written_off: Money,
@@ -23,7 +24,7 @@ pub data CatchUp {
 }
 
 // `owed` is the sum of the other three amounts.
-pub data Credit { owner: Text, owed: Money, refunded: Money, forecast: Money, unfunded: Money }
+pub data Credit { owner: Name, owed: Money, refunded: Money, forecast: Money, unfunded: Money }
 
 pub data Schedule {
   on: Date,
@@ -201,6 +202,12 @@ fn list_catch_ups(ledger: Ledger, terms: Terms, on: Date) -> List<CatchUp> fails
 
   var catch_ups = List<CatchUp>()
   for owner, debt in ledger.debts {
+    invariant every done in catch_ups { follows_terms(done, terms, on) }
+    invariant every done in catch_ups { bills_the_balance(done, ledger.balances) }
+    invariant every done in catch_ups { follows_journal(done, ledger.journal) }
+    invariant catch_ups.size <= ledger.debts.size
+      and every at, done in catch_ups { done.owner == ledger.debts.entry_list()[at].key }
+
     installments = debt.bills(terms.installments(debt.owed))
     overdue = installments.filter(bill => bill.due < on).sum(bill => bill.outstanding)
     prove overdue.units == overdue_cents(installments, on)
@@ -214,6 +221,11 @@ fn list_catch_ups(ledger: Ledger, terms: Terms, on: Date) -> List<CatchUp> fails
     })
   }
 
+  prove every owner: Text {
+    catch_ups.count(catch_up => catch_up.owner == owner)
+      == if ledger.debts.has(owner) { 1 } else { 0 }
+  }
+
   catch_ups
 }
 
@@ -222,9 +234,16 @@ fn list_credits(ledger: Ledger, future: Ledger) -> List<Credit> {
   proved require ledger.runs.is_prefix_of(future.runs)
   claim are_credits(result, ledger.balances, ledger.runs, future.runs[ledger.runs.size..])
 
-  ledger.credits.waiting.map((owner, waiting) => {
+  credits = ledger.credits.waiting.map((owner, waiting) => {
     owed = -ledger.balances[owner]
     unfunded = future.credits.waiting[owner]
     Credit { owner, owed, refunded: owed - waiting, forecast: waiting - unfunded, unfunded }
   })
+
+  prove every owner: Text {
+    credits.count(credit => credit.owner == owner)
+      == if ledger.credits.waiting.has(owner) { 1 } else { 0 }
+  }
+
+  credits
 }
