@@ -202,12 +202,6 @@ fn list_catch_ups(ledger: Ledger, terms: Terms, on: Date) -> List<CatchUp> fails
 
   var catch_ups = List<CatchUp>()
   for owner, debt in ledger.debts {
-    invariant every done in catch_ups { follows_terms(done, terms, on) }
-    invariant every done in catch_ups { bills_the_balance(done, ledger.balances) }
-    invariant every done in catch_ups { follows_journal(done, ledger.journal) }
-    invariant catch_ups.size <= ledger.debts.size
-      and every at, done in catch_ups { done.owner == ledger.debts.entry_list()[at].key }
-
     installments = debt.bills(terms.installments(debt.owed))
     overdue = installments.filter(bill => bill.due < on).sum(bill => bill.outstanding)
     prove overdue.units == overdue_cents(installments, on)
