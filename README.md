@@ -39,8 +39,8 @@ decimal places. Shares have up to six, and can be areas or percentages, since on
 | `records.as_of` | The first day that's billed correctly. |
 | `records.look_back_months` | How far before that day charges may be reopened. |
 | `records.year_starts_in_month` | Optional. With 7, the budget for 2024 runs from July 2024 to June 2025. |
-| `records.units` | Each has a `name`, an `old_share`, a `corrected_share` and `deeds`. A deed has an `owner` and a `from` date. With `takes_over_past`, the buyer takes on the seller's debts and credits for that unit. |
-| `records.categories` | By name, each with an optional `old_rule` and `corrected_rule`. A rule may list `exempt` units, and may give `shares` by unit in place of the general ones. Without a `corrected_rule`, the old one stands. |
+| `records.units` | Each has a `name`, an `old_share`, a `corrected_share` and `deeds`. A deed has an `owner` and a `from` date. With `takes_over_past`, the buyer takes on the seller's debts and credits for that unit. A deed dated after `as_of` is ignored. |
+| `records.categories` | By name, each with an optional `old_rule` and `corrected_rule`. A rule may list `exempt` units, and may give `shares` by unit in place of the general ones. Without a `corrected_rule`, the old one stands. With one, nothing of the old one is kept, so repeat any exemptions and shares that still apply. |
 | `records.budgets` | Each has a `year` and `costs`. A cost has a `category` and an `amount`, and `billed_as` if it was filed under another category. |
 | `installments` | The `first_due` date, the `count` of monthly installments, and an optional `minimum` for each. |
 | `journal` | Optional. What has happened since, each with a `type` and a `date`: a `payment` or a `write_off` has an `owner` and an `amount`, a `release` of reserve money has an `amount`, and a `refund_run` pays out the cash in hand. Add new entries at the end. |
@@ -55,9 +55,9 @@ claims are in condo.stet. "Within a cent" means less than a cent away from the e
 **The corrections**
 - Corrections across all owners sum to zero cents in every category and year, before any write-off. So do the owners' balances, each of which is the sum of that owner's own corrections.
 - If a budget year has a day inside the look-back limit, each of its costs is assessed once. It's reopened for just those days, and in proportion to them, to the nearest cent.
-- Each unit in the records is assessed for each of those costs. What it was billed is within a cent of its old share, and its corrected charge is within a cent of its corrected share. Each set of charges adds up to the reopened cost.
+- Each unit in the records is assessed for each of those costs. What it's taken to have been billed is within a cent of its old share, and its corrected charge is within a cent of its corrected share. So a unit whose share didn't change can still get a cent's difference. Each set of charges adds up to the reopened cost.
 - An exempt unit's corrected charge is zero. Its owners are credited all that it was billed for the reopened days, and none of them is charged.
-- A unit's whole difference goes to those who owned it on the reopened days, or whose deeds took those days over. Each one's portion is within a cent of their part of the days.
+- A unit's whole difference goes to those who owned it on the reopened days, or whose deeds had taken those days over by `as_of`. Each one's portion is within a cent of their part of the days.
 
 **The catch-ups**
 - Each owner who owes has one catch-up, and nobody else has any. Its installments add up to their balance, and are due month by month. There are no more than `count` of them, and only a lone one is below the `minimum`.
@@ -67,7 +67,7 @@ claims are in condo.stet. "Within a cent" means less than a cent away from the e
 **The refunds**
 - There's no day by which the refunds paid exceed the payments and releases that the journal shows up to that day.
 - Refunds are paid only on the days of the journal's runs. After a run, either no cash is left or everyone has been refunded in full.
-- Refunds that have been paid don't change when entries are added to the end of the journal, if the records stay the same.
+- Refunds that have been paid don't change when entries are added to the end of the journal, if the records stay the same, and in the same order.
 - By each day to come, the forecast has refunded just the cash in hand and what's outstanding on the installments due by then, until nobody is owed more. It doesn't count on overdue ones.
 - No owner's refunds, paid and forecast together, exceed what they're owed. Each run is shared in proportion to what owners were still owed, to within a cent.
 - Each owner who is owed has one credit, and nobody else has any. Its refunded, forecast and unfunded amounts agree with the runs. So do the cash in hand and the surplus, and the money released is the journal's.
@@ -84,6 +84,7 @@ and indexes are checked at run time. Amounts that are too large to add up are re
 - Who gets an odd cent, and that like costs are added up before they're divided.
 - That a catch-up has as many installments as the terms allow, that they're equal, and which of them a payment or a write-off reaches.
 - Which records and terms are accepted or refused, and so that a sound case gets an answer at all.
+- That another project can add the library and call it, and that any balances given straight to `Schedule.new` are scheduled or refused.
 - Reading the case file, the text and JSON that are printed, the order of their rows, and the exit codes.
 - Size: 1,000 units with 20 categories over 10 years give the right totals. Timed by hand, they take under a second.
 
