@@ -3,18 +3,9 @@
 ## Open questions
 SPEC.md leaves these open. Each has the answer that the program gives today.
 
-- **Does a difference follow the person or the unit?** The person: it belongs to whoever owned the unit on the days that were billed. Where the law or a deed passes it to the buyer, the board marks that deed.
-- **What about a year that the look-back limit cuts in two?** Its costs are reopened in proportion to the days inside the limit, for all units alike. The limit is the same for catch-ups and refunds, or they couldn't sum to zero.
-- **Can shares or exemptions change during the look-back?** No. One old set and one corrected set cover all of it. A category whose rule changed can be listed under two names.
-- **Who bears a write-off?** The association. No refund is reduced, and no neighbor pays more. That much of the refunds waits until the board releases reserve money.
-- **Who is refunded first when money is short?** Nobody. Each refund run pays everyone in proportion to what they're still owed.
-- **What if a payment bounces after it has funded a refund?** There's no way to take one back, so record a payment only once it has cleared.
 - **What if the records or an earlier entry change after refunds were paid?** Past refunds are worked out again from the case each time, so they change with no warning, and no longer match the checks that were sent. Even reordering the units moves odd cents, which can get a payment in full refused as too large. The alternative is for each run in the journal to list what it paid.
 - **Should a year inside the look-back need a budget?** No: that year just isn't corrected. So typing 2052 for 2025 more than halves the example's refunds, with no warning. The alternative is to refuse a missing year, and have the board list it with no costs.
-- **What about a sale after `as_of`?** It's ignored, even with `takes_over_past`, so the seller is still billed or refunded, and is shown as the present owner. The alternative is to hand the rest of the account to the buyer.
-- **Does a corrected rule replace the old one, or add to it?** It replaces it. One that only lists a new exemption also drops the old exemptions and the category's own shares, with no warning. The alternative is to keep whatever it leaves out.
 - **Which installments does a write-off cancel?** The latest. So writing off a missed installment leaves that one overdue, and takes the last one out of the forecast too. The alternative is to cancel overdue ones first.
-- **Is a unit whose share didn't change spared the odd cents?** No. The old and corrected charges are each rounded, so its owner can be billed or refunded a few cents in all. The alternative is to round just the differences.
 - **Are names that look alike one owner?** No: they're compared exactly. With a stray space or capital, one person gets both a catch-up and a refund, in place of the difference. The alternative is to refuse such near matches.
 
 ## Rules that must always hold
@@ -28,9 +19,14 @@ SPEC.md leaves these open. Each has the answer that the program gives today.
 
 ## Other rules
 - What a unit was billed is worked out from the budget and the old shares, so it may differ by odd cents from the real invoices. Arrears on those invoices and interest play no part.
-- A year's costs are spread evenly over its days. Days from `as_of` on aren't corrected.
+- A year's costs are spread evenly over its days, so a year that the look-back limit cuts in two is reopened in proportion, for all units alike. Catch-ups and refunds have the same limit. Days from `as_of` on aren't corrected.
+- One old and one corrected set of shares and exemptions cover the whole look-back. A category whose rule changed during it can be listed under two names.
+- A corrected rule replaces the old one, and keeps none of its exemptions or shares.
 - Costs with the same year, category and `billed_as` are added up before they're divided. A misfiled cost is corrected under its true category. No cost can be negative.
 - Odd cents go to the largest remainders, and on a tie to the unit or owner that comes first.
+- The old and corrected charges are each rounded, so a unit whose share didn't change can be billed or refunded odd cents.
+- A difference belongs to whoever owned the unit on the days that were billed. Where the law or a deed passes it to the buyer, the board marks that deed.
+- A sale after `as_of` is ignored, even with `takes_over_past`. The seller is still billed or refunded, and is shown as the present owner.
 - The day of a sale is the buyer's. A reopened day with no owner is refused, and so are two deeds for a unit on one date.
 - A deed that takes over the past takes all that the seller then answered for on that unit, including any earlier time that they owned it.
 - One name is one owner, whose debts and credits are netted over all units, categories and years. Joint owners share a name.
@@ -38,7 +34,10 @@ SPEC.md leaves these open. Each has the answer that the program gives today.
 - A unit or a budget year that's listed twice is refused, and so is an unknown field, a rule's unknown unit or a reopened cost's unknown category.
 - Present and former owners get the same installment terms. The earliest installments carry the odd cents, and a catch-up below the minimum is due all at once.
 - Payments settle the earliest installments. A payment of more than is left is refused, but what was written off can still be paid.
+- A payment can't be taken back, so it's recorded only once it has cleared.
+- The association bears a write-off. No refund is reduced, and no neighbor pays more. That much of the refunds waits until the board releases reserve money.
 - An installment is overdue from the day after it's due, and the forecast then stops counting on it.
+- When money is short, nobody is refunded first. A run pays everyone in proportion to what they're still owed.
 - The forecast has a refund run on the schedule's day, for the cash in hand, and one on each due date to come.
 - A refund run spends only what's above it in the journal, and can't be dated before any of those entries. No entry can be dated after the schedule's day.
 - Cash that's left once everyone is refunded is shown as left for the reserve.
