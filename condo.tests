@@ -1,4 +1,4 @@
-import ./src/helpers { release }
+import ./src/helpers { day, release }
 
 const example: [u8] = embed "examples/linden-court.json"
 
@@ -58,4 +58,27 @@ test "a forecast that's too large to add up is refused" {
   journal: List<Entry> = [release("2026-07-20", Money.units(Int.max_value()))]
   case = Case { ..Case.from_json(example), journal }
   expect case.schedule(Date { year: 2026, month: 7, day: 20 }) fails :too_much_money
+}
+
+fn Case.mid_august(self) -> Schedule { @schedule(day("2026-08-15")) }
+
+// The example, with a list of refunds in its run of August 10.
+fn example_listing(refunds: [(Str, Str)]) -> Case {
+  items = refunds.map(((owner, amount)) => "\{\"owner\": \"{owner}\", \"amount\": {amount}}")
+  run = "\"refund_run\", \"refunds\": [{items.join(", ")}]"
+  Case.from_json(example.utf8_lossy().replace(`"refund_run"`, run))
+}
+
+fn rows(runs: [RefundRun]) -> List<Text> {
+  runs.flat_map(run => run.refunds.map(refund => "{run.date} {refund.owner} {refund.amount}"))
+}
+
+test "correcting the records doesn't rewrite the checks that a run lists" {
+  var case = example_listing([("Ana Ruiz", "528.13"), ("Chloe Park", "571.87")])
+  case.records.units[1].corrected_share = 58
+  schedule = case.mid_august()
+  expect schedule.credits.map(credit => "{credit.owner} {credit.owed} {credit.refunded}")
+    == ["Ana Ruiz 1520.03 528.13", "Chloe Park 1421.95 571.87"]
+  expect rows(schedule.forecast_runs[..1])
+    == ["2026-09-01 Ana Ruiz 499.32", "2026-09-01 Chloe Park 427.93"]
 }
