@@ -10,7 +10,8 @@ import ./src/debt
 import ./src/installments
 import ./src/journal
 import ./src/ledger {
-  follows_runs, is_paced, is_shared_fairly, ledger_after, runs_only_grow, stays_within_credits,
+  follows_runs, is_paced, is_shared_fairly, ledger_after, runs_only_grow, shows_listed_runs,
+  stays_within_credits,
 }
 import ./src/money
 import ./src/ownership
@@ -142,6 +143,9 @@ pub fn Case.schedule(self, on: Date) -> Schedule fails Problem {
   claim if succeeds {
     ledger_after(owed, @journal) is some(after) and result.paid_runs == after.runs
   }
+
+  // Whatever the records are, a check that the journal lists is shown as it was sent.
+  claim if succeeds { shows_listed_runs(result.paid_runs, @journal) }
 
   // The forecast counts on no money before it comes in.
   claim if succeeds {

@@ -1,8 +1,9 @@
 // Helpers that the tests share.
 import json
 import time { Date }
+import ./credits { Refund }
 import ./journal { Entry, Posting, Release, Run }
-import ./money { Amount }
+import ./money { Amount, Money }
 import ./ownership { Name }
 import ./period { Period }
 import ./records { Records }
@@ -22,6 +23,11 @@ pub fn write_off(date: Str, owner: Name, amount: Amount) -> Entry {
 pub fn release(date: Str, amount: Amount) -> Entry { :release(Release { date: day(date), amount }) }
 
 pub fn refund_run(date: Str) -> Entry { :refund_run(Run { date: day(date) }) }
+
+pub fn listed_run(date: Str, checks: [(Text, Money)]) -> Entry {
+  refunds = checks.map(((owner, amount)) => Refund { owner, amount })
+  :refund_run(Run { date: day(date), refunds })
+}
 
 // Hands out the odd cents one at a time, each to whoever is furthest below their exact share.
 pub fn shared_out(cents: Int, weights: [Int]) -> List<Int> {

@@ -1,6 +1,7 @@
 // What has happened since the reassessment, in the order in which the treasurer recorded it.
 import json { Json }
 import time { Date }
+import ./credits { Refund }
 import ./money { Amount }
 import ./ownership { Name }
 
@@ -8,11 +9,13 @@ pub type Entry =
   | payment(Posting)    // an owner's money has cleared
   | write_off(Posting)  // the board stops asking for part of a catch-up
   | release(Release)    // the board makes reserve money available for refunds
-  | refund_run(Run)     // the cash in hand is paid out
+  | refund_run(Run)     // refunds are paid out of the cash in hand
 
 pub data Posting { date: Date, owner: Name, amount: Amount }
 pub data Release { date: Date, amount: Amount }
-pub data Run { date: Date }
+
+// A run that lists its refunds pays just those. Otherwise they're worked out from the balances.
+pub data Run { date: Date, refunds: List<Refund>? = none }
 
 pub Entry is Json { tag = :member("type") }
 

@@ -53,6 +53,15 @@ pub spec fn follows_runs(runs: [RefundRun], journal: [Entry], balances: Balances
     }
 }
 
+// Each list in the journal is shown as a run, with its own date, owners, amounts and order.
+pub spec fn shows_listed_runs(runs: [RefundRun], journal: [Entry]) -> Bool {
+  every entry in journal {
+    if entry is :refund_run(ordered) and ordered.refunds is some(listed) {
+      any run in runs { run.date == ordered.date and run.refunds == listed }
+    }
+  }
+}
+
 // Each run is shared out in proportion to what the runs before it left each owner waiting for.
 pub spec fn is_shared_fairly(runs: [RefundRun], balances: Balances) -> Bool {
   every at, run in runs { is_fair_after(runs[..at], run.refunds, balances) }
@@ -141,6 +150,7 @@ pub type Ledger {
   claim takes_nothing_back(@runs)
   claim is_shared_fairly(@runs, @balances)
   claim follows_runs(@runs, @journal, @balances)
+  claim shows_listed_runs(@runs, @journal)
 
   // The totals are the journal's and the runs', and they're complete by the latest entry's day.
   claim @received.units == collected_cents(@journal) + released_cents(@journal)

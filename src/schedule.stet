@@ -8,7 +8,7 @@ import ./installments { Terms }
 import ./journal { Entry, collected_cents, paid_by, released_cents, written_off_for }
 import ./ledger {
   Ledger, RefundRun, follows_runs, is_paced, is_shared_fairly, ledger_after, refunded_by,
-  refunded_in_all, stays_within_credits, takes_nothing_back, total_refunded,
+  refunded_in_all, shows_listed_runs, stays_within_credits, takes_nothing_back, total_refunded,
 }
 import ./money { Money }
 import ./ownership { Name }
@@ -44,6 +44,7 @@ pub fn Schedule.new(balances: Balances, terms: Terms, journal: [Entry], on: Date
     fails Problem {
   claim if succeeds { is_paced(result.paid_runs, journal) }
   claim if succeeds { follows_runs(result.paid_runs, journal, balances) }
+  claim if succeeds { shows_listed_runs(result.paid_runs, journal) }
   claim if succeeds {
     stays_within_credits(result.paid_runs + result.forecast_runs, balances)
   }

@@ -1,7 +1,7 @@
 // Compares the schedule with a slow model that keeps track of each cent of every catch-up.
 import time { Date }
 import ./balances { Balances }
-import ./helpers { day, payment, refund_run, release, shared_out, write_off }
+import ./helpers { day, listed_run, payment, refund_run, release, shared_out, write_off }
 import ./installments { Terms }
 import ./journal { Entry }
 import ./ledger { RefundRun }
@@ -13,7 +13,15 @@ type Owed = Int where 1 <= it <= 100
 type Days = Int where 0 <= it <= 31
 type Months = Int where 1 <= it <= 5
 type Debtor = bo | cy
-type Step = pays(Debtor, Cents) | forgiven(Debtor, Cents) | releases(Cents) | refunds | waits(Days)
+type Creditor = Int where 0 <= it <= 2
+
+type Step =
+  | pays(Debtor, Cents)
+  | forgiven(Debtor, Cents)
+  | releases(Cents)
+  | refunds
+  | sends(List<(Creditor, Cents)>)
+  | waits(Days)
 
 // The debts needn't match the credits, so that money is as often short as it is left over.
 data World { debts: [Owed; 2], credits: [Owed; 3], count: Months, minimum: Cents }
@@ -80,11 +88,31 @@ fn Model.apply(edit self, step: Step) -> Entry? {
       @refund()
       refund_run(date)
     }
+    :sends(wanted) => {
+      checks = @send(wanted)
+      if checks.is_empty() { none } else { listed_run(date, checks) }
+    }
     :waits(days) => {
       @today = @today.plus_days(days) else panic("a nearby date")
       none
     }
   }
+}
+
+// Writes each creditor one check, for as many of the cents as they're owed and there's cash for.
+fn Model.send(edit self, wanted: [(Creditor, Cents)]) -> List<(Text, Money)> {
+  var checks = Map<Text, Int>()
+  for (at, cents) in wanted {
+    for _ in 0..cents {
+      if @cash == 0 or @waiting[at] == 0 { break }
+      checks.increment("creditor {at}")
+      @waiting[at] -= 1
+      @cash -= 1
+    }
+  }
+
+  for owner, cents in checks { @refunds.push("{@today} {owner} {cents}") }
+  checks.map((owner, cents) => (owner, Money.units(cents)))
 }
 
 fn Model.refund(edit self) {
