@@ -3,7 +3,6 @@
 ## Open questions
 SPEC.md leaves these open. Each has the answer that the program gives today.
 
-- **What if the records or an earlier entry change after refunds were paid?** Past refunds are worked out again from the case each time, so they change with no warning, and no longer match the checks that were sent. Even reordering the units moves odd cents, which can get a payment in full refused as too large. The alternative is for each run in the journal to list what it paid.
 - **Should a year inside the look-back need a budget?** No: that year just isn't corrected. So typing 2052 for 2025 more than halves the example's refunds, with no warning. The alternative is to refuse a missing year, and have the board list it with no costs.
 - **Which installments does a write-off cancel?** The latest. So writing off a missed installment leaves that one overdue, and takes the last one out of the forecast too. The alternative is to cancel overdue ones first.
 - **Are names that look alike one owner?** No: they're compared exactly. With a stray space or capital, one person gets both a catch-up and a refund, in place of the difference. The alternative is to refuse such near matches.
@@ -16,6 +15,7 @@ SPEC.md leaves these open. Each has the answer that the program gives today.
 5. My installments add up to exactly what I owe, and I'm never made to pay more.
 6. I'm never refunded more than I'm owed, and I get all of it once the money is there.
 7. A refund that has been paid doesn't change when more is added to the journal.
+8. A refund that the journal lists is shown just as listed, whatever the records become, or the case is refused.
 
 ## Other rules
 - What a unit was billed is worked out from the budget and the old shares, so it may differ by odd cents from the real invoices. Arrears on those invoices and interest play no part.
@@ -37,7 +37,8 @@ SPEC.md leaves these open. Each has the answer that the program gives today.
 - A payment can't be taken back, so it's recorded only once it has cleared.
 - The association bears a write-off. No refund is reduced, and no neighbor pays more. That much of the refunds waits until the board releases reserve money.
 - An installment is overdue from the day after it's due, and the forecast then stops counting on it.
-- When money is short, nobody is refunded first. A run pays everyone in proportion to what they're still owed.
+- A run with no list refunds nobody first: it pays everyone in proportion to what they're still owed.
+- A run with a list pays exactly that. Later runs and the forecast start from the cash and the credits that are left. Someone who isn't owed a refund, or isn't an owner, can't be listed.
 - The forecast has a refund run on the schedule's day, for the cash in hand, and one on each due date to come.
 - A refund run spends only what's above it in the journal, and can't be dated before any of those entries. No entry can be dated after the schedule's day.
 - Cash that's left once everyone is refunded is shown as left for the reserve.

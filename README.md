@@ -43,10 +43,21 @@ decimal places. Shares have up to six, and can be areas or percentages, since on
 | `records.categories` | By name, each with an optional `old_rule` and `corrected_rule`. A rule may list `exempt` units, and may give `shares` by unit in place of the general ones. Without a `corrected_rule`, the old one stands. With one, nothing of the old one is kept, so repeat any exemptions and shares that still apply. |
 | `records.budgets` | Each has a `year` and `costs`. A cost has a `category` and an `amount`, and `billed_as` if it was filed under another category. |
 | `installments` | The `first_due` date, the `count` of monthly installments, and an optional `minimum` for each. |
-| `journal` | Optional. What has happened since, each with a `type` and a `date`: a `payment` or a `write_off` has an `owner` and an `amount`, a `release` of reserve money has an `amount`, and a `refund_run` pays out the cash in hand. Add new entries at the end. |
+| `journal` | Optional. What has happened since, each with a `type` and a `date`: a `payment` or a `write_off` has an `owner` and an `amount`, a `release` of reserve money has an `amount`, and a `refund_run` pays the `refunds` that it lists, or without a list shares out the cash in hand. Add new entries at the end. |
 
 With an empty journal, the schedule is the plan. As the journal grows, it shows the refunds that have
 been paid, those that the coming installments will fund, and those that nothing funds yet.
+
+**List each run once its checks go out.** A run with no list is worked out afresh every time, so
+correcting the records or an earlier entry changes it, and it no longer matches the checks. Copy its
+rows from "Refunds paid" into the journal:
+
+    {"type": "refund_run", "date": "2026-08-10", "refunds": [
+      {"owner": "Ana Ruiz", "amount": 528.13}, {"owner": "Chloe Park", "amount": 571.87}]}
+
+It then pays exactly that, in that order, even if it's out of proportion or leaves cash in hand. A
+list is refused if it's empty, names an owner twice, has an amount that isn't above zero, gives anyone
+more than they're still owed, or adds up to more than the cash in hand at that place in the journal.
 
 ## What's proved
 These hold of what `Case.corrections` and `Case.schedule` return, for every case that they accept. The
@@ -66,15 +77,16 @@ claims are in condo.stet. "Within a cent" means less than a cent away from the e
 
 **The refunds**
 - There's no day by which the refunds paid exceed the payments and releases that the journal shows up to that day.
-- Refunds are paid only on the days of the journal's runs. After a run, either no cash is left or everyone has been refunded in full.
+- Refunds are paid only on the days of the journal's runs. After a run with no list, either no cash is left or everyone has been refunded in full.
+- Each list in the journal is shown as a paid run, with its date, owners, amounts and order, whatever the records are.
 - Refunds that have been paid don't change when entries are added to the end of the journal, if the records stay the same, and in the same order.
 - By each day to come, the forecast has refunded just the cash in hand and what's outstanding on the installments due by then, until nobody is owed more. It doesn't count on overdue ones.
-- No owner's refunds, paid and forecast together, exceed what they're owed. Each run is shared in proportion to what owners were still owed, to within a cent.
+- No owner's refunds, paid and forecast together, exceed what they're owed. Each run is one that the journal lists, or else is shared in proportion to what owners were still owed, to within a cent.
 - Each owner who is owed has one credit, and nobody else has any. Its refunded, forecast and unfunded amounts agree with the runs. So do the cash in hand and the surplus, and the money released is the journal's.
 
 `Ledger.record` is also proved to refuse just these entries, and to change nothing when it does: a
-payment or a write-off for an owner with no catch-up or for more than is left, a backdated run, and
-income that's too large to add up.
+payment or a write-off for an owner with no catch-up or for more than is left, a backdated run, a list
+of refunds with one of the faults above, and income that's too large to add up.
 
 The proofs start from a `Case` and end at the values returned. They rely on the standard library's
 claims about dates, sorting and splitting an amount. They don't say that a call can't panic: overflow

@@ -154,13 +154,13 @@ pub fn Case.schedule(self, on: Date) -> Schedule fails Problem {
 
   claim if succeeds { result.matches_installments(owed) }
 
-  // Paid or forecast, no refund is more than its owner's due or their part of the run.
+  // Paid or forecast, no refund is more than its owner's due, or their part of an unlisted run.
   claim if succeeds {
     stays_within_credits(result.paid_runs + result.forecast_runs, owed)
   }
 
   claim if succeeds {
-    is_shared_fairly(result.paid_runs + result.forecast_runs, owed)
+    is_shared_fairly(result.paid_runs + result.forecast_runs, @journal, owed)
   }
 
   Schedule.new(@corrections().balances, @installments, @journal, on)

@@ -82,3 +82,38 @@ test "correcting the records doesn't rewrite the checks that a run lists" {
   expect rows(schedule.forecast_runs[..1])
     == ["2026-09-01 Ana Ruiz 499.32", "2026-09-01 Chloe Park 427.93"]
 }
+
+test "a listed run may be out of proportion, and leave cash for the forecast" {
+  schedule = example_listing([("Ana Ruiz", "1000.00")]).mid_august()
+  expect rows(schedule.paid_runs) == ["2026-08-10 Ana Ruiz 1000.00"] and schedule.cash == 100
+  expect rows(schedule.forecast_runs[..1])
+    == ["2026-08-15 Ana Ruiz 22.89", "2026-08-15 Chloe Park 77.11"]
+}
+
+fn Case.refusal(self) -> Text? {
+  _ = @mid_august() catch problem { return "{problem}" }
+  none
+}
+
+test "a list that can't have been paid is refused, with the date, the reason and the owner" {
+  run = "the refund run on 2026-08-10"
+  expect example_listing([("Ana Ruiz", "528.14"), ("Chloe Park", "571.87")]).refusal()
+    == "{run} adds up to more than the cash in hand"
+  expect example_listing([("Dev Shah", "1.00")]).refusal()
+    == "{run} gives Dev Shah more than they're still owed"
+  expect example_listing([("Ana Ruiz", "1.00"), ("Ana Ruiz", "1.00")]).refusal()
+    == "{run} names Ana Ruiz twice"
+  expect example_listing([("Ana Ruiz", each("0.00", "-1.00"))]).refusal()
+    == "{run} gives Ana Ruiz an amount that isn't above zero"
+  expect example_listing([]).refusal() == "{run} has an empty list of refunds"
+}
+
+test "a list may give an owner all that they're owed, and no more" {
+  var in_full = example_listing([("Ana Ruiz", "1473.81")])
+  in_full.journal[0] = release("2026-07-20", 3000)
+  expect rows(in_full.mid_august().paid_runs) == ["2026-08-10 Ana Ruiz 1473.81"]
+
+  var too_much = example_listing([("Ana Ruiz", "1473.82")])
+  too_much.journal[0] = release("2026-07-20", 3000)
+  expect too_much.mid_august() fails :refund_too_large("Ana Ruiz", _)
+}

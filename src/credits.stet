@@ -1,5 +1,6 @@
 // Shares out the cash in hand among the owners who are waiting for a refund.
 import json { Json }
+import time { Date }
 import ./balances { Balances, balance_of, total_cents, total_credit }
 import ./money { Money, is_in_proportion }
 import ./ownership { Name }
@@ -13,6 +14,13 @@ pub spec fn refunded_cents(refunds: [Refund]) -> Int { refunds.sum(refund => ref
 
 pub spec fn refunded_to(owner: Text, refunds: [Refund]) -> Int {
   refunds.sum(refund => if refund.owner == owner { refund.amount.units } else { 0 })
+}
+
+// There's a refund, each is for some money and to a different owner, and the cash covers them all.
+pub spec fn is_payable(refunds: [Refund], cash_cents: Int) -> Bool {
+  refunds.size > 0 and refunded_cents(refunds) <= cash_cents and every at, refund in refunds {
+    refund.amount > 0 and every earlier in 0..at { refunds[earlier].owner != refund.owner }
+  }
 }
 
 // What each owner is still owed.
@@ -47,6 +55,70 @@ internal fn Credits.new(balances: Balances) -> Credits fails Problem {
 }
 
 pub fn Credits.total(self) -> Money { @waiting.values().sum(amount => amount) }
+
+spec fn Credits.covers(self, refunds: [Refund]) -> Bool {
+  every refund in refunds { refund.amount.units <= balance_of(refund.owner, @waiting) }
+}
+
+fn Credits.check_listed(self, refunds: [Refund], cash: Money, on: Date) fails Problem {
+  claim succeeds == (is_payable(refunds, cash.units) and @covers(refunds))
+
+  if refunds.is_empty() { fail :empty_run(on) }
+
+  var named = Set<Text>()
+  for at, refund in refunds {
+    invariant every owner: Text {
+      named.has(owner) == any done in 0..at { refunds[done].owner == owner }
+    }
+
+    if named.has(refund.owner) { fail :repeated_refund(refund.owner, on) }
+    if refund.amount <= 0 { fail :refund_not_positive(refund.owner, on) }
+
+    // Anyone who isn't waiting is owed nothing.
+    owed = @waiting.get(refund.owner) else 0
+    prove owed.units == balance_of(refunds[at].owner, @waiting)
+    if refund.amount > owed { fail :refund_too_large(refund.owner, on) }
+    named.add(refund.owner)
+  }
+
+  // This comes last, since the checks above keep the sum from overflowing.
+  if refunds.sum(refund => refund.amount) > cash { fail :run_beyond_cash(on) }
+}
+
+// Pays just the refunds that a run lists, or refuses them all.
+internal fn Credits.pay_listed(edit self, refunds: [Refund], cash: Money, on: Date) fails Problem {
+  claim succeeds == (is_payable(refunds, cash.units) and (old self).covers(refunds))
+  claim if fails { identical(self, old self) }
+  claim if succeeds {
+    total_cents(@waiting) == total_cents(old @waiting) - refunded_cents(refunds)
+  }
+
+  claim if succeeds {
+    every owner: Text {
+      balance_of(owner, @waiting) == balance_of(owner, old @waiting) - refunded_to(owner, refunds)
+    }
+  }
+
+  claim every owner: Text { @waiting.has(owner) == (old @waiting).has(owner) }
+
+  @check_listed(refunds, cash, on)
+  for at, refund in refunds {
+    invariant every owner: Text {
+      balance_of(owner, @waiting)
+        == balance_of(owner, old @waiting) - refunded_to(owner, refunds[..at])
+    }
+
+    invariant every later in at..refunds.size {
+      refunds[later].amount.units <= balance_of(refunds[later].owner, @waiting)
+    }
+
+    invariant every _, amount in @waiting { amount >= 0 }
+    invariant total_cents(@waiting) == total_cents(old @waiting) - refunded_cents(refunds[..at])
+    invariant every owner: Text { @waiting.has(owner) == (old @waiting).has(owner) }
+
+    @waiting[refund.owner] -= refund.amount
+  }
+}
 
 // Pays everyone in proportion to what they're still owed.
 internal fn Credits.refund(edit self, cash: Money) -> List<Refund> {

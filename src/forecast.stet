@@ -3,7 +3,7 @@ import time { Date }
 import ./balances { total_credit }
 import ./debt { Bill }
 import ./journal { Posting, Run }
-import ./ledger { Ledger, refunded_by }
+import ./ledger { Ledger, RefundRun, is_listed, refunded_by }
 import ./problem { Problem }
 import ./schedule { CatchUp }
 
@@ -35,6 +35,12 @@ pub fn forecast(ledger: Ledger, catch_ups: [CatchUp], on: Date) -> Ledger fails 
   claim if succeeds { identical(result.balances, ledger.balances) }
   claim if succeeds {
     result.runs.size >= ledger.runs.size and result.runs[..ledger.runs.size] == ledger.runs
+  }
+
+  claim if succeeds {
+    every run: RefundRun {
+      if is_listed(run, result.journal) { is_listed(run, ledger.journal) }
+    }
   }
 
   claim if succeeds {
@@ -123,6 +129,10 @@ fn expected_payments(catch_ups: [CatchUp], on: Date) -> Map<Date, List<Posting>>
 
 fn collect_and_refund(edit ledger: Ledger, date: Date, payments: [Posting]) fails Problem {
   claim identical(ledger.balances, old ledger.balances)
+  claim every run: RefundRun {
+    if is_listed(run, ledger.journal) { is_listed(run, old ledger.journal) }
+  }
+
   claim ledger.runs.size >= old ledger.runs.size
     and ledger.runs[..old ledger.runs.size] == old ledger.runs
   claim if succeeds {

@@ -2,9 +2,11 @@
 import json { Json }
 import time { Date }
 import ./balances { Balances, balance_of, total_cents, total_credit }
-import ./credits { Credits, Refund, refunded_cents, refunded_to }
+import ./credits { Credits, Refund, is_payable, refunded_cents, refunded_to }
 import ./debt { Debt }
-import ./journal { Entry, cents_in_by, collected_cents, paid_by, released_cents, written_off_for }
+import ./journal {
+  Entry, Run, cents_in_by, collected_cents, paid_by, released_cents, written_off_for,
+}
 import ./money { Money, is_in_proportion }
 import ./ownership { Name }
 import ./problem { Problem }
@@ -41,13 +43,13 @@ pub spec fn takes_nothing_back(runs: [RefundRun]) -> Bool {
   }
 }
 
-// Refunds are paid only on the days of the journal's runs. If it ends with one, they've used all of
-// the money that has come in, or else all that's owed has been refunded.
+// Refunds are paid only on the days of the journal's runs. If it ends with one that has no list,
+// they've used all of the money that has come in, or else all that's owed has been refunded.
 pub spec fn follows_runs(runs: [RefundRun], journal: [Entry], balances: Balances) -> Bool {
   (every run in runs {
     any entry in journal { entry is :refund_run(ordered) and ordered.date == run.date }
   })
-    and if journal.last() is some(:refund_run(_)) {
+    and if journal.last() is some(:refund_run(last)) and last.refunds is none {
       total_refunded(runs)
         == min(collected_cents(journal) + released_cents(journal), total_credit(balances))
     }
@@ -62,9 +64,18 @@ pub spec fn shows_listed_runs(runs: [RefundRun], journal: [Entry]) -> Bool {
   }
 }
 
-// Each run is shared out in proportion to what the runs before it left each owner waiting for.
-pub spec fn is_shared_fairly(runs: [RefundRun], balances: Balances) -> Bool {
-  every at, run in runs { is_fair_after(runs[..at], run.refunds, balances) }
+pub spec fn is_listed(run: RefundRun, journal: [Entry]) -> Bool {
+  any entry in journal {
+    entry is :refund_run(ordered) and ordered.date == run.date and ordered.refunds == run.refunds
+  }
+}
+
+// Unless the journal lists it, each run is shared out in proportion to what the runs before it left
+// each owner waiting for.
+pub spec fn is_shared_fairly(runs: [RefundRun], journal: [Entry], balances: Balances) -> Bool {
+  every at, run in runs {
+    is_listed(run, journal) or is_fair_after(runs[..at], run.refunds, balances)
+  }
 }
 
 spec fn is_fair_after(earlier: [RefundRun], refunds: [Refund], balances: Balances) -> Bool {
@@ -90,8 +101,13 @@ spec fn last_day_of(journal: [Entry]) -> Int {
   max(last_day_of(journal[..journal.size - 1]), entry.date().day_number())
 }
 
-// Whether an entry may be added to a journal.
-spec fn is_acceptable(entry: Entry, journal: [Entry], balances: Balances) -> Bool {
+// Whether an entry may be added to a journal that has paid these runs.
+spec fn is_acceptable(
+  entry: Entry,
+  journal: [Entry],
+  runs: [RefundRun],
+  balances: Balances,
+) -> Bool {
   room = Int.max_value() - collected_cents(journal) - released_cents(journal)
   match entry {
     :payment(payment) => {
@@ -105,6 +121,13 @@ spec fn is_acceptable(entry: Entry, journal: [Entry], balances: Balances) -> Boo
     }
     :release(release) => release.amount.units <= room
     :refund_run(run) => run.date.day_number() >= last_day_of(journal)
+      and if run.refunds is some(listed) {
+        cash = collected_cents(journal) + released_cents(journal) - total_refunded(runs)
+        is_payable(listed, cash) and every refund in listed {
+          refunded_in_all(refund.owner, runs) + refund.amount.units
+            <= max(-balance_of(refund.owner, balances), 0)
+        }
+      }
   }
 }
 
@@ -148,7 +171,7 @@ pub type Ledger {
   }
   claim @refunded.units + total_cents(@credits.waiting) == total_credit(@balances)
   claim takes_nothing_back(@runs)
-  claim is_shared_fairly(@runs, @balances)
+  claim is_shared_fairly(@runs, @journal, @balances)
   claim follows_runs(@runs, @journal, @balances)
   claim shows_listed_runs(@runs, @journal)
 
@@ -181,7 +204,7 @@ pub fn Ledger.cash(self) -> Money { @received - @refunded }
 
 // Adds an entry to the journal, or refuses it and changes nothing.
 pub fn Ledger.record(edit self, entry: Entry) fails Problem {
-  claim succeeds == is_acceptable(entry, old @journal, @balances)
+  claim succeeds == is_acceptable(entry, old @journal, old @runs, @balances)
   claim if succeeds { @journal == old @journal + [entry] } else { identical(self, old self) }
   claim identical(@balances, old @balances)
 
@@ -195,13 +218,19 @@ pub fn Ledger.record(edit self, entry: Entry) fails Problem {
       == if entry.date().day_number() <= day { @refunded.units - old @refunded.units } else { 0 }
   }
 
-  // After a run, either the cash is gone or everyone has been refunded in full.
-  claim if succeeds and entry is :refund_run(_) {
+  // A run with a list pays that, and nothing else.
+  claim if succeeds and entry is :refund_run(run) and run.refunds is some(listed) {
+    @runs == old @runs + [RefundRun { date: run.date, refunds: listed }]
+  }
+
+  // After any other run, either the cash is gone or everyone has been refunded in full.
+  spec is_worked_out = entry is :refund_run(Run { refunds: none, .. })
+  claim if succeeds and is_worked_out {
     @refunded == @received or total_cents(@credits.waiting) == 0
   }
 
-  // A run is shared out in proportion to what each owner was still owed.
-  claim if total_cents(old @credits.waiting) > 0 {
+  // It's shared out in proportion to what each owner was still owed.
+  claim if is_worked_out and total_cents(old @credits.waiting) > 0 {
     every owner: Text {
       is_in_proportion(
         refunded_in_all(owner, @runs) - refunded_in_all(owner, old @runs),
@@ -229,8 +258,18 @@ pub fn Ledger.record(edit self, entry: Entry) fails Problem {
     :refund_run(run) => {
       // A backdated run would spend money before the day that it came in.
       if run.date.day_number() < @latest_day { fail :backdated_run(run.date) }
-      refunds = @credits.refund(@received - @refunded)
-      prove if not refunds.is_empty() { is_fair_after(@runs, refunds, @balances) }
+      cash = @received - @refunded
+      refunds = if run.refunds is some(listed) {
+        @credits.pay_listed(listed, cash, run.date)
+        listed
+      } else {
+        @credits.refund(cash)
+      }
+
+      prove if run.refunds is none and not refunds.is_empty() {
+        is_fair_after(@runs, refunds, @balances)
+      }
+
       @refunded += refunds.sum(refund => refund.amount)
       if not refunds.is_empty() { @runs.push(RefundRun { date: run.date, refunds }) }
     }

@@ -1,4 +1,4 @@
-import ./helpers { payment, refund_run, release, write_off }
+import ./helpers { listed_run, payment, refund_run, release, write_off }
 
 // Ann and Di are owed 100 and 300, which Bo and Cy owe.
 fn after(entries: [Entry]) -> Ledger {
@@ -66,4 +66,37 @@ test "an entry has to fit its owner's catch-up" {
 test "income that's too large to add up is refused" {
   more = each(payment("2026-02-01", "Bo", 1), release("2026-02-01", 1))
   expect after([release("2026-02-01", Money.units(Int.max_value())), more]) fails :too_much_money
+}
+
+test "a list is held to the cash and the credits at its place in the journal" {
+  start: List<Entry> = [
+    release("2026-02-01", 150),
+    listed_run("2026-02-01", [("Di", 1), ("Ann", 90)]),
+  ]
+  expect after(start).paid() == ["2026-02-01 Di 1.00", "2026-02-01 Ann 90.00"]
+  expect after(start + [listed_run("2026-02-01", [("Ann", 10), ("Di", 49)])]).cash() == 0
+
+  beyond_credit = listed_run("2026-02-01", [("Ann", 10.01)])
+  expect after(start + [beyond_credit]) fails :refund_too_large("Ann", _)
+  beyond_cash = listed_run("2026-02-01", [("Di", 59.01)])
+  expect after(start + [beyond_cash, release("2026-01-01", 9)]) fails :run_beyond_cash(_)
+  expect after(start + [listed_run("2026-01-31", [("Di", 1)])]) fails :backdated_run(_)
+}
+
+test "a list with one bad refund pays none of the others" {
+  largest = Money.units(Int.max_value())
+  bad: List<(Text, Money)> = [
+    ("Ann", 1),
+    ("Di", 0),
+    ("Di", -1),
+    ("Di", 150),
+    ("Di", largest),
+    ("Bo", 1),
+    ("di", 1),
+    ("", 1),
+  ]
+  before = after([release("2026-02-01", 150)])
+  var ledger = copy before
+  expect ledger.record(listed_run("2026-03-01", [("Ann", 1), bad[each(0..bad.size)]])) fails _
+  expect ledger == before
 }

@@ -16,6 +16,11 @@ pub type Problem =
   | overpaid(owner: Text, on: Date)
   | write_off_too_large(owner: Text, on: Date)
   | backdated_run(on: Date)
+  | empty_run(on: Date)
+  | repeated_refund(owner: Text, on: Date)
+  | refund_not_positive(owner: Text, on: Date)
+  | refund_too_large(owner: Text, on: Date)
+  | run_beyond_cash(on: Date)
   | future_entry(dated: Date, on: Date)
 
 Problem is Shown {
@@ -38,6 +43,13 @@ Problem is Shown {
       :write_off_too_large(owner, on) =>
         "the write-off for {owner} on {on} is more than is outstanding"
       :backdated_run(on) => "the refund run on {on} is dated before an entry above it"
+      :empty_run(on) => "the refund run on {on} has an empty list of refunds"
+      :repeated_refund(owner, on) => "the refund run on {on} names {owner} twice"
+      :refund_not_positive(owner, on) =>
+        "the refund run on {on} gives {owner} an amount that isn't above zero"
+      :refund_too_large(owner, on) =>
+        "the refund run on {on} gives {owner} more than they're still owed"
+      :run_beyond_cash(on) => "the refund run on {on} adds up to more than the cash in hand"
       :future_entry(dated, on) =>
         "the schedule is for {on}, but the journal has an entry for {dated}"
     }

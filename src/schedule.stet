@@ -50,7 +50,7 @@ pub fn Schedule.new(balances: Balances, terms: Terms, journal: [Entry], on: Date
   }
 
   claim if succeeds {
-    is_shared_fairly(result.paid_runs + result.forecast_runs, balances)
+    is_shared_fairly(result.paid_runs + result.forecast_runs, journal, balances)
   }
 
   claim if succeeds {

@@ -13,7 +13,7 @@ cp "$library/examples/linden-court.json" src/case.json
 
 cat > src/main.stet <<'STET'
 import time { Date }
-import board/condo { Case, Ledger, Posting }
+import board/condo { Case, Ledger, Posting, Refund, Run }
 
 const source: [u8] = embed "case.json"
 
@@ -29,6 +29,10 @@ fn main() {
   ledger.record(:payment(payment))
   ledger.record(:payment(payment)) catch refusal { Console.print("{refusal}") }
   Console.print("cash {ledger.cash()}, Dev Shah owes {ledger.debts["Dev Shah"].outstanding()}")
+
+  refunds: List<Refund> = [Refund { owner: "Chloe Park", amount: 120 }]
+  ledger.record(:refund_run(Run { date: today, refunds }))
+  Console.print("cash {ledger.cash()}, Chloe Park is owed {ledger.credits.waiting["Chloe Park"]}")
 }
 STET
 
@@ -39,4 +43,5 @@ Ana Ruiz 68.09
 Chloe Park 73.72
 the payment by Dev Shah on 2026-08-15 is more than is left to pay
 cash 500.00, Dev Shah owes 52.60
+cash 380.00, Chloe Park is owed 903.98
 TEXT
