@@ -117,3 +117,10 @@ test "a list may give an owner all that they're owed, and no more" {
   too_much.journal[0] = release("2026-07-20", 3000)
   expect too_much.mid_august() fails :refund_too_large("Ana Ruiz", _)
 }
+
+test "a mistyped year is refused" {
+  var case = Case.from_json(example)
+  case.records.budgets[2].year = 2052
+  expect case.refusal() == "there's no budget for 2025, which has days inside the look-back limit"
+  expect case.corrections() fails _
+}
