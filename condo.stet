@@ -91,6 +91,9 @@ pub fn Case.corrections(self) -> Corrections fails Problem {
     every one in result.assessments { spares_the_exempt(@records, one) }
   }
 
+  // No reopened day goes uncorrected for want of a budget.
+  claim if succeeds { @records.has_every_budget() }
+
   // Every cost is assessed for its days inside the look-back limit, and for no others.
   claim if succeeds {
     @records.is_pooled_in(result.assessments.map(one => one.pool))

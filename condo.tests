@@ -122,5 +122,5 @@ test "a mistyped year is refused" {
   var case = Case.from_json(example)
   case.records.budgets[2].year = 2052
   expect case.refusal() == "there's no budget for 2025, which has days inside the look-back limit"
-  expect case.corrections() fails _
+  expect case.corrections() fails :missing_year(2025)
 }

@@ -11,6 +11,7 @@ pub type Problem =
   | unknown_category(name: Text)
   | repeated_unit(name: Text)
   | repeated_year(year: Int)
+  | missing_year(year: Int)
   | too_much_money
   | owes_nothing(owner: Text)
   | overpaid(owner: Text, on: Date)
@@ -37,6 +38,8 @@ Problem is Shown {
       :unknown_category(name) => "a budget names {name}, which isn't a category"
       :repeated_unit(name) => "unit {name} is listed twice"
       :repeated_year(year) => "there are two budgets for {year}"
+      :missing_year(year) =>
+        "there's no budget for {year}, which has days inside the look-back limit"
       :too_much_money => "the amounts are too large to add up"
       :owes_nothing(owner) => "the journal names {owner}, who has no catch-up to pay"
       :overpaid(owner, on) => "the payment by {owner} on {on} is more than is left to pay"

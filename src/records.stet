@@ -133,6 +133,15 @@ pub spec fn Records.is_pooled_in(self, pools: [Pool]) -> Bool {
   }
 }
 
+// Each year that has a day inside the limit has a budget.
+pub spec fn Records.has_every_budget(self) -> Bool {
+  every year: Int {
+    if @open_from(year) < @open_until(year) {
+      any budget in @budgets { budget.year == year }
+    }
+  }
+}
+
 // Returns the costs that have days inside the look-back limit, oldest year first.
 internal fn Records.pools(self) -> List<Pool> fails Problem {
   claim if succeeds {
@@ -140,6 +149,7 @@ internal fn Records.pools(self) -> List<Pool> fails Problem {
   }
 
   claim if succeeds { @is_pooled_in(result) }
+  claim if succeeds { @has_every_budget() }
 
   look_back = Period.look_back(@as_of, @look_back_months) else return []
 

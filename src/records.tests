@@ -59,3 +59,39 @@ test "budgets that are too large to add up are refused" {
   records.budgets[0].costs[0].amount = Money.units(Int.max_value())
   expect records.check() fails :too_much_money
 }
+
+type Days = Int where 0 <= it <= 30
+type Months = Int where 0 <= it <= 40
+
+test "records are refused just when a reopened day has no budget, and the first is named" (
+  is_listed: [Bool; 7],  // for 2020 to 2026
+  first_month: time.Month,
+  as_of_month: time.Month,
+  days_later: Days,
+  months: Months,
+) {
+  as_of = Date { year: 2025, month: as_of_month, day: 1 }.plus_days(days_later)
+    else panic("a nearby date")
+  var records = Records {
+    ..sample_records(),
+    as_of,
+    look_back_months: months,
+    year_starts_in_month: first_month,
+    budgets: [],
+  }
+
+  for year in reverse 2020..2027 {
+    if is_listed[year - 2020] { records.budgets.push(Budget { year, costs: [] }) }
+  }
+
+  limit = as_of.plus_months(-months) else panic("a nearby date")
+  for date in limit.through(as_of) {
+    year = if date.month >= first_month { Int(date.year) } else { date.year - 1 }
+    if date < as_of and not is_listed[year - 2020] {
+      expect records.pools() fails :missing_year(named) and named == year
+      return
+    }
+  }
+
+  expect records.pools().is_empty()
+}
