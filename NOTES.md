@@ -3,7 +3,6 @@
 ## Open questions
 SPEC.md leaves these open. Each has the answer that the program gives today.
 
-- **Should a year inside the look-back need a budget?** No: that year just isn't corrected. So typing 2052 for 2025 more than halves the example's refunds, with no warning. The alternative is to refuse a missing year, and have the board list it with no costs.
 - **Which installments does a write-off cancel?** The latest. So writing off a missed installment leaves that one overdue, and takes the last one out of the forecast too. The alternative is to cancel overdue ones first.
 - **Are names that look alike one owner?** No: they're compared exactly. With a stray space or capital, one person gets both a catch-up and a refund, in place of the difference. The alternative is to refuse such near matches.
 
@@ -16,6 +15,7 @@ SPEC.md leaves these open. Each has the answer that the program gives today.
 6. I'm never refunded more than I'm owed, and I get all of it once the money is there.
 7. A refund that has been paid doesn't change when more is added to the journal.
 8. A refund that the journal lists is shown just as listed, whatever the records become, or the case is refused.
+9. Every reopened day of an accepted case has a budget.
 
 ## Other rules
 - What a unit was billed is worked out from the budget and the old shares, so it may differ by odd cents from the real invoices. Arrears on those invoices and interest play no part.

@@ -41,7 +41,7 @@ decimal places. Shares have up to six, and can be areas or percentages, since on
 | `records.year_starts_in_month` | Optional. With 7, the budget for 2024 runs from July 2024 to June 2025. |
 | `records.units` | Each has a `name`, an `old_share`, a `corrected_share` and `deeds`. A deed has an `owner` and a `from` date. With `takes_over_past`, the buyer takes on the seller's debts and credits for that unit. A deed dated after `as_of` is ignored. |
 | `records.categories` | By name, each with an optional `old_rule` and `corrected_rule`. A rule may list `exempt` units, and may give `shares` by unit in place of the general ones. Without a `corrected_rule`, the old one stands. With one, nothing of the old one is kept, so repeat any exemptions and shares that still apply. |
-| `records.budgets` | Each has a `year` and `costs`. A cost has a `category` and an `amount`, and `billed_as` if it was filed under another category. |
+| `records.budgets` | Each has a `year` and `costs`. A cost has a `category` and an `amount`, and `billed_as` if it was filed under another category. Every year with a reopened day has to be listed, if only with no costs, or the case is refused, naming the earliest that's missing. Other years may be left out. |
 | `installments` | The `first_due` date, the `count` of monthly installments, and an optional `minimum` for each. |
 | `journal` | Optional. What has happened since, each with a `type` and a `date`: a `payment` or a `write_off` has an `owner` and an `amount`, a `release` of reserve money has an `amount`, and a `refund_run` pays the `refunds` that it lists, or without a list shares out the cash in hand. Add new entries at the end. |
 
@@ -65,7 +65,7 @@ claims are in condo.stet. "Within a cent" means less than a cent away from the e
 
 **The corrections**
 - Corrections across all owners sum to zero cents in every category and year, before any write-off. So do the owners' balances, each of which is the sum of that owner's own corrections.
-- If a budget year has a day inside the look-back limit, each of its costs is assessed once. It's reopened for just those days, and in proportion to them, to the nearest cent.
+- If a budget year has a day inside the look-back limit, it has a budget, and each of its costs is assessed once. It's reopened for just those days, and in proportion to them, to the nearest cent.
 - Each unit in the records is assessed for each of those costs. What it's taken to have been billed is within a cent of its old share, and its corrected charge is within a cent of its corrected share. So a unit whose share didn't change can still get a cent's difference. Each set of charges adds up to the reopened cost.
 - An exempt unit's corrected charge is zero. Its owners are credited all that it was billed for the reopened days, and none of them is charged.
 - A unit's whole difference goes to those who owned it on the reopened days, or whose deeds had taken those days over by `as_of`. Each one's portion is within a cent of their part of the days.

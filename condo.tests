@@ -39,6 +39,7 @@ test "a case may use every optional field" {
         "budgets": [
           \{"year": 2023, "costs": [\{"category": "stairs", "amount": 732, "billed_as": "heat"}]},
           \{"year": 2024, "costs": [\{"category": "heat", "amount": 100}]},
+          \{"year": 2025, "costs": []},
           \{"year": 2022, "costs": [\{"category": "long gone", "amount": 1}]}
         ]
       },
@@ -123,4 +124,21 @@ test "a mistyped year is refused" {
   case.records.budgets[2].year = 2052
   expect case.refusal() == "there's no budget for 2025, which has days inside the look-back limit"
   expect case.corrections() fails :missing_year(2025)
+}
+
+test "a year may be listed with no costs" {
+  var case = Case.from_json(example)
+  case.records.budgets[2].costs = []
+  expect case.corrections().balances["Ana Ruiz"] == -636.40
+  expect case.mid_august().credits[0].owed == 636.40
+}
+
+test "a budget year is needed from its first reopened day" {
+  var case = Case.from_json(example)
+  case.records.year_starts_in_month = 7
+  case.records.budgets.retain(budget => budget.year is 2024 | 2025)
+  expect case.corrections().balances["Ana Ruiz"] == -1449.36
+
+  case.records.as_of = day("2026-07-02")
+  expect case.corrections() fails :missing_year(2026)
 }

@@ -67,7 +67,8 @@ fn World.records(self) -> Records {
     if flat.is_exempt and at < 2 { corrected_rule.exempt.add(name) }
   }
 
-  var budgets = List<Budget>()
+  // The look-back can reach these years too.
+  var budgets = [2020, 2021, 2022, 2026].map(year => Budget { year, costs: [] })
   for at, spent in @spending {
     amount = Money.units(spent.cents)
     cost = Cost { category: spent.kind.name, amount, billed_as: spent.billed_as.name }

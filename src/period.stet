@@ -32,7 +32,11 @@ pub fn Period.days(self) -> Int {
   time.days_between(@from, @until)
 }
 
-pub fn Period.last_day(self) -> Date { @until.plus_days(-1) else panic("a period has a day") }
+pub fn Period.last_day(self) -> Date {
+  claim result.day_number() == @until.day_number() - 1
+
+  @until.plus_days(-1) else panic("a period has a day")
+}
 
 // How many of this period's days are on or after `from`, and before `until`.
 pub spec fn Period.days_within(self, from: Date, until: Date) -> Int {

@@ -11,7 +11,8 @@ fn corrections(records: Records) -> List<Text> {
 }
 
 fn with_one_cost(cost: Cost) -> Records {
-  Records { ..sample_records(), budgets: [Budget { year: 2024, costs: [cost] }] }
+  budgets: List<Budget> = [Budget { year: 2024, costs: [cost] }, Budget { year: 2025, costs: [] }]
+  Records { ..sample_records(), budgets }
 }
 
 test "a mismeasured unit and a missed exemption are corrected" {

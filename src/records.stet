@@ -142,6 +142,30 @@ pub spec fn Records.has_every_budget(self) -> Bool {
   }
 }
 
+fn Records.budget_year_of(self, day: Date) -> Int {
+  claim every year in 0..10_000 { (@year_start(year) <= day.day_number()) == (year <= result) } by {
+    time.epoch_day_is_monotonic(day, Date { year, month: @year_starts_in_month, day: 1 })
+  }
+
+  if day.month < @year_starts_in_month { day.year - 1 } else { day.year }
+}
+
+// Refuses the earliest year of the period that has no budget, since it would go uncorrected.
+fn Records.check_budgeted(self, period: Period) fails Problem {
+  claim if succeeds {
+    every year in 0..10_000 {
+      if @year_start(year) < period.until.day_number()
+          and period.from.day_number() < @year_start(year + 1) {
+        any budget in @budgets { budget.year == year }
+      }
+    }
+  }
+
+  for year in @budget_year_of(period.from)..=@budget_year_of(period.last_day()) {
+    if not @budgets.any(budget => budget.year == year) { fail :missing_year(year) }
+  }
+}
+
 // Returns the costs that have days inside the look-back limit, oldest year first.
 internal fn Records.pools(self) -> List<Pool> fails Problem {
   claim if succeeds {
@@ -152,6 +176,7 @@ internal fn Records.pools(self) -> List<Pool> fails Problem {
   claim if succeeds { @has_every_budget() }
 
   look_back = Period.look_back(@as_of, @look_back_months) else return []
+  @check_budgeted(look_back)
 
   var pools = List<Pool>()
   budgets = @budgets.sorted_by(budget => budget.year)

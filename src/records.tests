@@ -31,7 +31,8 @@ test "costs are merged if they were billed alike" {
     Cost { category: "elevator", amount: 20, billed_as: "general" },
     Cost { category: "elevator", amount: 300, billed_as: "elevator" },
   ]
-  expect reopened(Records { ..sample_records(), budgets: [Budget { year: 2025, costs }] })
+  budgets: List<Budget> = [Budget { year: 2024, costs: [] }, Budget { year: 2025, costs }]
+  expect reopened(Records { ..sample_records(), budgets })
     == ["2025 elevator 301.00", "2025 elevator 20.00"]
 }
 
