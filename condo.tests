@@ -1,4 +1,4 @@
-import ./src/helpers { day, release }
+import ./src/helpers { day, payment, refund_run, release }
 
 const example: [u8] = embed "examples/linden-court.json"
 
@@ -141,4 +141,38 @@ test "a budget year is needed from its first reopened day" {
 
   case.records.as_of = day("2026-07-02")
   expect case.corrections() fails :missing_year(2026)
+}
+
+test "reversing the units changes the order of the rows, but not what anyone owes" {
+  var case = Case.from_json(example)
+  case.records.units.reverse()
+  case.journal.push(payment("2026-08-14", "Femi Cole", 991.65))
+  expect case.mid_august().catch_ups.map(one => "{one.owner} {one.owed}")
+    == ["Eva Lind 725.41", "Dev Shah 852.60", "Femi Cole 1491.65"]
+}
+
+fn flat(name: Name, owner: Name, old_share: Share, corrected_share: Share) -> Unit {
+  Unit { name, old_share, corrected_share, deeds: [Deed { owner, from: day("2000-01-01") }] }
+}
+
+// Reopens one cost of 2025, and pays out one release.
+fn small_case(units: List<Unit>, cost: Amount, released: Amount) -> Case {
+  Case {
+    records: Records {
+      as_of: day("2026-01-01"),
+      look_back_months: 12,
+      units,
+      categories: Map.of_pairs([("general", Category {})]),
+      budgets: [Budget { year: 2025, costs: [Cost { category: "general", amount: cost }] }],
+    },
+    installments: Terms { first_due: day("2026-09-01"), count: 3 },
+    journal: [release("2026-01-02", released), refund_run("2026-01-03")],
+  }
+}
+
+test "a run's odd cent goes to the owner whose name sorts first" {
+  units: List<Unit> = [flat("A", "Zoe", 1, 0), flat("B", "Bob", 1, 0), flat("C", "Cy", 1, 1)]
+  expect rows(small_case(units, 300, 0.01).mid_august().paid_runs) == ["2026-01-03 Bob 0.01"]
+  expect rows(small_case(units, 300, 0.03).mid_august().paid_runs)
+    == ["2026-01-03 Zoe 0.01", "2026-01-03 Bob 0.02"]
 }
