@@ -176,3 +176,35 @@ test "a run's odd cent goes to the owner whose name sorts first" {
   expect rows(small_case(units, 300, 0.03).mid_august().paid_runs)
     == ["2026-01-03 Zoe 0.01", "2026-01-03 Bob 0.02"]
 }
+
+// What each owner is told, without the order of the rows.
+fn statements(case: Case) -> List<Text> {
+  schedule = case.mid_august()
+  lines = schedule.catch_ups.map(one => "{one}")
+    + schedule.credits.map(one => "{one}")
+    + rows(schedule.paid_runs + schedule.forecast_runs)
+  lines.sorted()
+}
+
+// There are few shares and cents to draw from, so that remainders are often equal.
+type Rooms = Int where 1 <= it <= 3
+type Cents = Int where 0 <= it <= 200
+type Owner = ann | bo | cy | di | ed
+
+data Listing { owner: Owner, old_rooms: Rooms, rooms: Rooms, place: u8 }
+
+test "nothing that an owner pays or is refunded depends on the order of the units" (
+  listings: [Listing; 5],
+  cost: Cents,
+  released: Cents,
+) {
+  var units = List<(u8, Unit)>()
+  for at, one in listings {
+    units.push((one.place, flat("{at}", one.owner.name, Share(one.old_rooms), Share(one.rooms))))
+  }
+
+  case = small_case(units.map(pair => pair.1), Money.units(cost), Money.units(released))
+  var reordered = copy case
+  reordered.records.units = units.reversed().sorted_by(pair => pair.0).map(pair => pair.1)
+  expect statements(reordered) == statements(case)
+}

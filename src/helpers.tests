@@ -29,13 +29,19 @@ pub fn listed_run(date: Str, checks: [(Text, Money)]) -> Entry {
   :refund_run(Run { date: day(date), refunds })
 }
 
-// Hands out the odd cents one at a time, each to whoever is furthest below their exact share.
-pub fn shared_out(cents: Int, weights: [Int]) -> List<Int> {
+// Hands out the odd cents one at a time, each to whoever is furthest below their exact share. A tie
+// goes to the name with the lowest code points, or without names to the earliest.
+pub fn shared_out(cents: Int, weights: [Int], names: [Text] = []) -> List<Int> {
   whole = weights.sum()
   var parts = weights.map(weight => cents.abs() * weight / whole)
   while parts.sum() < cents.abs() {
     gaps = List.filled_by(parts.size, at => cents.abs() * weights[at] - parts[at] * whole)
-    parts[gaps.find(gaps.max() else 0) else panic("the largest gap is listed")] += 1
+    var tied = List.filled_by(parts.size, at => Int(at)).filter(at => gaps[at] == gaps.max())
+    if not names.is_empty() {
+      tied.sort_by(at => names[at].char_list().map(char => Int(char)))
+    }
+
+    parts[tied[0]] += 1
   }
 
   parts.map(part => part * cents.sign())

@@ -16,6 +16,7 @@ type Months = Int where 0 <= it <= 40
 data Sale { days_later: Wait, buyer: Person, takes_over_past: Bool }
 
 data Flat {
+  initial: Char,  // of its name
   old_area: Area,
   area: Area,
   was_exempt: Bool,  // from the elevator
@@ -51,10 +52,12 @@ fn Flat.deeds(self) -> List<Deed> {
 
 fn World.as_of(self) -> Date { after(date(2025, 1), @days_into_2025) }
 
+fn World.names(self) -> List<Text> { List.filled_by(3, at => "{@flats[at].initial} unit {at}") }
+
 fn World.records(self) -> Records {
   var units = List<Unit>(), old_rule = Rule {}, corrected_rule = Rule {}
   for at, flat in @flats {
-    name = "unit {at}"
+    name = @names()[at]
     deeds = flat.deeds().reversed()
     units.push(Unit {
       name,
@@ -102,6 +105,7 @@ fn answerable(deeds: [Deed], day: Date) -> Text {
 
 fn World.expected(self) -> List<Text> {
   as_of = @as_of()
+  names = @names()
   limit = as_of.plus_months(-@look_back_months) else panic("a nearby date")
   var lines = List<Text>()
   for index, spent in @spending {
@@ -123,12 +127,12 @@ fn World.expected(self) -> List<Text> {
       var days = Map<Text, Int>()
       for day in open_days { days.increment(answerable(deeds, day)) }
 
-      difference = shared_out(cents, areas)[at] - shared_out(cents, old_areas)[at]
+      difference = shared_out(cents, areas, names)[at] - shared_out(cents, old_areas, names)[at]
       parts = shared_out(difference, days.values())
       for place, owner in days.keys() {
         is_present = owner == deeds[deeds.size - 1].owner
         lines.push(
-          "{2023 + index} {spent.kind.name} unit {at} {owner} {is_present} {days[owner]} {parts[place]}"
+          "{2023 + index} {spent.kind.name} {names[at]} {owner} {is_present} {days[owner]} {parts[place]}"
         )
       }
     }

@@ -24,7 +24,13 @@ type Step =
   | waits(Days)
 
 // The debts needn't match the credits, so that money is as often short as it is left over.
-data World { debts: [Owed; 2], credits: [Owed; 3], count: Months, minimum: Cents }
+data World {
+  debts: [Owed; 2],
+  credits: [Owed; 3],
+  initials: [Char; 3],  // of the creditors' names
+  count: Months,
+  minimum: Cents,
+}
 
 type State = open | paid | written_off
 data Cent { due: Date, state: State = :open }
@@ -32,6 +38,7 @@ data Cent { due: Date, state: State = :open }
 data Model {
   today: Date,
   debts: List<List<Cent>>,
+  creditors: List<Text>,
   waiting: List<Int>,
   cash: Int = 0,
   refunds: List<Text> = [],
@@ -42,9 +49,11 @@ fn World.terms(self) -> Terms {
   Terms { first_due: day("2026-01-31"), count: @count, minimum: Money.units(@minimum) }
 }
 
+fn World.creditors(self) -> List<Text> { List.filled_by(3, at => "{@initials[at]} creditor {at}") }
+
 fn World.balances(self) -> Balances {
   var balances = Balances()
-  for at, credit in @credits { balances["creditor {at}"] = Money.units(-credit) }
+  for at, credit in @credits { balances[@creditors()[at]] = Money.units(-credit) }
   for debtor in Debtor.all { balances[debtor.name] = Money.units(@debts[Int(debtor)]) }
   balances
 }
@@ -105,7 +114,7 @@ fn Model.send(edit self, wanted: [(Creditor, Cents)]) -> List<(Text, Money)> {
   for (at, cents) in wanted {
     for _ in 0..cents {
       if @cash == 0 or @waiting[at] == 0 { break }
-      checks.increment("creditor {at}")
+      checks.increment(@creditors[at])
       @waiting[at] -= 1
       @cash -= 1
     }
@@ -117,8 +126,8 @@ fn Model.send(edit self, wanted: [(Creditor, Cents)]) -> List<(Text, Money)> {
 
 fn Model.refund(edit self) {
   if @waiting.sum() == 0 { return }
-  for at, cents in shared_out(min(@cash, @waiting.sum()), @waiting) {
-    if cents > 0 { @refunds.push("{@today} creditor {at} {cents}") }
+  for at, cents in shared_out(min(@cash, @waiting.sum()), @waiting, @creditors) {
+    if cents > 0 { @refunds.push("{@today} {@creditors[at]} {cents}") }
     @waiting[at] -= cents
     @cash -= cents
   }
@@ -151,6 +160,7 @@ test "each installment and refund matches the model's" (world: World, steps: Lis
   var model = Model {
     today: day("2026-01-30"),
     debts: world.debts.map(owed => world.dealt(owed)),
+    creditors: world.creditors(),
     waiting: world.credits.map(owed => Int(owed)),
   }
 
