@@ -16,6 +16,7 @@ SPEC.md leaves these open. Each has the answer that the program gives today.
 7. A refund that has been paid doesn't change when more is added to the journal.
 8. A refund that the journal lists is shown just as listed, whatever the records become, or the case is refused.
 9. Every reopened day of an accepted case has a budget.
+10. No amount that I owe or am refunded depends on the order in which the units are listed.
 
 ## Other rules
 - What a unit was billed is worked out from the budget and the old shares, so it may differ by odd cents from the real invoices. Arrears on those invoices and interest play no part.
@@ -23,7 +24,7 @@ SPEC.md leaves these open. Each has the answer that the program gives today.
 - One old and one corrected set of shares and exemptions cover the whole look-back. A category whose rule changed during it can be listed under two names.
 - A corrected rule replaces the old one, and keeps none of its exemptions or shares.
 - Costs with the same year, category and `billed_as` are added up before they're divided. A misfiled cost is corrected under its true category. No cost can be negative.
-- Odd cents go to the largest remainders, and on a tie to the unit or owner that comes first.
+- Odd cents go to the largest remainders. On a tie they go to the unit whose name sorts first by code point, and in a refund run to the owner whose name does. Between one unit's owners, they go to the one who answers for the earliest day. Rows follow the order of the units in the records.
 - The old and corrected charges are each rounded, so a unit whose share didn't change can be billed or refunded odd cents.
 - A difference belongs to whoever owned the unit on the days that were billed. Where the law or a deed passes it to the buyer, the board marks that deed.
 - A sale after `as_of` is ignored, even with `takes_over_past`. The seller is still billed or refunded, and is shown as the present owner.

@@ -93,7 +93,7 @@ claims about dates, sorting and splitting an amount. They don't say that a call 
 and indexes are checked at run time. Amounts that are too large to add up are refused.
 
 ## What's only tested
-- Who gets an odd cent, and that like costs are added up before they're divided.
+- Who gets an odd cent, that no amount depends on the order of the units, and that like costs are added up before they're divided.
 - That a catch-up has as many installments as the terms allow, that they're equal, and which of them a payment or a write-off reaches.
 - Which records and terms are accepted or refused, and so that a sound case gets an answer at all.
 - That another project can add the library and call it, and that any balances given straight to `Schedule.new` are scheduled or refused.

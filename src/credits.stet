@@ -2,7 +2,7 @@
 import json { Json }
 import time { Date }
 import ./balances { Balances, balance_of, total_cents, total_credit }
-import ./money { Money, is_in_proportion }
+import ./money { Money, apportion, is_in_proportion }
 import ./ownership { Name }
 import ./problem { Problem }
 
@@ -150,7 +150,8 @@ internal fn Credits.refund(edit self, cash: Money) -> List<Refund> {
   if payable == 0 { return [] }
 
   credits = @waiting.entry_list()
-  amounts = payable.split_by_weights(credits.map(credit => credit.value.units))
+  weights = credits.map(credit => credit.value.units)
+  amounts = apportion(payable, weights, credits.map(credit => credit.key[..]))
     else panic("someone is waiting")
 
   prove every at in 0..credits.size { 0 <= amounts[at] <= credits[at].value }

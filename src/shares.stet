@@ -1,6 +1,6 @@
 // Divides a category's cost among the units.
 import json { Json }
-import ./money { Amount, Money, is_in_proportion }
+import ./money { Amount, Money, apportion, is_in_proportion }
 import ./problem { Problem }
 
 // Only the ratios of shares matter, so they can be areas, percentages or thousandths.
@@ -47,7 +47,7 @@ fn Rule.weight(self, category: Str, general: UnitShare) -> Int fails Problem {
 }
 
 // Returns each unit's charge. Odd cents go to the largest remainders, and on a tie to the unit
-// that's listed first.
+// whose name sorts first.
 internal fn Rule.divide(self, category: Str, cost: Amount, units: [UnitShare]) -> List<Money>
     fails Problem {
   // Every cent is charged, and no unit is paid for having a share.
@@ -75,5 +75,5 @@ internal fn Rule.divide(self, category: Str, cost: Amount, units: [UnitShare]) -
   }
 
   weights = units.map(general => @weight(category, general))
-  cost.split_by_weights(weights) else fail :nobody_pays(category)
+  apportion(cost, weights, units.map(general => general.unit[..])) else fail :nobody_pays(category)
 }

@@ -18,7 +18,7 @@ test "the other units bear an exempt unit's part, odd cents included" {
 
 test "a category's own shares replace the general ones, and an exemption overrides both" {
   by_floor = Rule { shares: Map.of_pairs([("G", 1), ("1", 1), ("2", 1)]) }
-  expect by_floor.divide("stairs", 1, building()) == [0.34, 0.33, 0.33]
+  expect by_floor.divide("stairs", 1, building()) == [0.33, 0.34, 0.33]
   expect Rule { ..by_floor, exempt: Set.of(["G"]) }.divide("stairs", 1, building()) == [0, 0.5, 0.5]
 }
 
@@ -44,4 +44,11 @@ test "a rule can't name a unit that doesn't exist" {
     "pool",
     "9",
   )
+}
+
+test "a tied cent goes by code point, and not by number, alphabet or UTF-16" {
+  (first, second) =
+    each(("10", "9"), ("Z", "a"), ("z", "é"), ("1", "1A"), ("\u{ff21}", "\u{20bb7}"))
+  units = [UnitShare { unit: second, share: 1 }, UnitShare { unit: first, share: 1 }]
+  expect Rule {}.divide("roof", 0.01, units) == [0, 0.01]
 }
