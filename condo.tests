@@ -1,4 +1,4 @@
-import ./src/helpers { day, payment, refund_run, release }
+import ./src/helpers { day, payment, refund_run, release, write_off }
 
 const example: [u8] = embed "examples/linden-court.json"
 
@@ -207,4 +207,18 @@ test "nothing that an owner pays or is refunded depends on the order of the unit
   var reordered = copy case
   reordered.records.units = units.reversed().sorted_by(pair => pair.0).map(pair => pair.1)
   expect statements(reordered) == statements(case)
+}
+
+test "a missed installment isn't overdue once it's written off" {
+  var case = Case.from_json(example)
+  case.journal[4] = write_off("2026-08-12", "Eva Lind", 241.81)
+  eva = case.mid_august().catch_ups[1]
+  expect eva.overdue == 0
+  expect eva.installments.map(bill => bill.outstanding) == [0, 241.80, 241.80]
+}
+
+test "writing off part of a missed installment takes nothing out of the forecast" {
+  schedule = Case.from_json(example).mid_august()
+  expect schedule.catch_ups[1].overdue == 41.81
+  expect schedule.credits.map(credit => credit.unfunded) == [0, 0] and schedule.surplus == 58.19
 }
