@@ -16,6 +16,13 @@ pub data Bill { due: Date, amount: Money, outstanding: Money }
 
 pub Bill is Json
 
+// Nothing is taken off an installment while an earlier one is still asked for.
+pub spec fn clears_earliest_first(bills: [Bill]) -> Bool {
+  every at, bill in bills {
+    bill.outstanding == bill.amount or every earlier in 0..at { bills[earlier].outstanding == 0 }
+  }
+}
+
 internal fn Debt.new(owed: Amount) -> Debt { Debt { owed, paid: 0, written_off: 0 } }
 
 pub fn Debt.outstanding(self) -> Amount { @owed - @paid - @written_off }
@@ -51,6 +58,7 @@ internal fn Debt.bills(self, installments: [Installment]) -> List<Bill> {
   proved require every installment in installments { installment.amount > 0 }
   claim result.sum(bill => bill.amount.units) == @owed.units
   claim result.sum(bill => bill.outstanding.units) == @owed.units - @paid.units - @written_off.units
+  claim clears_earliest_first(result)
 
   claim result.size == installments.size and every at, bill in result {
     bill.due == installments[at].due

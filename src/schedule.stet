@@ -2,7 +2,7 @@
 import json { Json }
 import time { Date }
 import ./balances { Balances, balance_of, total_credit }
-import ./debt { Bill }
+import ./debt { Bill, clears_earliest_first }
 import ./forecast { due_by, forecast }
 import ./installments { Terms }
 import ./journal { Entry, collected_cents, paid_by, released_cents, written_off_for }
@@ -119,6 +119,7 @@ spec fn bills_the_balance(catch_up: CatchUp, balances: Balances) -> Bool {
     and catch_up.installments.sum(bill => bill.amount.units) == balance
     and catch_up.installments.sum(bill => bill.outstanding.units)
       == balance - catch_up.paid.units - catch_up.written_off.units
+    and clears_earliest_first(catch_up.installments)
 }
 
 // What was written off and then paid after all counts as paid.

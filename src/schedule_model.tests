@@ -74,7 +74,9 @@ fn Model.apply(edit self, step: Step) -> Entry? {
       edit debt = @debts[Int(debtor)]
       if debt.count(cent => cent.state != :paid) < cents { return none }
       for _ in 0..cents {
-        debt[try debt.find_where(cent => cent.state != :paid)].state = :paid
+        next = debt.find_where(cent => cent.state == :open)
+          else debt.find_where(cent => cent.state == :written_off)
+        debt[try next].state = :paid
       }
 
       @cash += cents
@@ -84,7 +86,7 @@ fn Model.apply(edit self, step: Step) -> Entry? {
       edit debt = @debts[Int(debtor)]
       if debt.count(cent => cent.state == :open) < cents { return none }
       for _ in 0..cents {
-        debt[try debt.find_last_where(cent => cent.state == :open)].state = :written_off
+        debt[try debt.find_where(cent => cent.state == :open)].state = :written_off
       }
 
       write_off(date, debtor.name, Money.units(cents))
