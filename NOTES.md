@@ -3,7 +3,6 @@
 ## Open questions
 SPEC.md leaves these open. Each has the answer that the program gives today.
 
-- **Which installments does a write-off cancel?** The latest. So writing off a missed installment leaves that one overdue, and takes the last one out of the forecast too. The alternative is to cancel overdue ones first.
 - **Are names that look alike one owner?** No: they're compared exactly. With a stray space or capital, one person gets both a catch-up and a refund, in place of the difference. The alternative is to refuse such near matches.
 
 ## Rules that must always hold
@@ -34,7 +33,8 @@ SPEC.md leaves these open. Each has the answer that the program gives today.
 - A category's own shares have to cover every unit that isn't exempt. A reopened cost that no unit would bear is refused.
 - A unit or a budget year that's listed twice is refused, and so is an unknown field, a rule's unknown unit or a reopened cost's unknown category.
 - Present and former owners get the same installment terms. The earliest installments carry the odd cents, and a catch-up below the minimum is due all at once.
-- Payments settle the earliest installments. A payment of more than is left is refused, but what was written off can still be paid.
+- Payments settle the earliest installments that are outstanding, and a write-off cancels the earliest that payments haven't settled, overdue or not.
+- A payment of more than is left is refused, but what was written off can still be paid. A payment reaches that money only once nothing else is outstanding.
 - A payment can't be taken back, so it's recorded only once it has cleared.
 - The association bears a write-off. No refund is reduced, and no neighbor pays more. That much of the refunds waits until the board releases reserve money.
 - An installment is overdue from the day after it's due, and the forecast then stops counting on it.

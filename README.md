@@ -73,7 +73,7 @@ claims are in condo.stet. "Within a cent" means less than a cent away from the e
 **The catch-ups**
 - Each owner who owes has one catch-up, and nobody else has any. Its installments add up to their balance, and are due month by month. There are no more than `count` of them, and only a lone one is below the `minimum`.
 - What a catch-up shows as paid is that owner's payments in the journal, and is never more than they owe. What it shows as written off is their write-offs, less any of that money which they've since paid.
-- What's outstanding on the installments adds up to the rest. The overdue amount is the part of it that was due before the schedule's day.
+- What's outstanding on the installments adds up to the rest, and nothing is taken off one while an earlier one is outstanding. The overdue amount is the part of it that was due before the schedule's day.
 
 **The refunds**
 - There's no day by which the refunds paid exceed the payments and releases that the journal shows up to that day.
@@ -94,7 +94,7 @@ and indexes are checked at run time. Amounts that are too large to add up are re
 
 ## What's only tested
 - Who gets an odd cent, that no amount depends on the order of the units, and that like costs are added up before they're divided.
-- That a catch-up has as many installments as the terms allow, that they're equal, and which of them a payment or a write-off reaches.
+- That a catch-up has as many installments as the terms allow, and that they're equal.
 - Which records and terms are accepted or refused, and so that a sound case gets an answer at all.
 - That another project can add the library and call it, and that any balances given straight to `Schedule.new` are scheduled or refused.
 - Reading the case file, the text and JSON that are printed, the order of their rows, and the exit codes.

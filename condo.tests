@@ -9,7 +9,8 @@ fn unfunded_refunds(source: [u8], today: Date) -> List<Text> {
 
 test "the example in README.md" {
   expect unfunded_refunds(example, Date { year: 2026, month: 8, day: 15 })
-    == ["Ana Ruiz 68.09", "Chloe Park 73.72"]
+    == ["Ana Ruiz 0.00", "Chloe Park 0.00"]
+  expect unfunded_refunds(example, day("2026-09-02")) == ["Ana Ruiz 454.41", "Chloe Park 492.04"]
 }
 
 test "a write-off doesn't change the corrections" {

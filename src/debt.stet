@@ -52,7 +52,7 @@ internal fn Debt.write_off(edit self, amount: Amount) -> Bool {
   true
 }
 
-// Payments settle the earliest installments, and write-offs cancel the latest.
+// Payments and write-offs both clear the earliest installments that are left.
 internal fn Debt.bills(self, installments: [Installment]) -> List<Bill> {
   proved require installments.sum(installment => installment.amount.units) == @owed.units
   proved require every installment in installments { installment.amount > 0 }
@@ -66,14 +66,13 @@ internal fn Debt.bills(self, installments: [Installment]) -> List<Bill> {
       and 0 <= bill.outstanding <= bill.amount
   }
 
-  collectible = @owed - @written_off
+  cleared = @paid + @written_off
   var bills = List<Bill>(), start: Money = 0
   for installment in installments {
-    invariant bills.sum(bill => bill.outstanding.units)
-      == max(min(start.units, collectible.units) - @paid.units, 0)
+    invariant bills.sum(bill => bill.outstanding.units) == max(start.units - cleared.units, 0)
 
     end = start + installment.amount
-    outstanding = max(min(end, collectible) - max(start, @paid), 0)
+    outstanding = max(end - max(start, cleared), 0)
     bills.push(Bill { due: installment.due, amount: installment.amount, outstanding })
     start = end
   }

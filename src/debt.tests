@@ -6,10 +6,11 @@ fn Debt.outstanding_in_thirds(self) -> List<Money> {
   @bills(installments).map(bill => bill.outstanding)
 }
 
-test "payments settle the first installments, and write-offs the last" {
+test "payments settle the first installments, and write-offs cancel the next" {
   var debt = Debt.new(300)
   expect debt.pay(110) and debt.outstanding_in_thirds() == [0, 90, 100]
-  expect debt.write_off(120) and debt.outstanding_in_thirds() == [0, 70, 0]
+  expect debt.write_off(120) and debt.outstanding_in_thirds() == [0, 0, 70]
+  expect debt.pay(30) and debt.outstanding_in_thirds() == [0, 0, 40] and debt.written_off == 120
 }
 
 test "no more can be paid or written off than is left" {

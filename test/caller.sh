@@ -20,7 +20,9 @@ const source: [u8] = embed "case.json"
 fn main() {
   today = Date { year: 2026, month: 8, day: 15 }
   case = Case.from_json(source)
-  for credit in case.schedule(today).credits { Console.print("{credit.owner} {credit.unfunded}") }
+  for credit in case.schedule(today).credits {
+    Console.print("{credit.owner} {credit.forecast} {credit.unfunded}")
+  }
 
   var ledger = Ledger.new(case.corrections().balances)
   for entry in case.journal { ledger.record(entry) }
@@ -39,8 +41,8 @@ STET
 stet build --dev -o caller
 ./caller > out
 diff - out <<'TEXT'
-Ana Ruiz 68.09
-Chloe Park 73.72
+Ana Ruiz 945.68 0.00
+Chloe Park 1023.98 0.00
 the payment by Dev Shah on 2026-08-15 is more than is left to pay
 cash 500.00, Dev Shah owes 52.60
 cash 380.00, Chloe Park is owed 903.98

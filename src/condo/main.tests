@@ -47,6 +47,12 @@ test "each total is printed under its own name" with scenarios {
     """
 }
 
+test "missed installments show in the unfunded total" with scenarios {
+  outcome = run("schedule case --on 2026-09-02")
+  expect outcome.stdout.contains("Ana Ruiz    1473.81    528.13    491.27    454.41\n")
+  expect outcome.stdout.contains("Unfunded after the forecast               946.45\n")
+}
+
 test "a table with no rows is left out" with scenarios {
   outcome = run_edited("schedule case --on 2026-08-15", `"refund_run"`, `"release", "amount": 0`)
   expect outcome.stdout.contains("Refunds forecast") and not outcome.stdout.contains("Refunds paid")
