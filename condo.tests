@@ -223,3 +223,21 @@ test "writing off part of a missed installment takes nothing out of the forecast
   expect schedule.catch_ups[1].overdue == 41.81
   expect schedule.credits.map(credit => credit.unfunded) == [0, 0] and schedule.surplus == 58.19
 }
+
+fn example_with_owner_of_1a(owner: Name) -> Case {
+  var case = Case { ..Case.from_json(example), journal: [] }
+  case.records.units[2].deeds[0].owner = owner
+  case
+}
+
+test "a stray space or capital doesn't make one person two" {
+  name = each("Ana Ruiz ", "ana ruiz", "AnaRuiz")
+  expect example_with_owner_of_1a(name).refusal()
+    == "the deeds name \"Ana Ruiz\" and \"{name}\", which differ only in spaces or capitals"
+}
+
+test "an owner whose name is the same on both deeds gets just the difference" {
+  schedule = example_with_owner_of_1a("Ana Ruiz").mid_august()
+  expect schedule.credits[0].owner == "Ana Ruiz" and schedule.credits[0].owed == 621.21
+  expect not schedule.catch_ups.any(one => one.owner == "Ana Ruiz")
+}
