@@ -8,6 +8,7 @@ pub type Problem =
   | beyond_calendar
   | no_owner(unit: Text, on: Date)
   | two_deeds(unit: Text, on: Date)
+  | similar_owners(first: Text, second: Text)
   | unknown_category(name: Text)
   | repeated_unit(name: Text)
   | repeated_year(year: Int)
@@ -35,6 +36,8 @@ Problem is Shown {
         "a budget year, the look-back or an installment is outside the years 0 to 9999"
       :no_owner(unit, on) => "unit {unit} has no owner on {on}"
       :two_deeds(unit, on) => "unit {unit} has two deeds from {on}"
+      :similar_owners(first, second) =>
+        "the deeds name \"{first}\" and \"{second}\", which differ only in spaces or capitals"
       :unknown_category(name) => "a budget names {name}, which isn't a category"
       :repeated_unit(name) => "unit {name} is listed twice"
       :repeated_year(year) => "there are two budgets for {year}"

@@ -96,3 +96,40 @@ test "records are refused just when a reopened day has no budget, and the first 
 
   expect records.pools().is_empty()
 }
+
+// Each row is one person's name, typed in ways that differ only in spaces and the capitals A to Z.
+const spellings: [[Str; 4]; 5] = [
+  ["Zoe Diaz", "Zoe Diaz ", "zoe diaz", "ZoeDiaz"],
+  ["Zoé Diaz", " Zoé Diaz", "ZOé DIAZ", "Z o é  Diaz"],
+  ["ZoÉ Diaz", "ZoÉ  Diaz", "zoÉdiAz", "ZOÉ DIAZ"],
+  ["Zoe-Diaz", "Zoe - Diaz", "zoe-Diaz", "  Zoe-Diaz  "],
+  ["Zoe Dias", "ZoeDias", "zoe dias", "ZOE DIAS"],
+]
+
+type Person = Int where 0 <= it < 5
+type Spelling = Int where 0 <= it < 4
+type Floor = Int where 0 <= it < 3
+
+data Signature { floor: Floor, person: Person, spelling: Spelling, from: Date }
+
+fn Signature.name(self) -> Text { spellings[@person][@spelling] }
+
+test "records are refused just when any two deeds spell one person's name in different ways" (
+  signatures: List<Signature>,
+) {
+  var records = sample_records(), clashes = List<(Text, Text)>()
+  for one in signatures {
+    records.units[one.floor].deeds.push(Deed { owner: one.name(), from: one.from })
+    for other in signatures {
+      if one.person == other.person and one.spelling != other.spelling {
+        clashes.push((one.name(), other.name()))
+      }
+    }
+  }
+
+  if clashes.is_empty() {
+    records.check()
+  } else {
+    expect records.check() fails :similar_owners(first, second) and clashes.has((first, second))
+  }
+}
