@@ -1,9 +1,9 @@
 # Notes
 
 ## Open questions
-SPEC.md leaves these open. Each has the answer that the program gives today.
+Each has the answer that the program gives today.
 
-- **Are names that look alike one owner?** No: they're compared exactly. With a stray space or capital, one person gets both a catch-up and a refund, in place of the difference. The alternative is to refuse such near matches.
+- **Is a tab or a no-break space in an owner's name a "space"?** No: only the ordinary space is. So a name that's pasted with a no-break space still makes one person two. The alternative is to refuse names that differ in any white space.
 
 ## Rules that must always hold
 1. Corrections across all owners sum to zero cents in every category and year, before any write-off.
@@ -30,6 +30,7 @@ SPEC.md leaves these open. Each has the answer that the program gives today.
 - The day of a sale is the buyer's. A reopened day with no owner is refused, and so are two deeds for a unit on one date.
 - A deed that takes over the past takes all that the seller then answered for on that unit, including any earlier time that they owned it.
 - One name is one owner, whose debts and credits are netted over all units, categories and years. Joint owners share a name.
+- Every deed is checked for a name that differs from another's only in spaces or the capitals A to Z, even one from before the look-back or after `as_of`.
 - A category's own shares have to cover every unit that isn't exempt. A reopened cost that no unit would bear is refused.
 - A unit or a budget year that's listed twice is refused, and so is an unknown field, a rule's unknown unit or a reopened cost's unknown category.
 - Present and former owners get the same installment terms. The earliest installments carry the odd cents, and a catch-up below the minimum is due all at once.

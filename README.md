@@ -45,6 +45,10 @@ decimal places. Shares have up to six, and can be areas or percentages, since on
 | `installments` | The `first_due` date, the `count` of monthly installments, and an optional `minimum` for each. |
 | `journal` | Optional. What has happened since, each with a `type` and a `date`: a `payment` or a `write_off` has an `owner` and an `amount`, a `release` of reserve money has an `amount`, and a `refund_run` pays the `refunds` that it lists, or without a list shares out the cash in hand. Add new entries at the end. |
 
+One name is one owner. Records are refused if two deeds have owners whose names differ only in spaces
+or in the capitals A to Z. Other names are compared exactly, so an accent, an É for an é, a hyphen, a
+tab or a no-break space still makes one person two. Look through the balances for anyone listed twice.
+
 With an empty journal, the schedule is the plan. As the journal grows, it shows the refunds that have
 been paid, those that the coming installments will fund, and those that nothing funds yet.
 
@@ -95,7 +99,7 @@ and indexes are checked at run time. Amounts that are too large to add up are re
 ## What's only tested
 - Who gets an odd cent, that no amount depends on the order of the units, and that like costs are added up before they're divided.
 - That a catch-up has as many installments as the terms allow, and that they're equal.
-- Which records and terms are accepted or refused, and so that a sound case gets an answer at all.
+- Which records and terms are accepted or refused, and so that a sound case gets an answer at all. That includes names that differ only in spaces or capitals, and what each refusal says.
 - That another project can add the library and call it, and that any balances given straight to `Schedule.new` are scheduled or refused.
 - Reading the case file, the text and JSON that are printed, the order of their rows, and the exit codes.
 - Size: 1,000 units with 20 categories over 10 years give the right totals. Timed by hand, they take under a second.

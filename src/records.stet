@@ -50,6 +50,8 @@ internal fn Records.check(self) fails Problem {
     units.add(unit.name)
   }
 
+  @check_owners()
+
   for name, category in @categories {
     category.old_rule.check_units(name, units)
     if category.corrected_rule is some(rule) { rule.check_units(name, units) }
@@ -62,6 +64,18 @@ internal fn Records.check(self) fails Problem {
     years.add(budget.year)
     for cost in budget.costs {
       total = total.checked_add(cost.amount) else fail :too_much_money
+    }
+  }
+}
+
+// Refuses two spellings of one name, which would keep a person's debts and credits from being
+// netted.
+fn Records.check_owners(self) fails Problem {
+  var spellings = Map<Text, Text>()
+  for unit in @units {
+    for deed in unit.deeds {
+      first = spellings.get_or_insert(deed.owner.replace(" ", "").lower_ascii(), deed.owner)
+      if first != deed.owner { fail :similar_owners(first, deed.owner) }
     }
   }
 }

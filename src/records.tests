@@ -133,3 +133,15 @@ test "records are refused just when any two deeds spell one person's name in dif
     expect records.check() fails :similar_owners(first, second) and clashes.has((first, second))
   }
 }
+
+test "a deed after as_of has its name checked too" {
+  var records = sample_records()
+  records.units[1].deeds.push(Deed { owner: "ann", from: day("2030-01-01") })
+  expect records.check() fails :similar_owners("Ann", "ann")
+}
+
+test "a tab or a no-break space is compared exactly" {
+  var records = sample_records()
+  records.units[1].deeds[0].owner = each("Ann\t", "Ann\u{a0}")
+  records.check()
+}

@@ -113,6 +113,11 @@ test "a refusal names what the board has to mend" with scenarios {
       `"G2"], "shares": {"1A": 1}`,
       "category elevator has shares of its own, but none for unit 2A",
     ),
+    (
+      `"Dev Shah", "from"`,
+      `"Ana  Ruiz ", "from"`,
+      `the deeds name "Ana Ruiz" and "Ana  Ruiz ", which differ only in spaces or capitals`,
+    ),
     ("2019-02-01", "2024-07-02", "unit 1A has no owner on 2024-07-01"),
     ("2010-06-01", "2025-03-15", "unit 2A has two deeds from 2025-03-15"),
     (
