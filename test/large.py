@@ -102,3 +102,18 @@ final = run("schedule", "--on", "2029-06-01")
 refunded = {paid["date"]: total(paid["refunds"]) for paid in final["paid_runs"]}
 assert refunded == {date: total(bills) for date, bills in payments.items()}
 assert total(final["credits"], "unfunded") == total(final["catch_ups"], "overdue") > 0
+
+# With each run listed and the units shuffled, only the order of the owners' rows changes.
+final_runs = {paid["date"]: paid["refunds"] for paid in final["paid_runs"]}
+for entry in case["journal"]:
+    if entry["type"] == "refund_run":
+        entry["refunds"] = [
+            {**refund, "amount": float(refund["amount"])} for refund in final_runs[entry["date"]]
+        ]
+rng.shuffle(units)
+
+listed = run("schedule", "--on", "2029-06-01")
+for schedule in final, listed:
+    for table in "catch_ups", "credits":
+        schedule[table].sort(key=lambda row: row["owner"])
+assert listed == final
