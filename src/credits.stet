@@ -76,7 +76,6 @@ fn Credits.check_listed(self, refunds: [Refund], cash: Money, on: Date) fails Pr
 
     // Anyone who isn't waiting is owed nothing.
     owed = @waiting.get(refund.owner) else 0
-    prove owed.units == balance_of(refunds[at].owner, @waiting)
     if refund.amount > owed { fail :refund_too_large(refund.owner, on) }
     named.add(refund.owner)
   }

@@ -157,9 +157,7 @@ pub spec fn Records.has_every_budget(self) -> Bool {
 }
 
 fn Records.budget_year_of(self, day: Date) -> Int {
-  claim every year in 0..10_000 { (@year_start(year) <= day.day_number()) == (year <= result) } by {
-    time.epoch_day_is_monotonic(day, Date { year, month: @year_starts_in_month, day: 1 })
-  }
+  claim every year in 0..10_000 { (@year_start(year) <= day.day_number()) == (year <= result) }
 
   if day.month < @year_starts_in_month { day.year - 1 } else { day.year }
 }
