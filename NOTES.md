@@ -3,6 +3,7 @@
 ## Open questions
 Each has the answer that the program gives today.
 
+- **What if corrected records show that a listed check was too large?** The schedule is refused, naming the run and the owner, and stays so while both stand. The corrections are still given. The alternative is a journal entry for a refund that's paid back.
 - **Is a tab or a no-break space in an owner's name a "space"?** No: only the ordinary space is. So a name that's pasted with a no-break space still makes one person two. The alternative is to refuse names that differ in any white space.
 
 ## Rules that must always hold
@@ -32,7 +33,7 @@ Each has the answer that the program gives today.
 - One name is one owner, whose debts and credits are netted over all units, categories and years. Joint owners share a name.
 - Every deed is checked for a name that differs from another's only in spaces or the capitals A to Z, even one from before the look-back or after `as_of`.
 - A category's own shares have to cover every unit that isn't exempt. A reopened cost that no unit would bear is refused.
-- A unit or a budget year that's listed twice is refused, and so is an unknown field, a rule's unknown unit or a reopened cost's unknown category.
+- A unit or a budget year that's listed twice is refused, and so is an unknown field, a rule's unknown unit or a reopened cost's unknown category. So is a budget for 9999, even outside the look-back, since the calendar ends with that year.
 - Present and former owners get the same installment terms. The earliest installments carry the odd cents, and a catch-up below the minimum is due all at once.
 - Payments settle the earliest installments that are outstanding, and a write-off cancels the earliest that payments haven't settled, overdue or not.
 - A payment of more than is left is refused, but what was written off can still be paid. A payment reaches that money only once nothing else is outstanding.

@@ -39,7 +39,7 @@ decimal places. Shares have up to six, and can be areas or percentages, since on
 | `records.as_of` | The first day that's billed correctly. |
 | `records.look_back_months` | How far before that day charges may be reopened. |
 | `records.year_starts_in_month` | Optional. With 7, the budget for 2024 runs from July 2024 to June 2025. |
-| `records.units` | Each has a `name`, an `old_share`, a `corrected_share` and `deeds`. A deed has an `owner` and a `from` date. With `takes_over_past`, the buyer takes on the seller's debts and credits for that unit. A deed dated after `as_of` is ignored. |
+| `records.units` | Each has a `name`, an `old_share`, a `corrected_share` and `deeds`. A deed has an `owner` and a `from` date. With `takes_over_past`, the buyer takes on the seller's debts and credits for that unit. A deed dated after `as_of` is ignored, except that its owner's name is checked, as below. |
 | `records.categories` | By name, each with an optional `old_rule` and `corrected_rule`. A rule may list `exempt` units, and may give `shares` by unit in place of the general ones. Without a `corrected_rule`, the old one stands. With one, nothing of the old one is kept, so repeat any exemptions and shares that still apply. |
 | `records.budgets` | Each has a `year` and `costs`. A cost has a `category` and an `amount`, and `billed_as` if it was filed under another category. Every year with a reopened day has to be listed, if only with no costs, or the case is refused, naming the earliest that's missing. Other years may be left out. |
 | `installments` | The `first_due` date, the `count` of monthly installments, and an optional `minimum` for each. |
