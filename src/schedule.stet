@@ -204,6 +204,11 @@ fn list_catch_ups(ledger: Ledger, terms: Terms, on: Date) -> List<CatchUp> fails
 
   var catch_ups = List<CatchUp>()
   for owner, debt in ledger.debts {
+    // Taking the parts of the claim one at a time keeps the prover's search short.
+    invariant every one in catch_ups { bills_the_balance(one, ledger.balances) }
+    invariant every one in catch_ups { follows_journal(one, ledger.journal) }
+    invariant every one in catch_ups { follows_terms(one, terms, on) }
+
     installments = debt.bills(terms.installments(debt.owed))
     overdue = installments.filter(bill => bill.due < on).sum(bill => bill.outstanding)
     prove overdue.units == overdue_cents(installments, on)
