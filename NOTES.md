@@ -3,20 +3,20 @@
 ## Open questions
 Each has the answer that the program gives today.
 
-- **What if corrected records show that a listed check was too large?** The schedule is refused, naming the run and the owner, and stays so while both stand. The corrections are still given. The alternative is a journal entry for a refund that's paid back.
-- **Is a tab or a no-break space in an owner's name a "space"?** No: only the ordinary space is. So a name that's pasted with a no-break space still makes one person two. The alternative is to refuse names that differ in any white space.
+- **May a revision mend records that are refused as first written?** No: the corrections and the schedule are both refused, as they are without it, so the board edits those records. The alternative is to give the corrections, which need only the last version.
 
 ## Rules that must always hold
 1. Corrections across all owners sum to zero cents in every category and year, before any write-off.
 2. An exempt unit bears none of that category's cost.
 3. Refunds never run ahead of collections plus the reserve money that the board has released.
 4. I answer only for the days that I owned my unit, or that my deed took over, and for none beyond the look-back limit.
-5. My installments add up to exactly what I owe, and I'm never made to pay more.
-6. I'm never refunded more than I'm owed, and I get all of it once the money is there.
-7. A refund that has been paid doesn't change when more is added to the journal.
+5. My installments add up to exactly my catch-up, and I'm never made to pay more than I owe at the time.
+6. I'm never refunded more than I'm owed at the time, and I get all of it once the money is there.
+7. A refund that has been paid doesn't change when more is added to the journal, even a revision.
 8. A refund that the journal lists is shown just as listed, whatever the records become, or the case is refused.
 9. Every reopened day of an accepted case has a budget.
 10. No amount that I owe or am refunded depends on the order in which the units are listed.
+11. However often the records are revised, my catch-up less my credit is exactly my latest balance, and I'm never both asked to pay and waiting for a refund.
 
 ## Other rules
 - What a unit was billed is worked out from the budget and the old shares, so it may differ by odd cents from the real invoices. Arrears on those invoices and interest play no part.
@@ -24,14 +24,14 @@ Each has the answer that the program gives today.
 - One old and one corrected set of shares and exemptions cover the whole look-back. A category whose rule changed during it can be listed under two names.
 - A corrected rule replaces the old one, and keeps none of its exemptions or shares.
 - Costs with the same year, category and `billed_as` are added up before they're divided. A misfiled cost is corrected under its true category. No cost can be negative.
-- Odd cents go to the largest remainders. On a tie they go to the unit whose name sorts first by code point, and in a refund run to the owner whose name does. Between one unit's owners, they go to the one who answers for the earliest day. Rows follow the order of the units in the records.
+- Odd cents go to the largest remainders. On a tie they go to the unit whose name sorts first by code point, and in a refund run to the owner whose name does. Between one unit's owners, they go to the one who answers for the earliest day. Rows follow the order of the units in the records as last revised, with anyone who no longer has a balance last, by name.
 - The old and corrected charges are each rounded, so a unit whose share didn't change can be billed or refunded odd cents.
 - A difference belongs to whoever owned the unit on the days that were billed. Where the law or a deed passes it to the buyer, the board marks that deed.
 - A sale after `as_of` is ignored, even with `takes_over_past`. The seller is still billed or refunded, and is shown as the present owner.
 - The day of a sale is the buyer's. A reopened day with no owner is refused, and so are two deeds for a unit on one date.
 - A deed that takes over the past takes all that the seller then answered for on that unit, including any earlier time that they owned it.
 - One name is one owner, whose debts and credits are netted over all units, categories and years. Joint owners share a name.
-- Every deed is checked for a name that differs from another's only in spaces or the capitals A to Z, even one from before the look-back or after `as_of`.
+- Every deed is checked for a name that differs from another's only in spaces or the capitals A to Z, even one from before the look-back or after `as_of`, or one that a revision has replaced. Only the ordinary space counts as a space.
 - A category's own shares have to cover every unit that isn't exempt. A reopened cost that no unit would bear is refused.
 - A unit or a budget year that's listed twice is refused, and so is an unknown field, a rule's unknown unit or a reopened cost's unknown category. So is a budget for 9999, even outside the look-back, since the calendar ends with that year.
 - Present and former owners get the same installment terms. The earliest installments carry the odd cents, and a catch-up below the minimum is due all at once.
@@ -45,3 +45,10 @@ Each has the answer that the program gives today.
 - The forecast has a refund run on the schedule's day, for the cash in hand, and one on each due date to come.
 - A refund run spends only what's above it in the journal, and can't be dated before any of those entries. No entry can be dated after the schedule's day.
 - Cash that's left once everyone is refunded is shown as left for the reserve.
+- Entries above a revision are judged and shown as they were. Those below it are judged by the revised figures, even a payment or a write-off that's dated before it.
+- A revision settles each owner afresh: they still owe their revised balance, less their payments, plus their refunds. Money that's due back is a refund like any other, with no priority.
+- A smaller catch-up comes off the latest installments, even if that leaves one below the minimum. Only an increase is spread on the revision's terms, and an owner's installments that fall on one day become one.
+- After a revision, a write-off stands up to what's still unpaid. The rest lapses: it's never refunded, and no later revision brings it back.
+- A revision can't remove a unit, a category or a budget. It can give a unit shares of zero, or a budget no costs.
+- Each version of the records has to be acceptable by itself, even if a later revision would mend it.
+- A revision whose installments would run past the calendar, or whose catch-ups or credits are too large to add up, refuses the schedule but not the corrections.
