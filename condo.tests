@@ -1,4 +1,4 @@
-import ./src/helpers { day, payment, refund_run, release, write_off }
+import ./src/helpers { day, flat, payment, refund_run, release, write_off }
 
 const example: [u8] = embed "examples/linden-court.json"
 
@@ -150,10 +150,6 @@ test "reversing the units changes the order of the rows, but not what anyone owe
   case.journal.push(payment("2026-08-14", "Femi Cole", 991.65))
   expect case.mid_august().catch_ups.map(one => "{one.owner} {one.owed}")
     == ["Eva Lind 725.41", "Dev Shah 852.60", "Femi Cole 1491.65"]
-}
-
-fn flat(name: Name, owner: Name, old_share: Share, corrected_share: Share) -> Unit {
-  Unit { name, old_share, corrected_share, deeds: [Deed { owner, from: day("2000-01-01") }] }
 }
 
 // Reopens one cost of 2025, and pays out one release.

@@ -2,11 +2,14 @@
 import json
 import time { Date }
 import ./credits { Refund }
+import ./installments { Terms }
 import ./journal { Entry, Posting, Release, Run }
 import ./money { Amount, Money }
-import ./ownership { Name }
+import ./ownership { Deed, Name }
 import ./period { Period }
-import ./records { Records }
+import ./records { Records, Unit }
+import ./revision { Revision }
+import ./shares { Share }
 
 pub fn day(text: Str) -> Date { Date.parse(text) else panic("a test's date is valid") }
 
@@ -27,6 +30,15 @@ pub fn refund_run(date: Str) -> Entry { :refund_run(Run { date: day(date) }) }
 pub fn listed_run(date: Str, checks: [(Text, Money)]) -> Entry {
   refunds = checks.map(((owner, amount)) => Refund { owner, amount })
   :refund_run(Run { date: day(date), refunds })
+}
+
+// A revision that gives only its date and terms.
+pub fn bare_revision(date: Str) -> Revision {
+  Revision { date: day(date), installments: Terms { first_due: day("2026-10-01"), count: 2 } }
+}
+
+pub fn flat(name: Name, owner: Name, old_share: Share, corrected_share: Share) -> Unit {
+  Unit { name, old_share, corrected_share, deeds: [Deed { owner, from: day("2000-01-01") }] }
 }
 
 // Hands out the odd cents one at a time, each to whoever is furthest below their exact share. A tie

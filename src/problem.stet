@@ -24,6 +24,7 @@ pub type Problem =
   | refund_too_large(owner: Text, on: Date)
   | run_beyond_cash(on: Date)
   | future_entry(dated: Date, on: Date)
+  | refused_revision(on: Date, reason: Problem)
 
 Problem is Shown {
   fn text(self) -> Text {
@@ -58,6 +59,7 @@ Problem is Shown {
       :run_beyond_cash(on) => "the refund run on {on} adds up to more than the cash in hand"
       :future_entry(dated, on) =>
         "the schedule is for {on}, but the journal has an entry for {dated}"
+      :refused_revision(on, reason) => "the revision on {on} is refused: {reason}"
     }
   }
 }

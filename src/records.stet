@@ -50,7 +50,8 @@ internal fn Records.check(self) fails Problem {
     units.add(unit.name)
   }
 
-  @check_owners()
+  var spellings = Spellings()
+  @check_owners(edit spellings)
 
   for name, category in @categories {
     category.old_rule.check_units(name, units)
@@ -68,10 +69,12 @@ internal fn Records.check(self) fails Problem {
   }
 }
 
-// Refuses two spellings of one name, which would keep a person's debts and credits from being
-// netted.
-fn Records.check_owners(self) fails Problem {
-  var spellings = Map<Text, Text>()
+// Each owner's name, by what's left of it without spaces or capitals.
+pub type Spellings = Map<Text, Text>
+
+// Adds the owners' names. Refuses two spellings of one name, which would keep a person's debts and
+// credits from being netted.
+internal fn Records.check_owners(self, edit spellings: Spellings) fails Problem {
   for unit in @units {
     for deed in unit.deeds {
       first = spellings.get_or_insert(deed.owner.replace(" ", "").lower_ascii(), deed.owner)
