@@ -18,9 +18,10 @@ import ./src/ownership
 import ./src/period
 import ./src/problem
 import ./src/reassessment {
-  follows_owners, follows_shares, is_complete, net_cents, reassess, spares_the_exempt,
+  follows_owners, follows_shares, is_complete, net_cents, spares_the_exempt,
 }
 import ./src/records
+import ./src/revision { Version }
 import ./src/schedule { are_catch_ups }
 import ./src/shares
 
@@ -44,6 +45,7 @@ pub type Entry = journal.Entry
 pub type Posting = journal.Posting
 pub type Release = journal.Release
 pub type Run = journal.Run
+pub type Revision = revision.Revision
 
 // The parts of the corrections.
 pub type Assessment = reassessment.Assessment
@@ -77,8 +79,11 @@ pub Corrections is Json
 // Refuses unknown fields, since a misspelled `exempt` would otherwise bill an exempt unit.
 pub fn Case.from_json(source: [u8]) -> Case fails json.Error { json.decode_strict<Case>(source) }
 
-// The journal plays no part here, so these are the corrections before any write-off.
+// These are for the records as last revised. The journal's other entries play no part, so they're
+// the corrections before any write-off.
 pub fn Case.corrections(self) -> Corrections fails Problem {
+  spec revised = Version.latest(@records, @journal).records
+
   claim if succeeds {
     every year: Int, category: Text { category_cents(result.assessments, year, category) == 0 }
   }
@@ -88,27 +93,27 @@ pub fn Case.corrections(self) -> Corrections fails Problem {
   }
 
   claim if succeeds {
-    every one in result.assessments { spares_the_exempt(@records, one) }
+    every one in result.assessments { spares_the_exempt(revised, one) }
   }
 
   // No reopened day goes uncorrected for want of a budget.
-  claim if succeeds { @records.has_every_budget() }
+  claim if succeeds { revised.has_every_budget() }
 
   // Every cost is assessed for its days inside the look-back limit, and for no others.
   claim if succeeds {
-    @records.is_pooled_in(result.assessments.map(one => one.pool))
+    revised.is_pooled_in(result.assessments.map(one => one.pool))
   }
 
   claim if succeeds {
-    every one in result.assessments { @records.limits(one.pool) }
+    every one in result.assessments { revised.limits(one.pool) }
   }
 
   // All of it is divided by the units' shares, and each difference by the unit's deeds.
   claim if succeeds {
     every one in result.assessments {
-      is_complete(@records, one.pool, one.units)
-        and follows_shares(@records, one.pool, one.units)
-        and follows_owners(@records, one.pool, one.units)
+      is_complete(revised, one.pool, one.units)
+        and follows_shares(revised, one.pool, one.units)
+        and follows_owners(revised, one.pool, one.units)
     }
   }
 
@@ -116,8 +121,8 @@ pub fn Case.corrections(self) -> Corrections fails Problem {
   claim if succeeds { is_net_of(result.balances, result.assessments) }
   claim if succeeds { total_cents(result.balances) == 0 }
 
-  assessments = reassess(@records)
-  Corrections { assessments, balances: balances.net(assessments) }
+  latest = Version.latest(@records, @journal)
+  Corrections { assessments: take latest.assessments, balances: take latest.balances }
 }
 
 spec fn category_cents(assessments: [Assessment], year: Int, category: Text) -> Int {

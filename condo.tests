@@ -237,3 +237,78 @@ test "an owner whose name is the same on both deeds gets just the difference" {
   expect schedule.credits[0].owner == "Ana Ruiz" and schedule.credits[0].owed == 621.21
   expect not schedule.catch_ups.any(one => one.owner == "Ana Ruiz")
 }
+
+// A revision on the usual terms of the tests below, with any more members that it gives.
+fn revision_json(gives: Str = "", date: Str = "2026-08-14", first_due: Str = "2026-10-01") -> Text {
+  terms = "\{\"first_due\": \"{first_due}\", \"count\": 2, \"minimum\": 50.00}"
+  more = if gives.is_empty() { "" } else { ", {gives}" }
+  "\{\"type\": \"revision\", \"date\": \"{date}\", \"installments\": {terms}{more}}"
+}
+
+// The example, with more entries at the end of its journal.
+fn example_then(entries: [Text]) -> Case {
+  last = `"amount": 200.00}`
+  Case.from_json(example.utf8_lossy().replace(last, "{last}, {entries.join(", ")}"))
+}
+
+fn example_revised(gives: Str) -> Case { example_then([revision_json(gives)]) }
+
+const smaller_2a = `
+  {"name": "2A", "old_share": 80.0, "corrected_share": 85,
+   "deeds": [{"owner": "Eva Lind", "from": "2010-06-01"},
+             {"owner": "Femi Cole", "from": "2025-03-15"}]}
+  `
+
+const misspelled_g1 = `
+  {"name": "G1", "old_share": 62.0, "corrected_share": 62.0,
+   "deeds": [{"owner": "ana ruiz", "from": "2015-04-01"}]}
+  `
+
+fn units_json(units: [Str]) -> Text { "\"units\": [{units.join(", ")}]" }
+
+test "the corrections use the records as last revised, and no other entry" {
+  var case = example_revised(units_json([smaller_2a]))
+  expect case.corrections().balances.map((owner, balance) => "{owner} {balance}") == [
+    "Ana Ruiz -1354.67",
+    "Chloe Park -1489.20",
+    "Dev Shah 1110.64",
+    "Eva Lind 562.61",
+    "Femi Cole 1170.62",
+  ]
+
+  var edited = Case.from_json(example)
+  edited.records.units[3].corrected_share = 85
+  case.journal.push(payment("2026-08-15", "Nobody", 1))
+  expect case.corrections() == edited.corrections()
+}
+
+test "a revision that leaves unsound records is refused, with its date and the reason" {
+  (gives, reason) = each(
+    (
+      copy `"look_back_months": 48`,
+      "there's no budget for 2022, which has days inside the look-back limit",
+    ),
+    (units_json([smaller_2a, smaller_2a]), "unit 2A is listed twice"),
+    (
+      units_json([misspelled_g1]),
+      `the deeds name "Ana Ruiz" and "ana ruiz", which differ only in spaces or capitals`,
+    ),
+  )
+  case = example_revised(gives)
+  refusal = "the revision on 2026-08-14 is refused: {reason}"
+  expect case.corrections() fails Problem(problem) and "{problem}" == refusal
+  expect case.refusal() == refusal
+}
+
+test "a revision can't move as_of or the budget year" {
+  gives = each(`"as_of": "2026-08-01"`, `"year_starts_in_month": 7`)
+  expect example_revised(gives) fails json.Error(mistake)
+    and "{mistake}".contains("isn't allowed here")
+}
+
+test "a revision can't mend records that are refused as first written" {
+  var case = example_revised(`"look_back_months": 24`)
+  case.records.look_back_months = 48
+  expect case.corrections() fails :missing_year(2022)
+  expect case.mid_august() fails :missing_year(2022)
+}

@@ -4,12 +4,14 @@ import time { Date }
 import ./credits { Refund }
 import ./money { Amount }
 import ./ownership { Name }
+import ./revision { Revision }
 
 pub type Entry =
   | payment(Posting)    // an owner's money has cleared
   | write_off(Posting)  // the board stops asking for part of a catch-up
   | release(Release)    // the board makes reserve money available for refunds
   | refund_run(Run)     // refunds are paid out of the cash in hand
+  | revision(Revision)  // the records are revised, and each owner is settled afresh
 
 pub data Posting { date: Date, owner: Name, amount: Amount }
 pub data Release { date: Date, amount: Amount }
@@ -24,6 +26,7 @@ pub fn Entry.date(self) -> Date {
     :payment(posting) | :write_off(posting) => posting.date
     :release(release) => release.date
     :refund_run(run) => run.date
+    :revision(revision) => revision.date
   }
 }
 
@@ -32,7 +35,7 @@ pub spec fn cents_in_by(day: Int, entry: Entry) -> Int {
   match entry {
     :payment(payment) => if payment.date.day_number() <= day { payment.amount.units } else { 0 }
     :release(release) => if release.date.day_number() <= day { release.amount.units } else { 0 }
-    :write_off(_) | :refund_run(_) => 0
+    :write_off(_) | :refund_run(_) | :revision(_) => 0
   }
 }
 

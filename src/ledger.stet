@@ -128,6 +128,7 @@ spec fn is_acceptable(
             <= max(-balance_of(refund.owner, balances), 0)
         }
       }
+    :revision(_) => false
   }
 }
 
@@ -273,6 +274,7 @@ pub fn Ledger.record(edit self, entry: Entry) fails Problem {
       @refunded += refunds.sum(refund => refund.amount)
       if not refunds.is_empty() { @runs.push(RefundRun { date: run.date, refunds }) }
     }
+    :revision(revision) => fail :refused_revision(revision.date, :no_records)
   }
 
   @latest_day = max(@latest_day, entry.date().day_number())

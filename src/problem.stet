@@ -25,6 +25,7 @@ pub type Problem =
   | run_beyond_cash(on: Date)
   | future_entry(dated: Date, on: Date)
   | refused_revision(on: Date, reason: Problem)
+  | no_records
 
 Problem is Shown {
   fn text(self) -> Text {
@@ -60,6 +61,7 @@ Problem is Shown {
       :future_entry(dated, on) =>
         "the schedule is for {on}, but the journal has an entry for {dated}"
       :refused_revision(on, reason) => "the revision on {on} is refused: {reason}"
+      :no_records => "there are only balances, and no records to revise"
     }
   }
 }

@@ -3,6 +3,7 @@ import json { Json }
 import time { Date }
 import ./balances { Balances, net }
 import ./installments { Terms }
+import ./journal { Entry }
 import ./problem { Problem }
 import ./reassessment { Assessment, reassess }
 import ./records { Budget, Category, Records, Spellings, Unit }
@@ -34,6 +35,16 @@ pub fn Version.revised(self, revision: Revision) -> Version fails Problem {
   assess(revision.apply_to(@records), @spellings) catch problem {
     fail :refused_revision(revision.date, problem)
   }
+}
+
+// The records as a journal last revised them. Its other entries play no part.
+pub fn Version.latest(records: Records, journal: [Entry]) -> Version fails Problem {
+  var version = Version.first(records)
+  for entry in journal {
+    if entry is :revision(revision) { version = version.revised(revision) }
+  }
+
+  version
 }
 
 // A name is held to its earlier spelling, or its owner's payments would be left with a stranger.
