@@ -1,4 +1,4 @@
-import ./src/helpers { day, flat, payment, refund_run, release, write_off }
+import ./src/helpers { day, flat, one_cost_records, payment, refund_run, release, write_off }
 
 const example: [u8] = embed "examples/linden-court.json"
 
@@ -155,13 +155,7 @@ test "reversing the units changes the order of the rows, but not what anyone owe
 // Reopens one cost of 2025, and pays out one release.
 fn small_case(units: List<Unit>, cost: Amount, released: Amount) -> Case {
   Case {
-    records: Records {
-      as_of: day("2026-01-01"),
-      look_back_months: 12,
-      units,
-      categories: Map.of_pairs([("general", Category {})]),
-      budgets: [Budget { year: 2025, costs: [Cost { category: "general", amount: cost }] }],
-    },
+    records: one_cost_records(units, cost),
     installments: Terms { first_due: day("2026-09-01"), count: 3 },
     journal: [release("2026-01-02", released), refund_run("2026-01-03")],
   }

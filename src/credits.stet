@@ -23,8 +23,10 @@ pub spec fn is_payable(refunds: [Refund], cash_cents: Int) -> Bool {
   }
 }
 
-// What each owner is still owed.
-pub type Credits { pub readonly waiting: Map<Name, Money> }
+pub type Credits {
+  pub readonly owed: Map<Name, Money>,     // each owner's credit, refunded or not
+  pub readonly waiting: Map<Name, Money>,  // what they're still owed
+}
   claim every _, amount in @waiting { amount >= 0 }
 
 // The total has to fit, since each refund run is shared out by it.
@@ -51,7 +53,25 @@ internal fn Credits.new(balances: Balances) -> Credits fails Problem {
     waiting[owner] = -balance
   }
 
-  Credits { waiting }
+  Credits { owed: waiting, waiting }
+}
+
+// The credits once a revision leaves each owner owing these amounts, or owed the negative ones.
+internal fn Credits.settled(self, unsettled: Balances) -> Credits fails Problem {
+  var owed = Map<Name, Money>(), waiting = Map<Name, Money>(), total: Money = 0
+  for owner, amount in unsettled {
+    credit = @refunded(owner).checked_sub(min(amount, 0)) else fail :too_much_money
+    if credit == 0 { continue }
+    total = total.checked_add(credit) else fail :too_much_money
+    owed[owner] = credit
+    waiting[owner] = -min(amount, 0)
+  }
+
+  Credits { owed, waiting }
+}
+
+pub fn Credits.refunded(self, owner: Str) -> Money {
+  (@owed.get(owner) else 0) - (@waiting.get(owner) else 0)
 }
 
 pub fn Credits.total(self) -> Money { @waiting.values().sum(amount => amount) }

@@ -3,6 +3,8 @@ import json { Json }
 import time { Date }
 import ./installments { Installment }
 import ./money { Amount, Money }
+import ./ownership { Name }
+import ./problem { Problem }
 
 pub type Debt {
   pub readonly owed: Amount,
@@ -10,6 +12,8 @@ pub type Debt {
   pub readonly written_off: Amount,
 }
   claim @paid.units + @written_off.units <= @owed.units
+
+pub type Debts = Map<Name, Debt>
 
 // An installment, with the part of it that hasn't been paid or written off.
 pub data Bill { due: Date, amount: Money, outstanding: Money }
@@ -50,6 +54,12 @@ internal fn Debt.write_off(edit self, amount: Amount) -> Bool {
   if amount > @outstanding() { return false }
   @written_off += amount
   true
+}
+
+// The debt once a revision leaves this much unpaid. Any more of the write-off than that lapses.
+internal fn Debt.settled(self, unpaid: Amount) -> Debt fails Problem {
+  owed = @paid.checked_add(unpaid) else fail :too_much_money
+  Debt { owed, paid: @paid, written_off: min(@written_off, unpaid) }
 }
 
 // Payments and write-offs both clear the earliest installments that are left.

@@ -24,3 +24,11 @@ test "money that was written off can still be recovered" {
   expect debt.write_off(200) and debt.pay(250)
   expect debt.written_off == 50 and debt.outstanding() == 0
 }
+
+test "a write-off stands up to what a revision leaves unpaid, and the rest lapses for good" {
+  var debt = Debt.new(300)
+  expect debt.pay(100) and debt.write_off(150)
+  expect debt.settled(500) == Debt { owed: 600, paid: 100, written_off: 150 }
+  expect debt.settled(40) == Debt { owed: 140, paid: 100, written_off: 40 }
+  expect debt.settled(40).settled(200) == Debt { owed: 300, paid: 100, written_off: 40 }
+}

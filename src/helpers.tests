@@ -7,7 +7,7 @@ import ./journal { Entry, Posting, Release, Run }
 import ./money { Amount, Money }
 import ./ownership { Deed, Name }
 import ./period { Period }
-import ./records { Records, Unit }
+import ./records { Budget, Category, Cost, Records, Unit }
 import ./revision { Revision }
 import ./shares { Share }
 
@@ -39,6 +39,17 @@ pub fn bare_revision(date: Str) -> Revision {
 
 pub fn flat(name: Name, owner: Name, old_share: Share, corrected_share: Share) -> Unit {
   Unit { name, old_share, corrected_share, deeds: [Deed { owner, from: day("2000-01-01") }] }
+}
+
+// Records in which 2025 had this one cost, and no other year is reopened.
+pub fn one_cost_records(units: List<Unit>, cost: Amount) -> Records {
+  Records {
+    as_of: day("2026-01-01"),
+    look_back_months: 12,
+    units,
+    categories: Map.of_pairs([("general", Category {})]),
+    budgets: [Budget { year: 2025, costs: [Cost { category: "general", amount: cost }] }],
+  }
 }
 
 // Hands out the odd cents one at a time, each to whoever is furthest below their exact share. A tie

@@ -3,13 +3,15 @@ import json { Json }
 import time { Date }
 import ./balances { Balances, balance_of, total_cents, total_credit }
 import ./credits { Credits, Refund, is_payable, refunded_cents, refunded_to }
-import ./debt { Debt }
+import ./debt { Debt, Debts }
 import ./journal {
   Entry, Run, cents_in_by, collected_cents, paid_by, released_cents, written_off_for,
 }
 import ./money { Money, is_in_proportion }
-import ./ownership { Name }
 import ./problem { Problem }
+import ./records { Records }
+import ./revision { Revision, Version }
+import ./settlement { settle }
 
 pub data RefundRun { date: Date, refunds: List<Refund> }
 
@@ -133,14 +135,15 @@ spec fn is_acceptable(
 }
 
 pub type Ledger {
-  pub readonly balances: Balances,
+  pub readonly balances: Balances,  // as last revised
   pub readonly journal: List<Entry> = [],
   pub readonly runs: List<RefundRun> = [],
-  pub readonly debts: Map<Name, Debt>,
+  pub readonly debts: Debts,
   pub readonly credits: Credits,
   pub readonly received: Money = 0,  // payments and releases
   pub readonly refunded: Money = 0,
   latest_day: Int = Int.min_value(),  // the day number of the latest entry, if there is one
+  version: Frozen<Version>? = none,   // of the records, unless it was opened with just balances
 }
   claim is_paced(@runs, @journal)
 
@@ -187,18 +190,27 @@ pub type Ledger {
     }
   }
 
+// Without the records, this ledger refuses a revision.
 pub fn Ledger.new(balances: Balances) -> Ledger fails Problem {
   claim succeeds == (total_credit(balances) <= Int.max_value())
   claim if succeeds {
     identical(result.balances, balances) and result.journal.is_empty()
   }
 
-  var debts = Map<Name, Debt>()
+  var debts = Debts()
   for owner, balance in balances {
     if balance > 0 { debts[owner] = Debt.new(balance) }
   }
 
   Ledger { balances, debts, credits: Credits.new(balances) }
+}
+
+// Opens a ledger that can take revisions too. The records are those from before any of them.
+pub fn Ledger.from_records(records: Records) -> Ledger fails Problem {
+  version = Version.first(records)
+  var ledger = Ledger.new(version.balances)
+  ledger.version = Frozen.of(version)
+  ledger
 }
 
 pub fn Ledger.cash(self) -> Money { @received - @refunded }
@@ -274,11 +286,31 @@ pub fn Ledger.record(edit self, entry: Entry) fails Problem {
       @refunded += refunds.sum(refund => refund.amount)
       if not refunds.is_empty() { @runs.push(RefundRun { date: run.date, refunds }) }
     }
-    :revision(revision) => fail :refused_revision(revision.date, :no_records)
+    :revision(revision) => {
+      version = @next_version(revision)
+      settled = settle(version.balances, @debts, @credits) catch reason {
+        fail revision.refusal(reason)
+      }
+
+      @balances = version.balances
+      @debts = settled.debts
+      @credits = settled.credits
+      @version = Frozen.of(version)
+    }
   }
 
   @latest_day = max(@latest_day, entry.date().day_number())
   @journal.push(entry)
+}
+
+fn Ledger.next_version(self, revision: Revision) -> Version fails Problem {
+  version = @version else fail revision.refusal(:no_records)
+  if revision.date.day_number() < @latest_day { fail revision.refusal(:backdated_revision) }
+
+  // Otherwise an increase would be overdue before anyone was told of it.
+  first_due = revision.installments.first_due
+  if first_due < revision.date { fail revision.refusal(:due_before_revision(first_due)) }
+  version.revised(revision)
 }
 
 // The ledger that a journal leads to, or none if an entry is refused.

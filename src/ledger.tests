@@ -1,4 +1,7 @@
-import ./helpers { listed_run, payment, refund_run, release, write_off }
+import ./helpers {
+  bare_revision, day, flat, listed_run, one_cost_records, payment, refund_run, release, write_off,
+}
+import ./records { Unit }
 
 // Ann and Di are owed 100 and 300, which Bo and Cy owe.
 fn after(entries: [Entry]) -> Ledger {
@@ -98,5 +101,107 @@ test "a list with one bad refund pays none of the others" {
   before = after([release("2026-02-01", 150)])
   var ledger = copy before
   expect ledger.record(listed_run("2026-03-01", [("Ann", 1), bad[each(0..bad.size)]])) fails _
+  expect ledger == before
+}
+
+// The same balances, from records. Each unit was billed 500, and a share comes to as many dollars.
+fn with_records(entries: [Entry]) -> Ledger {
+  units: List<Unit> = [
+    flat("A", "Ann", 500, 400),
+    flat("D", "Di", 500, 200),
+    flat("C", "Cy", 500, 660),
+    flat("B", "Bo", 500, 740),
+  ]
+  var ledger = Ledger.from_records(one_cost_records(units, 2000))
+  for entry in entries { ledger.record(entry) }
+  ledger
+}
+
+fn revising(units: List<Unit>) -> Entry {
+  :revision(Revision { ..bare_revision("2026-03-01"), units })
+}
+
+// Ann is refunded 50, and Di 150.
+const money_moved: List<Entry> = [
+  payment("2026-02-01", "Bo", 120),
+  payment("2026-02-01", "Cy", 80),
+  refund_run("2026-02-02"),
+]
+
+fn Ledger.rows(self) -> List<Text> {
+  @debts.map((owner, debt) => "{owner} paid {debt.paid} of {debt.owed}")
+    + @credits.owed.map((owner, owed) => "{owner} got {@credits.refunded(owner)} of {owed}")
+}
+
+test "a revision bills a refund that proves too large, and returns a payment that does" {
+  var ledger =
+    with_records(money_moved + [revising([flat("A", "Ann", 500, 590), flat("B", "Bo", 500, 550)])])
+  expect ledger.runs == with_records(money_moved).runs
+  expect ledger.rows() == [
+    "Ann paid 0.00 of 140.00",
+    "Cy paid 80.00 of 160.00",
+    "Bo paid 120.00 of 120.00",
+    "Ann got 50.00 of 50.00",
+    "Di got 150.00 of 300.00",
+    "Bo got 0.00 of 70.00",
+  ]
+
+  // Bo's money comes back no sooner than Di's.
+  ledger.record(payment("2026-03-02", "Ann", 22))
+  ledger.record(refund_run("2026-03-02"))
+  expect ledger.paid()[2..] == ["2026-03-02 Di 15.00", "2026-03-02 Bo 7.00"]
+}
+
+test "owners who no longer have a balance come last, by name" {
+  sold =
+    revising([flat("D", "Zed", 500, 200), flat("C", "Zed", 500, 660), flat("B", "Yu", 500, 740)])
+  ledger = with_records(money_moved + [sold])
+  expect ledger.debts.keys() == ["Yu", "Bo", "Cy", "Di"]
+  expect ledger.credits.owed.keys() == ["Ann", "Zed", "Bo", "Cy", "Di"]
+
+  // If no money had moved, they have no rows.
+  expect with_records([sold]).rows()
+    == ["Yu paid 0.00 of 240.00", "Ann got 0.00 of 100.00", "Zed got 0.00 of 140.00"]
+}
+
+test "an entry below a revision is judged by its figures, whatever the entry's date" {
+  revised = money_moved + [revising([flat("A", "Ann", 500, 590), flat("B", "Bo", 500, 550)])]
+  expect with_records(revised + [payment("2026-02-20", "Ann", 140)]).cash() == 140
+  expect with_records(revised + [payment("2026-02-20", "Bo", 0.01)]) fails :overpaid("Bo", _)
+}
+
+test "a revision that's refused changes nothing" {
+  bare = bare_revision("2026-03-01")
+  (revision, reason) = each(
+    (bare_revision("2026-02-01"), Problem.backdated_revision),
+    (bare_revision("2026-10-02"), Problem.due_before_revision(day("2026-10-01"))),
+    (Revision { ..bare, look_back_months: 13 }, Problem.missing_year(2024)),
+    (Revision { ..bare, units: [flat("E", "ANN", 0, 0)] }, Problem.similar_owners("Ann", "ANN")),
+  )
+  before = with_records(money_moved)
+  var ledger = copy before
+  expect ledger.record(:revision(revision)) fails Problem(problem)
+    and problem == :refused_revision(revision.date, reason)
+  expect ledger == before
+}
+
+test "a ledger that has only balances refuses a revision" {
+  expect after([revising([])]) fails :refused_revision(_, :no_records)
+}
+
+test "a revision is refused if its catch-ups or credits are too large to add up" {
+  largest = Money.units(Int.max_value())
+  records = one_cost_records([flat("A", "Ann", 1, 0), flat("B", "Bo", 0, 1)], largest)
+  var ledger = Ledger.from_records(records)
+  ledger.record(each(payment("2026-02-01", "Bo", 0.01), release("2026-02-01", 0.01)))
+  ledger.record(refund_run("2026-02-01"))
+  before = copy ledger
+
+  units: List<Unit> = match each(0..2) {
+    0 => [flat("A", "Ann", 0, 1), flat("B", "Bo", 1, 0)]
+    else => [flat("A", "Cy", 1, 0)]
+  }
+
+  expect ledger.record(revising(units)) fails :refused_revision(_, :too_much_money)
   expect ledger == before
 }

@@ -26,6 +26,8 @@ pub type Problem =
   | future_entry(dated: Date, on: Date)
   | refused_revision(on: Date, reason: Problem)
   | no_records
+  | backdated_revision
+  | due_before_revision(first_due: Date)
 
 Problem is Shown {
   fn text(self) -> Text {
@@ -62,6 +64,8 @@ Problem is Shown {
         "the schedule is for {on}, but the journal has an entry for {dated}"
       :refused_revision(on, reason) => "the revision on {on} is refused: {reason}"
       :no_records => "there are only balances, and no records to revise"
+      :backdated_revision => "it's dated before an entry above it"
+      :due_before_revision(first_due) => "it's dated after its own first_due, {first_due}"
     }
   }
 }

@@ -21,6 +21,10 @@ pub data Revision {
 
 pub Revision is Json
 
+internal fn Revision.refusal(self, take reason: Problem) -> Problem {
+  :refused_revision(@date, reason)
+}
+
 // The records as first written or as a revision left them, and what follows from them.
 pub data Version {
   records: Records,
@@ -32,9 +36,7 @@ pub data Version {
 pub fn Version.first(records: Records) -> Version fails Problem { assess(records, Spellings()) }
 
 pub fn Version.revised(self, revision: Revision) -> Version fails Problem {
-  assess(revision.apply_to(@records), @spellings) catch problem {
-    fail :refused_revision(revision.date, problem)
-  }
+  assess(revision.apply_to(@records), @spellings) catch reason { fail revision.refusal(reason) }
 }
 
 // The records as a journal last revised them. Its other entries play no part.
