@@ -56,3 +56,33 @@ internal fn Terms.installments(self, owed: Amount) -> List<Installment> fails Pr
 
   installments
 }
+
+// Makes a catch-up's installments add up to a new amount. A decrease comes off the latest ones, and
+// only an increase is spread on these terms.
+internal fn Terms.resize(self, installments: [Installment], owed: Amount) -> List<Installment>
+    fails Problem {
+  increase = owed - installments.sum(installment => installment.amount)
+  if increase <= 0 { return cut_to(installments, owed) }
+  merge_by_day(installments + @installments(increase))
+}
+
+fn cut_to(installments: [Installment], owed: Amount) -> List<Installment> {
+  var kept = List<Installment>(), left = owed
+  for installment in installments {
+    if left == 0 { break }
+    amount = min(installment.amount, left)
+    kept.push(Installment { due: installment.due, amount })
+    left -= amount
+  }
+
+  kept
+}
+
+fn merge_by_day(installments: [Installment]) -> List<Installment> {
+  var amounts = Map<Date, Money>()
+  for installment in installments {
+    amounts.get_or_insert(installment.due, 0) += installment.amount
+  }
+
+  amounts.map((due, amount) => Installment { due, amount }).sorted_by(one => one.due.day_number())
+}
