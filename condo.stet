@@ -22,7 +22,7 @@ import ./src/reassessment {
 }
 import ./src/records
 import ./src/revision { Version }
-import ./src/schedule { are_catch_ups }
+import ./src/schedule { are_catch_ups, draw_up }
 import ./src/shares
 
 pub type Money = money.Money
@@ -171,7 +171,7 @@ pub fn Case.schedule(self, on: Date) -> Schedule fails Problem {
     is_shared_fairly(result.paid_runs + result.forecast_runs, @journal, owed)
   }
 
-  Schedule.new(@corrections().balances, @installments, @journal, on)
+  draw_up(Ledger.from_records(@records), @installments, @journal, on)
 }
 
 // A refund that has been paid stays as it was when more is added to the journal, whatever the day

@@ -1,4 +1,6 @@
-import ./src/helpers { day, flat, one_cost_records, payment, refund_run, release, write_off }
+import ./src/helpers {
+  day, flat, listed_run, one_cost_records, payment, refund_run, release, write_off,
+}
 
 const example: [u8] = embed "examples/linden-court.json"
 
@@ -305,4 +307,185 @@ test "a revision can't mend records that are refused as first written" {
   case.records.look_back_months = 48
   expect case.corrections() fails :missing_year(2022)
   expect case.mid_august() fails :missing_year(2022)
+}
+
+const smaller_1a = `
+  {"name": "1A", "old_share": 80.0, "corrected_share": 70,
+   "deeds": [{"owner": "Dev Shah", "from": "2019-02-01"}]}
+  `
+
+const g1_sold = `
+  {"name": "G1", "old_share": 62.0, "corrected_share": 62.0,
+   "deeds": [{"owner": "Ana Ruiz", "from": "2015-04-01"},
+             {"owner": "Gus Hale", "from": "2026-01-01", "takes_over_past": true}]}
+  `
+
+const no_exemption = `"categories": {"elevator": {}}`
+
+// The schedule for August 15, in which the run of August 10 has to stand.
+fn Case.revised_schedule(self) -> Schedule {
+  schedule = @mid_august()
+  expect rows(schedule.paid_runs[..1])
+    == ["2026-08-10 Ana Ruiz 528.13", "2026-08-10 Chloe Park 571.87"]
+  schedule
+}
+
+fn Case.then(self, entries: [Entry]) -> Case { Case { ..self, journal: @journal + entries } }
+
+fn catch_up_of(schedule: Schedule, owner: Str) -> CatchUp {
+  schedule.catch_ups.first_where(one => one.owner == owner) else panic("{owner} has a catch-up")
+}
+
+fn credit_of(schedule: Schedule, owner: Str) -> Credit {
+  schedule.credits.first_where(one => one.owner == owner) else panic("{owner} has a credit")
+}
+
+fn dues_of(schedule: Schedule, owner: Str) -> List<Text> {
+  catch_up_of(schedule, owner).installments.map(bill => "{bill.due} {bill.amount}")
+}
+
+fn forecast_on(schedule: Schedule, date: Str) -> List<Text> {
+  schedule.forecast_runs
+    .filter(run => run.date == day(date))
+    .flat_map(run => run.refunds.map(refund => "{refund.owner} {refund.amount}"))
+}
+
+test "an appeal adds to one owner's installments, and cuts another's short" {
+  schedule = example_revised(units_json([smaller_2a])).revised_schedule()
+  expect dues_of(schedule, "Dev Shah")
+    == ["2026-08-01 284.20", "2026-09-01 284.20", "2026-10-01 413.22", "2026-11-01 129.02"]
+  expect dues_of(schedule, "Eva Lind")
+    == ["2026-08-01 241.81", "2026-09-01 241.80", "2026-10-01 79.00"]
+
+  eva = catch_up_of(schedule, "Eva Lind")
+  expect eva.written_off == 200 and eva.overdue == 41.81
+  expect forecast_on(schedule, "2026-11-01") == ["Ana Ruiz 33.57", "Chloe Park 37.26"]
+}
+
+test "an owner who has paid too much is refunded like any other" {
+  case = example_revised(units_json([smaller_1a]))
+  expect case.corrections().balances["Dev Shah"] == 7.33
+
+  schedule = case.revised_schedule()
+  dev = catch_up_of(schedule, "Dev Shah")
+  expect dev.owed == 300 and dev.paid == 300 and credit_of(schedule, "Dev Shah").owed == 292.67
+  expect dues_of(schedule, "Dev Shah") == ["2026-08-01 284.20", "2026-09-01 15.80"]
+  expect forecast_on(schedule, "2026-09-01")
+    == ["Ana Ruiz 292.17", "Chloe Park 330.44", "Dev Shah 113.63"]
+}
+
+test "such an owner can't pay more, and can be listed for just what they're owed" {
+  case = example_revised(units_json([smaller_1a]))
+  expect case.then([payment("2026-08-15", "Dev Shah", 0.01)]).mid_august() fails :overpaid(
+    "Dev Shah",
+    _,
+  )
+
+  funded = case.then([release("2026-08-15", 300)])
+  schedule = funded.then([listed_run("2026-08-15", [("Dev Shah", 292.67)])]).revised_schedule()
+  expect rows(schedule.paid_runs[1..]) == ["2026-08-15 Dev Shah 292.67"]
+  expect funded.then([listed_run("2026-08-15", [("Dev Shah", 292.68)])])
+    .mid_august() fails :refund_too_large("Dev Shah", _)
+}
+
+test "an owner who was refunded too much has a catch-up, whether or not the run is listed" {
+  var case = example_revised(no_exemption)
+  if each(false, true) {
+    case.journal[3] = listed_run("2026-08-10", [("Ana Ruiz", 528.13), ("Chloe Park", 571.87)])
+  }
+
+  expect case.corrections().balances["Ana Ruiz"] == -207.85
+  schedule = case.revised_schedule()
+  expect credit_of(schedule, "Ana Ruiz")
+    == Credit { owner: "Ana Ruiz", owed: 528.13, refunded: 528.13, forecast: 0, unfunded: 0 }
+  expect catch_up_of(schedule, "Ana Ruiz").owed == 320.28
+  expect dues_of(schedule, "Ana Ruiz") == ["2026-10-01 160.14", "2026-11-01 160.14"]
+  expect credit_of(schedule, "Dev Shah").owed == 568.19
+  expect rows(schedule.forecast_runs).filter(row => row.contains("Dev Shah"))
+    == ["2026-09-01 Dev Shah 196.84", "2026-10-01 Dev Shah 214.77", "2026-11-01 Dev Shah 156.58"]
+}
+
+test "such an owner can pay below the revision, but not above it" {
+  var case = example_revised(no_exemption)
+  paid = case.then([payment("2026-08-15", "Ana Ruiz", 100)])
+  expect forecast_on(paid.revised_schedule(), "2026-08-15") == ["Dev Shah 100.00"]
+
+  case.journal.insert(5, payment("2026-08-13", "Ana Ruiz", 100))
+  expect case.mid_august() fails :owes_nothing("Ana Ruiz")
+}
+
+test "a forgotten deed moves a credit to the buyer, and bills the seller for what she was sent" {
+  schedule = example_revised(units_json([g1_sold])).revised_schedule()
+  expect catch_up_of(schedule, "Ana Ruiz").owed == 528.13
+  expect dues_of(schedule, "Ana Ruiz") == ["2026-10-01 264.07", "2026-11-01 264.06"]
+  expect schedule.catch_ups.map(one => one.owner)
+    == ["Dev Shah", "Eva Lind", "Femi Cole", "Ana Ruiz"]
+  expect schedule.credits.map(one => one.owner) == ["Gus Hale", "Chloe Park", "Ana Ruiz"]
+  expect forecast_on(schedule, "2026-09-01") == ["Gus Hale 592.78", "Chloe Park 411.86"]
+}
+
+test "undoing a revision brings back neither a write-off nor the old due dates" {
+  shorter = revision_json(`"look_back_months": 12`)
+  once = example_then([shorter]).revised_schedule()
+  expect not once.catch_ups.any(one => one.owner == "Eva Lind")
+  expect not once.credits.any(one => one.owner == "Eva Lind")
+  expect dues_of(once, "Dev Shah") == ["2026-08-01 284.20", "2026-09-01 149.91"]
+    and once.surplus == 300
+
+  longer = revision_json(`"look_back_months": 24`, date: "2026-08-15")
+  twice = example_then([shorter, longer]).revised_schedule()
+  eva = catch_up_of(twice, "Eva Lind")
+  expect eva.owed == 725.41 and eva.written_off == 0 and eva.overdue == 0
+  expect dues_of(twice, "Eva Lind") == ["2026-10-01 362.71", "2026-11-01 362.70"]
+  expect dues_of(twice, "Dev Shah")
+    == ["2026-08-01 284.20", "2026-09-01 149.91", "2026-10-01 209.25", "2026-11-01 209.24"]
+}
+
+test "a revision may empty a budget" {
+  schedule = example_revised(`"budgets": [{"year": 2025, "costs": []}]`).revised_schedule()
+  expect credit_of(schedule, "Ana Ruiz").owed == 636.40
+  expect catch_up_of(schedule, "Femi Cole").installments
+      .map(bill => (bill.amount, bill.outstanding))
+    == [(497.22, 0), (16.76, 13.98)]
+}
+
+test "a revision's dates can refuse the schedule, but not the corrections" {
+  (revision, refusal) = each(
+    (
+      revision_json(date: "2026-08-11"),
+      "the revision on 2026-08-11 is refused: it's dated before an entry above it",
+    ),
+    (
+      revision_json(first_due: "2026-08-13"),
+      "the revision on 2026-08-14 is refused: it's dated after its own first_due, 2026-08-13",
+    ),
+    (
+      revision_json(date: "2026-08-16"),
+      "the schedule is for 2026-08-15, but the journal has an entry for 2026-08-16",
+    ),
+  )
+  case = example_then([revision])
+  expect case.refusal() == refusal
+  expect case.corrections() == Case.from_json(example).corrections()
+}
+
+test "a revision may be dated the day of the entry above it, or of its first installment" {
+  revision = each(
+    revision_json(no_exemption, date: "2026-08-12"),
+    revision_json(no_exemption, first_due: "2026-08-14"),
+  )
+  expect catch_up_of(example_then([revision]).revised_schedule(), "Ana Ruiz").owed == 320.28
+}
+
+test "a run can't be dated before a revision above it" {
+  expect example_revised("").then([refund_run("2026-08-13")]).mid_august() fails :backdated_run(_)
+}
+
+test "a revision's installments can't run off the calendar, even if a later one drops them" {
+  case = example_then([
+    revision_json(no_exemption, first_due: "9999-12-01"),
+    revision_json(`"look_back_months": 0`, date: "2026-08-15"),
+  ])
+  expect case.mid_august() fails :refused_revision(date, :beyond_calendar)
+    and date == day("2026-08-14")
 }

@@ -12,6 +12,7 @@ import ./ledger {
 }
 import ./money { Money }
 import ./ownership { Name }
+import ./plan { Plan, Stage, plan_installments }
 import ./problem { Problem }
 
 pub data CatchUp {
@@ -40,8 +41,17 @@ pub data Schedule {
 
 pub Schedule is Json
 
+// Without the records, this refuses a journal that has a revision.
 pub fn Schedule.new(balances: Balances, terms: Terms, journal: [Entry], on: Date) -> Schedule
     fails Problem {
+  draw_up(Ledger.new(balances), terms, journal, on)
+}
+
+// Takes a ledger that has no entries yet through the journal.
+pub fn draw_up(opening: Ledger, terms: Terms, journal: [Entry], on: Date) -> Schedule
+    fails Problem {
+  spec balances = opening.balances
+
   claim if succeeds { is_paced(result.paid_runs, journal) }
   claim if succeeds { follows_runs(result.paid_runs, journal, balances) }
   claim if succeeds { shows_listed_runs(result.paid_runs, journal) }
@@ -69,16 +79,17 @@ pub fn Schedule.new(balances: Balances, terms: Terms, journal: [Entry], on: Date
   claim if succeeds { result.accounts_for_cash(journal) }
   claim if succeeds { result.matches_installments(balances) }
 
-  var ledger = Ledger.new(balances)
+  var ledger = copy opening, stages = List<Stage>()
   for at, entry in journal {
     invariant ledger.journal == journal[..at] and identical(ledger.balances, balances)
     invariant ledger_after(balances, journal[..at]) is some(after) and identical(after, ledger)
 
     if entry.date() > on { fail :future_entry(entry.date(), on) }
     ledger.record(entry)
+    if entry is :revision(revision) { stages.push(Stage { revision, debts: ledger.debts }) }
   }
 
-  catch_ups = list_catch_ups(ledger, terms, on)
+  catch_ups = list_catch_ups(ledger, plan_installments(opening.debts, terms, stages), on)
   future = forecast(ledger, catch_ups, on)
   prove ledger.runs + future.runs[ledger.runs.size..] == future.runs
   Schedule {
@@ -193,23 +204,16 @@ pub spec fn Schedule.matches_installments(self, balances: Balances) -> Bool {
     }
 }
 
-fn list_catch_ups(ledger: Ledger, terms: Terms, on: Date) -> List<CatchUp> fails Problem {
-  claim if succeeds {
-    result.sum(catch_up => catch_up.paid.units) == collected_cents(ledger.journal)
-  }
-
-  claim if succeeds {
-    are_catch_ups(result, ledger.balances, terms, ledger.journal, on)
-  }
+fn list_catch_ups(ledger: Ledger, plan: Plan, on: Date) -> List<CatchUp> {
+  claim result.sum(catch_up => catch_up.paid.units) == collected_cents(ledger.journal)
 
   var catch_ups = List<CatchUp>()
   for owner, debt in ledger.debts {
     // Taking the parts of the claim one at a time keeps the prover's search short.
     invariant every one in catch_ups { bills_the_balance(one, ledger.balances) }
     invariant every one in catch_ups { follows_journal(one, ledger.journal) }
-    invariant every one in catch_ups { follows_terms(one, terms, on) }
 
-    installments = debt.bills(terms.installments(debt.owed))
+    installments = debt.bills(plan[owner])
     overdue = installments.filter(bill => bill.due < on).sum(bill => bill.outstanding)
     prove overdue.units == overdue_cents(installments, on)
     catch_ups.push(CatchUp {
@@ -236,7 +240,7 @@ fn list_credits(ledger: Ledger, future: Ledger) -> List<Credit> {
   claim are_credits(result, ledger.balances, ledger.runs, future.runs[ledger.runs.size..])
 
   credits = ledger.credits.waiting.map((owner, waiting) => {
-    owed = -ledger.balances[owner]
+    owed = ledger.credits.owed[owner]
     unfunded = future.credits.waiting[owner]
     Credit { owner, owed, refunded: owed - waiting, forecast: waiting - unfunded, unfunded }
   })
