@@ -62,6 +62,8 @@ pub type Bill = debt.Bill
 pub type Credit = schedule.Credit
 pub type RefundRun = ledger.RefundRun
 pub type Refund = credits.Refund
+pub type RevisionSummary = schedule.RevisionSummary
+pub type BalanceChange = balances.BalanceChange
 
 // For taking a journal one entry at a time.
 pub type Ledger = ledger.Ledger

@@ -255,9 +255,9 @@ const smaller_2a = `
              {"owner": "Femi Cole", "from": "2025-03-15"}]}
   `
 
-const misspelled_g1 = `
+const g1 = `
   {"name": "G1", "old_share": 62.0, "corrected_share": 62.0,
-   "deeds": [{"owner": "ana ruiz", "from": "2015-04-01"}]}
+   "deeds": [{"owner": "Ana Ruiz", "from": "2015-04-01"}]}
   `
 
 fn units_json(units: [Str]) -> Text { "\"units\": [{units.join(", ")}]" }
@@ -286,7 +286,7 @@ test "a revision that leaves unsound records is refused, with its date and the r
     ),
     (units_json([smaller_2a, smaller_2a]), "unit 2A is listed twice"),
     (
-      units_json([misspelled_g1]),
+      units_json([g1.replace("Ana Ruiz", "ana ruiz")]),
       `the deeds name "Ana Ruiz" and "ana ruiz", which differ only in spaces or capitals`,
     ),
   )
@@ -447,6 +447,37 @@ test "a revision may empty a budget" {
   expect catch_up_of(schedule, "Femi Cole").installments
       .map(bill => (bill.amount, bill.outstanding))
     == [(497.22, 0), (16.76, 13.98)]
+}
+
+fn changes(case: Case) -> List<Text> {
+  case.revised_schedule().revisions.flat_map(
+    revision => revision.changes.map(one => "{revision.date} {one.owner} {one.before} {one.after}")
+  )
+}
+
+test "each revision shows the balances that it changed" {
+  expect changes(example_revised(units_json([smaller_2a]))) == [
+    "2026-08-14 Ana Ruiz -1473.81 -1354.67",
+    "2026-08-14 Chloe Park -1595.85 -1489.20",
+    "2026-08-14 Dev Shah 852.60 1110.64",
+    "2026-08-14 Eva Lind 725.41 562.61",
+    "2026-08-14 Femi Cole 1491.65 1170.62",
+  ]
+
+  sold = revision_json(units_json([g1_sold]))
+  undone = revision_json(units_json([g1]), date: "2026-08-15")
+  expect changes(example_then([sold, undone])) == [
+    "2026-08-14 Ana Ruiz -1473.81 0.00",
+    "2026-08-14 Gus Hale 0.00 -1473.81",
+    "2026-08-15 Ana Ruiz 0.00 -1473.81",
+    "2026-08-15 Gus Hale -1473.81 0.00",
+  ]
+}
+
+test "a revision that gives only its date and terms changes no figure" {
+  revisions: List<RevisionSummary> = [RevisionSummary { date: day("2026-08-14"), changes: [] }]
+  expect example_revised("").mid_august()
+    == Schedule { ..Case.from_json(example).mid_august(), revisions }
 }
 
 test "a revision's dates can refuse the schedule, but not the corrections" {

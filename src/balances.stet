@@ -6,6 +6,8 @@ import ./reassessment { Assessment, UnitCorrection, net_cents }
 // An owner with a positive balance has to catch up, and one with a negative balance is refunded.
 pub type Balances = Map<Name, Money>
 
+pub data BalanceChange { owner: Name, before: Money, after: Money }
+
 spec fn cents_of(owner: Text, units: [UnitCorrection]) -> Int {
   units.sum(unit => unit.portions.sum(part => if part.owner == owner {
     part.amount.units
@@ -53,4 +55,16 @@ fn add_units(edit balances: Balances, units: [UnitCorrection]) {
   for unit in units {
     for part in unit.portions { balances.get_or_insert(part.owner, 0) += part.amount }
   }
+}
+
+// Lists the balances that differ, by name. An owner who has none counts as having zero.
+pub fn changes_between(before: Balances, after: Balances) -> List<BalanceChange> {
+  owners = before.keys() + after.keys().filter(owner => not before.has(owner))
+  owners.sorted()
+    .map(owner => BalanceChange {
+      owner,
+      before: before.get(owner) else 0,
+      after: after.get(owner) else 0,
+    })
+    .filter(change => change.before != change.after)
 }

@@ -1,12 +1,13 @@
 // Follows each owner's installments from the case's own terms through each revision.
+import ./balances { Balances }
 import ./debt { Debts }
 import ./installments { Installment, Terms }
 import ./ownership { Name }
 import ./problem { Problem }
 import ./revision { Revision }
 
-// A revision, with the debts that it left.
-pub data Stage { revision: Revision, debts: Debts }
+// A revision, with the balances and the debts that it left.
+pub data Stage { revision: Revision, balances: Balances, debts: Debts }
 
 pub type Plan = Map<Name, List<Installment>>
 

@@ -1,7 +1,7 @@
 // The catch-up installments and the matching refunds, as they stand on a given day.
 import json { Json }
 import time { Date }
-import ./balances { Balances, balance_of, total_credit }
+import ./balances { BalanceChange, Balances, balance_of, changes_between, total_credit }
 import ./debt { Bill, clears_earliest_first }
 import ./forecast { due_by, forecast }
 import ./installments { Terms }
@@ -27,6 +27,9 @@ pub data CatchUp {
 // `owed` is the sum of the other three amounts.
 pub data Credit { owner: Name, owed: Money, refunded: Money, forecast: Money, unfunded: Money }
 
+// What one revision did to the balances.
+pub data RevisionSummary { date: Date, changes: List<BalanceChange> }
+
 pub data Schedule {
   on: Date,
   catch_ups: List<CatchUp>,
@@ -37,6 +40,7 @@ pub data Schedule {
   released: Money,
   cash: Money,     // collected or released, and not yet refunded
   surplus: Money,  // the cash that will be left for the reserve after the forecast
+  revisions: List<RevisionSummary> = [],
 }
 
 pub Schedule is Json
@@ -86,7 +90,9 @@ pub fn draw_up(opening: Ledger, terms: Terms, journal: [Entry], on: Date) -> Sch
 
     if entry.date() > on { fail :future_entry(entry.date(), on) }
     ledger.record(entry)
-    if entry is :revision(revision) { stages.push(Stage { revision, debts: ledger.debts }) }
+    if entry is :revision(revision) {
+      stages.push(Stage { revision, balances: ledger.balances, debts: ledger.debts })
+    }
   }
 
   catch_ups = list_catch_ups(ledger, plan_installments(opening.debts, terms, stages), on)
@@ -101,6 +107,7 @@ pub fn draw_up(opening: Ledger, terms: Terms, journal: [Entry], on: Date) -> Sch
     released: ledger.received - catch_ups.sum(catch_up => catch_up.paid),
     cash: ledger.cash(),
     surplus: future.cash(),
+    revisions: list_revisions(opening.balances, stages),
   }
 }
 
@@ -251,4 +258,14 @@ fn list_credits(ledger: Ledger, future: Ledger) -> List<Credit> {
   }
 
   credits
+}
+
+fn list_revisions(first: Balances, stages: [Stage]) -> List<RevisionSummary> {
+  List.filled_by(stages.size, at => {
+    before = if at == 0 { first } else { stages[at - 1].balances }
+    RevisionSummary {
+      date: stages[at].revision.date,
+      changes: changes_between(before, stages[at].balances),
+    }
+  })
 }

@@ -84,6 +84,57 @@ test "the JSON reads back as just what the library returned" with scenarios {
     == case.schedule(Date { year: 2026, month: 8, day: 15 })
 }
 
+// Runs the command with a revision at the end of the example's journal, which gives these members.
+fn run_revised(arguments: Str, gives: Str) -> CommandResult {
+  last = `"amount": 200.00}`
+  start = `{"type": "revision", "date": "2026-08-14"`
+  terms = `"installments": {"first_due": "2026-10-01", "count": 2, "minimum": 50.00}`
+  run_edited(arguments, last, "{last}, {start}, {gives} {terms}}")
+}
+
+const g1_sold = `
+  "units": [{"name": "G1", "old_share": 62.0, "corrected_share": 62.0, "deeds": [
+    {"owner": "Ana Ruiz", "from": "2015-04-01"},
+    {"owner": "Gus Hale", "from": "2026-01-01", "takes_over_past": true}]}],
+  `
+
+test "a revision's changes are printed as a table, and as JSON" with scenarios {
+  expect run_revised("schedule case --on 2026-08-15", g1_sold).stdout.contains("""
+    Revisions
+    Date        Owner       Before     After
+    2026-08-14  Ana Ruiz  -1473.81      0.00
+    2026-08-14  Gus Hale      0.00  -1473.81
+
+    """)
+
+  printed = run_revised("schedule case --on 2026-08-15 --json", g1_sold).stdout
+  revision = json.parse(printed).at("revisions").item(0).tree()
+  expect json.encode(revision)
+    == `{"date":"2026-08-14","changes":[`
+      + `{"owner":"Ana Ruiz","before":-1473.81,"after":0.00},`
+      + `{"owner":"Gus Hale","before":0.00,"after":-1473.81}]}`
+}
+
+test "without a change there's no table, and the JSON has empty lists" with scenarios {
+  expect run_revised("schedule case --on 2026-08-15", "").stdout == expected_schedule.utf8_lossy()
+  expect run_revised("schedule case --on 2026-08-15 --json", "").stdout.contains(`"changes": []`)
+  expect run("schedule case --on 2026-08-15 --json").stdout.contains(`"revisions": []`)
+}
+
+test "a schedule that was saved before there were revisions still reads" with scenarios {
+  printed = run("schedule case --on 2026-08-15 --json").stdout
+  saved = printed.replace(",\n  \"revisions\": []", "")
+  expect saved != printed
+  expect json.decode_strict<Schedule>(saved) == json.decode_strict<Schedule>(printed)
+}
+
+test "both commands explain why a revision is refused" with scenarios {
+  arguments = each("corrections case", "schedule case --on 2026-08-15")
+  reason = "there's no budget for 2022, which has days inside the look-back limit"
+  expect run_revised(arguments, `"look_back_months": 48,`)
+    == refusal("the revision on 2026-08-14 is refused: {reason}")
+}
+
 test "a mistake in the case is explained" with scenarios {
   expect run_edited("corrections case", `["G1"`, `["G9"`)
     == refusal("category elevator names G9, which isn't a unit")

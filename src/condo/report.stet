@@ -1,5 +1,5 @@
 // Lays out the corrections and the schedule as text, for the board to read.
-import condo { Assessment, Corrections, Money, RefundRun, Schedule }
+import condo { Assessment, Corrections, Money, RefundRun, RevisionSummary, Schedule }
 import printf
 import unicode { Align }
 
@@ -66,6 +66,7 @@ pub fn schedule_text(schedule: Schedule) -> Text {
       "Refunds forecast, if the coming installments are paid on time",
       schedule.forecast_runs,
     )
+    + revisions_text(schedule.revisions)
     + totals_text(schedule)
 }
 
@@ -74,6 +75,15 @@ fn runs_text(title: Str, runs: [RefundRun]) -> Text {
     run => run.refunds.map(refund => ["{run.date}", refund.owner] + cells([refund.amount]))
   )
   section(title, ["Date", "Owner", "Amount"], 2, rows)
+}
+
+fn revisions_text(revisions: [RevisionSummary]) -> Text {
+  rows = revisions.flat_map(
+    revision => revision.changes.map(
+      change => ["{revision.date}", change.owner] + cells([change.before, change.after])
+    )
+  )
+  section("Revisions", ["Date", "Owner", "Before", "After"], 2, rows)
 }
 
 fn totals_text(schedule: Schedule) -> Text {
