@@ -1,5 +1,5 @@
 import ./src/helpers {
-  day, flat, listed_run, one_cost_records, payment, refund_run, release, write_off,
+  bare_revision, day, flat, listed_run, one_cost_records, payment, refund_run, release, write_off,
 }
 
 const example: [u8] = embed "examples/linden-court.json"
@@ -200,6 +200,34 @@ test "nothing that an owner pays or is refunded depends on the order of the unit
   var reordered = copy case
   reordered.records.units = units.reversed().sorted_by(pair => pair.0).map(pair => pair.1)
   expect statements(reordered) == statements(case)
+}
+
+test "nor does it depend on the order of a revision's units" (
+  versions: [[Listing; 4]; 2],
+  cost: Cents,
+  released: Cents,
+) {
+  var cases = List<Case>()
+  for is_shuffled in [false, true] {
+    // The revision replaces two of the units, and adds two.
+    units = List.filled_by(2, number => {
+      var placed = List.filled_by(4, at => (2 * number + at, versions[number][at]))
+      if is_shuffled { placed = placed.reversed().sorted_by(pair => pair.1.place) }
+      placed.map(
+        ((at, one)) => flat("{at}", one.owner.name, Share(one.old_rooms), Share(one.rooms))
+      )
+    })
+
+    revision = Revision { ..bare_revision("2026-02-01"), units: units[1] }
+    case = small_case(units[0], Money.units(cost), Money.units(released))
+    cases.push(case.then([
+      :revision(revision),
+      release("2026-02-02", 0.07),
+      refund_run("2026-02-02"),
+    ]))
+  }
+
+  expect statements(cases[0]) == statements(cases[1])
 }
 
 test "a missed installment isn't overdue once it's written off" {
