@@ -13,7 +13,7 @@ cp "$library/examples/linden-court.json" src/case.json
 
 cat > src/main.stet <<'STET'
 import time { Date }
-import board/condo { Case, Ledger, Posting, Refund, Run }
+import board/condo { Case, Ledger, Posting, Refund, Revision, Run, Terms }
 
 const source: [u8] = embed "case.json"
 
@@ -35,6 +35,19 @@ fn main() {
   refunds: List<Refund> = [Refund { owner: "Chloe Park", amount: 120 }]
   ledger.record(:refund_run(Run { date: today, refunds }))
   Console.print("cash {ledger.cash()}, Chloe Park is owed {ledger.credits.waiting["Chloe Park"]}")
+
+  installments = Terms { first_due: today, count: 2 }
+  revision = Revision { date: today, installments, look_back_months: 0 }
+  ledger.record(:revision(revision)) catch refusal { Console.print("{refusal}") }
+
+  var revisable = Ledger.from_records(case.records)
+  for entry in ledger.journal { revisable.record(entry) }
+  revisable.record(:revision(revision))
+  Console.print("Chloe Park owes {revisable.debts["Chloe Park"].outstanding()}")
+
+  schedule = Case { ..case, journal: revisable.journal }.schedule(today)
+  change = schedule.revisions[0].changes[0]
+  Console.print("{change.owner} {change.before} {change.after}")
 }
 STET
 
@@ -46,4 +59,7 @@ Chloe Park 1023.98 0.00
 the payment by Dev Shah on 2026-08-15 is more than is left to pay
 cash 500.00, Dev Shah owes 52.60
 cash 380.00, Chloe Park is owed 903.98
+the revision on 2026-08-15 is refused: there are only balances, and no records to revise
+Chloe Park owes 691.87
+Ana Ruiz -1473.81 0.00
 TEXT

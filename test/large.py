@@ -1,7 +1,7 @@
 #!/usr/bin/env python3
 """Runs a large association through the built program, $PROGRAM, and checks what it prints.
 
-There are 1,000 units, 20 categories, 10 years and 36 installments.
+There are 1,000 units, 20 categories, 10 years, 36 installments and at the end 12 revisions.
 """
 import json
 import os
@@ -117,3 +117,48 @@ for schedule in final, listed:
     for table in "catch_ups", "credits":
         schedule[table].sort(key=lambda row: row["owner"])
 assert listed == final
+
+# Each revision measures a hundred units again, and finds a forgotten deed for ten of them.
+revised_units = {unit["name"]: unit for unit in units}
+for month in range(1, 13):
+    found = [
+        {**unit, "corrected_share": unit["old_share"] + rng.randint(-5, 5)}
+        for unit in rng.sample(list(revised_units.values()), 100)
+    ]
+    for unit in found[:10]:
+        deed = {"owner": f"heir {unit['name']}", "from": f"2025-{month:02}-20"}
+        unit["deeds"] = unit["deeds"] + [{**deed, "takes_over_past": True}]
+    revised_units.update((unit["name"], unit) for unit in found)
+    date = f"2029-{month:02}-28"
+    terms = {"first_due": "2030-01-01", "count": 36}
+    case["journal"] += [
+        {"type": "revision", "date": date, "installments": terms, "units": found},
+        {"type": "release", "date": date, "amount": 1000},
+        {"type": "refund_run", "date": date},
+    ]
+
+revised = run("schedule", "--on", "2029-12-31")
+latest = run("corrections")
+assert revised["paid_runs"][:36] == listed["paid_runs"] and len(revised["paid_runs"]) == 48
+
+# The changes lead from the first balances to the latest, and so do the catch-ups and credits.
+for revision in revised["revisions"]:
+    for change in revision["changes"]:
+        assert balances[change["owner"]] == change["before"] != change["after"]
+        balances[change["owner"]] = change["after"]
+assert balances == Counter(latest["balances"])
+
+asked_to_pay = set()
+for catch_up in revised["catch_ups"]:
+    assert total(catch_up["installments"]) == catch_up["owed"]
+    balances[catch_up["owner"]] -= catch_up["owed"]
+    if catch_up["paid"] < catch_up["owed"]:
+        asked_to_pay.add(catch_up["owner"])
+for credit in revised["credits"]:
+    balances[credit["owner"]] += credit["owed"]
+    assert credit["refunded"] == credit["owed"] or credit["owner"] not in asked_to_pay
+assert not any(balances.values())
+
+case["journal"] = []
+case["records"]["units"] = list(revised_units.values())
+assert run("corrections") == latest
