@@ -21,7 +21,7 @@ import ./src/reassessment {
   follows_owners, follows_shares, is_complete, net_cents, spares_the_exempt,
 }
 import ./src/records
-import ./src/revision { Version }
+import ./src/revision { assess_latest }
 import ./src/schedule { are_catch_ups, draw_up }
 import ./src/shares
 
@@ -84,7 +84,7 @@ pub fn Case.from_json(source: [u8]) -> Case fails json.Error { json.decode_stric
 // These are for the records as last revised. The journal's other entries play no part, so they're
 // the corrections before any write-off.
 pub fn Case.corrections(self) -> Corrections fails Problem {
-  spec revised = Version.latest(@records, @journal).records
+  spec revised = assess_latest(@records, @journal).version.records
 
   claim if succeeds {
     every year: Int, category: Text { category_cents(result.assessments, year, category) == 0 }
@@ -123,8 +123,8 @@ pub fn Case.corrections(self) -> Corrections fails Problem {
   claim if succeeds { is_net_of(result.balances, result.assessments) }
   claim if succeeds { total_cents(result.balances) == 0 }
 
-  latest = Version.latest(@records, @journal)
-  Corrections { assessments: take latest.assessments, balances: take latest.balances }
+  latest = assess_latest(@records, @journal)
+  Corrections { assessments: take latest.assessments, balances: latest.version.balances }
 }
 
 spec fn category_cents(assessments: [Assessment], year: Int, category: Text) -> Int {

@@ -10,7 +10,7 @@ import ./journal {
 import ./money { Money, is_in_proportion }
 import ./problem { Problem }
 import ./records { Records }
-import ./revision { Revision, Version }
+import ./revision { Revision, Version, assess_first, assess_next }
 import ./settlement { settle }
 
 pub data RefundRun { date: Date, refunds: List<Refund> }
@@ -143,7 +143,7 @@ pub type Ledger {
   pub readonly received: Money = 0,  // payments and releases
   pub readonly refunded: Money = 0,
   latest_day: Int = Int.min_value(),  // the day number of the latest entry, if there is one
-  version: Frozen<Version>? = none,   // of the records, unless it was opened with just balances
+  version: Version? = none,           // of the records, unless it was opened with just balances
 }
   claim is_paced(@runs, @journal)
 
@@ -207,9 +207,9 @@ pub fn Ledger.new(balances: Balances) -> Ledger fails Problem {
 
 // Opens a ledger that can take revisions too. The records are those from before any of them.
 pub fn Ledger.from_records(records: Records) -> Ledger fails Problem {
-  version = Version.first(records)
+  version = assess_first(records).version
   var ledger = Ledger.new(version.balances)
-  ledger.version = Frozen.of(version)
+  ledger.version = version
   ledger
 }
 
@@ -295,7 +295,7 @@ pub fn Ledger.record(edit self, entry: Entry) fails Problem {
       @balances = version.balances
       @debts = settled.debts
       @credits = settled.credits
-      @version = Frozen.of(version)
+      @version = version
     }
   }
 
@@ -310,7 +310,7 @@ fn Ledger.next_version(self, revision: Revision) -> Version fails Problem {
   // Otherwise an increase would be overdue before anyone was told of it.
   first_due = revision.installments.first_due
   if first_due < revision.date { fail revision.refusal(:due_before_revision(first_due)) }
-  version.revised(revision)
+  assess_next(version, revision).version
 }
 
 // The ledger that a journal leads to, or none if an entry is refused.

@@ -25,36 +25,39 @@ internal fn Revision.refusal(self, take reason: Problem) -> Problem {
   :refused_revision(@date, reason)
 }
 
-// The records as first written or as a revision left them, and what follows from them.
+// The records as first written or as a revision left them.
 pub data Version {
   records: Records,
-  assessments: List<Assessment>,
   balances: Balances,
   spellings: Spellings,  // of the owners in this version and in all earlier ones
 }
 
-pub fn Version.first(records: Records) -> Version fails Problem { assess(records, Spellings()) }
+// The assessments are large, so they're no part of the version that a ledger keeps.
+pub data Assessed { version: Version, assessments: List<Assessment> }
 
-pub fn Version.revised(self, revision: Revision) -> Version fails Problem {
-  assess(revision.apply_to(@records), @spellings) catch reason { fail revision.refusal(reason) }
+pub fn assess_first(records: Records) -> Assessed fails Problem { assess(records, Spellings()) }
+
+pub fn assess_next(version: Version, revision: Revision) -> Assessed fails Problem {
+  assess(revision.apply_to(version.records), version.spellings) catch reason {
+    fail revision.refusal(reason)
+  }
 }
 
-// The records as a journal last revised them. Its other entries play no part.
-pub fn Version.latest(records: Records, journal: [Entry]) -> Version fails Problem {
-  var version = Version.first(records)
+// Assesses the records as a journal last revised them. Its other entries play no part.
+pub fn assess_latest(records: Records, journal: [Entry]) -> Assessed fails Problem {
+  var latest = assess_first(records)
   for entry in journal {
-    if entry is :revision(revision) { version = version.revised(revision) }
+    if entry is :revision(revision) { latest = assess_next(latest.version, revision) }
   }
 
-  version
+  latest
 }
 
 // A name is held to its earlier spelling, or its owner's payments would be left with a stranger.
-fn assess(take records: Records, take spellings: Spellings) -> Version fails Problem {
+fn assess(take records: Records, take spellings: Spellings) -> Assessed fails Problem {
   assessments = reassess(records)
   records.check_owners(edit spellings)
-  balances = net(assessments)
-  Version { records, assessments, balances, spellings }
+  Assessed { version: Version { records, balances: net(assessments), spellings }, assessments }
 }
 
 fn Revision.apply_to(self, records: Records) -> Records fails Problem {

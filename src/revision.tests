@@ -4,8 +4,8 @@ import ./records { Cost }
 const bare = bare_revision("2026-03-01")
 
 fn after(revisions: [Revision]) -> Version {
-  var version = Version.first(sample_records())
-  for revision in revisions { version = version.revised(revision) }
+  var version = assess_first(sample_records()).version
+  for revision in revisions { version = assess_next(version, revision).version }
   version
 }
 
