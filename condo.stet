@@ -8,10 +8,10 @@ import ./src/balances { is_net_of, total_cents }
 import ./src/credits
 import ./src/debt
 import ./src/installments
-import ./src/journal
+import ./src/journal { has_revision }
 import ./src/ledger {
-  follows_runs, is_paced, is_shared_fairly, ledger_after, runs_only_grow, shows_listed_runs,
-  stays_within_credits,
+  follows_runs, is_paced, is_shared_fairly, ledger_after, runs_above_revision, runs_only_grow,
+  shows_listed_runs, stays_within_balances,
 }
 import ./src/money
 import ./src/ownership
@@ -22,7 +22,7 @@ import ./src/reassessment {
 }
 import ./src/records
 import ./src/revision { assess_latest }
-import ./src/schedule { are_catch_ups, draw_up }
+import ./src/schedule { are_catch_ups, draw_up, follow_terms }
 import ./src/shares
 
 pub type Money = money.Money
@@ -86,6 +86,7 @@ pub fn Case.from_json(source: [u8]) -> Case fails json.Error { json.decode_stric
 pub fn Case.corrections(self) -> Corrections fails Problem {
   spec revised = assess_latest(@records, @journal).version.records
 
+  claim if succeeds and not has_revision(@journal) { identical(revised, @records) }
   claim if succeeds {
     every year: Int, category: Text { category_cents(result.assessments, year, category) == 0 }
   }
@@ -136,22 +137,36 @@ spec fn category_cents(assessments: [Assessment], year: Int, category: Text) -> 
 }
 
 pub fn Case.schedule(self, on: Date) -> Schedule fails Problem {
-  spec owed = @corrections().balances
+  spec opening = Ledger.from_records(@records)
+  spec after = ledger_after(opening, @journal) else opening
+  spec owed = after.balances
+
+  // The balances that it goes by are those of the corrections.
+  claim if succeeds { (@corrections() never fails _) }
+  claim if succeeds and @corrections() returns corrections { identical(owed, corrections.balances) }
 
   // Everyone who owes is billed for it, and everyone who is owed is listed.
   claim if succeeds {
-    result.on == on and are_catch_ups(result.catch_ups, owed, @installments, @journal, on)
+    result.on == on and are_catch_ups(result.catch_ups, owed, @journal, result.paid_runs, on)
   }
 
+  claim if succeeds and not has_revision(@journal) { follow_terms(result.catch_ups, @installments) }
   claim if succeeds {
-    result.accounts_for_credits(owed) and result.accounts_for_cash(@journal)
+    result.accounts_for_credits(owed, @journal) and result.accounts_for_cash(@journal)
   }
+
+  // However often the records are revised, each owner ends up with just their latest balance.
+  claim if succeeds { result.nets_to(owed) }
+  claim if succeeds { stays_within_balances(result.paid_runs, @journal, owed) }
 
   // The paid refunds are the journal's, and never run ahead of its income.
   claim if succeeds { is_paced(result.paid_runs, @journal) }
-  claim if succeeds { follows_runs(result.paid_runs, @journal, owed) }
   claim if succeeds {
-    ledger_after(owed, @journal) is some(after) and result.paid_runs == after.runs
+    follows_runs(result.paid_runs, @journal, result.credited_cents())
+  }
+
+  claim if succeeds {
+    ledger_after(opening, @journal) is not none and result.paid_runs == after.runs
   }
 
   // Whatever the records are, a check that the journal lists is shown as it was sent.
@@ -162,29 +177,31 @@ pub fn Case.schedule(self, on: Date) -> Schedule fails Problem {
     every entry in @journal { entry.date() <= on }
   }
 
-  claim if succeeds { result.matches_installments(owed) }
+  claim if succeeds { result.matches_installments() }
 
-  // Paid or forecast, no refund is more than its owner's due, or their part of an unlisted run.
+  // Paid or forecast, each owner has their part of an unlisted run. A run above the last revision
+  // had it in the schedule of the journal up to that run, and stands since.
   claim if succeeds {
-    stays_within_credits(result.paid_runs + result.forecast_runs, owed)
-  }
-
-  claim if succeeds {
-    is_shared_fairly(result.paid_runs + result.forecast_runs, @journal, owed)
+    is_shared_fairly(
+      result.paid_runs + result.forecast_runs,
+      runs_above_revision(opening, @journal),
+      @journal,
+      after.credits.owed,
+    )
   }
 
   draw_up(Ledger.from_records(@records), @installments, @journal, on)
 }
 
 // A refund that has been paid stays as it was when more is added to the journal, whatever the day
-// of the schedule, and even if the installment terms have changed.
+// of the schedule, and even if that includes a revision or the installment terms have changed.
 pub proof fn paid_refunds_stand(case: Case, on: Date, later: Case, later_on: Date) {
   require identical(case.records, later.records), case.journal.is_prefix_of(later.journal)
   claim if case.schedule(on) returns first and later.schedule(later_on) returns second {
     first.paid_runs.is_prefix_of(second.paid_runs)
   }
 
-  if case.corrections() returns corrections {
-    runs_only_grow(corrections.balances, case.journal, later.journal)
+  if Ledger.from_records(case.records) returns opening {
+    runs_only_grow(opening, case.journal, later.journal)
   }
 }

@@ -29,6 +29,21 @@ pub type Credits {
 }
   claim every _, amount in @waiting { amount >= 0 }
 
+// Each row is for some money, of which no more than all is still to be refunded.
+pub spec fn Credits.is_sound(self) -> Bool {
+  every owner: Text {
+    @owed.has(owner) == (balance_of(owner, @owed) > 0)
+      and @waiting.has(owner) == @owed.has(owner)
+      and balance_of(owner, @waiting) <= balance_of(owner, @owed)
+  }
+}
+
+pub spec fn Credits.refunded_so_far(self, owner: Text) -> Int {
+  balance_of(owner, @owed) - balance_of(owner, @waiting)
+}
+
+pub spec fn Credits.total_refunded(self) -> Int { total_cents(@owed) - total_cents(@waiting) }
+
 // The total has to fit, since each refund run is shared out by it.
 internal fn Credits.new(balances: Balances) -> Credits fails Problem {
   claim succeeds == (total_credit(balances) <= Int.max_value())
@@ -45,6 +60,7 @@ internal fn Credits.new(balances: Balances) -> Credits fails Problem {
   }
 
   claim if succeeds { total_cents(result.waiting) == total_credit(balances) }
+  claim if succeeds { identical(result.owed, result.waiting) }
 
   var waiting = Map<Name, Money>(), total: Money = 0
   for owner, balance in balances {
@@ -58,15 +74,50 @@ internal fn Credits.new(balances: Balances) -> Credits fails Problem {
 
 // The credits once a revision leaves each owner owing these amounts, or owed the negative ones.
 internal fn Credits.settled(self, unsettled: Balances) -> Credits fails Problem {
+  proved require @is_sound() and every owner, _ in @owed { unsettled.has(owner) }
+  claim if succeeds {
+    result.is_sound() and result.total_refunded() == @total_refunded()
+  }
+
+  claim if succeeds {
+    every owner: Text {
+      balance_of(owner, result.waiting) == max(-balance_of(owner, unsettled), 0)
+        and result.refunded_so_far(owner) == @refunded_so_far(owner)
+    }
+  }
+
   var owed = Map<Name, Money>(), waiting = Map<Name, Money>(), total: Money = 0
+  var owed_left = copy @owed, waiting_left = copy @waiting
   for owner, amount in unsettled {
-    credit = @refunded(owner).checked_sub(min(amount, 0)) else fail :too_much_money
+    invariant every one: Text {
+      if unsettled.has(one) and not _rest.has(one) {
+        not owed_left.has(one)
+          and not waiting_left.has(one)
+          and balance_of(one, waiting) == max(-balance_of(one, unsettled), 0)
+          and balance_of(one, owed) - balance_of(one, waiting) == @refunded_so_far(one)
+      } else {
+        owed_left.get(one) == @owed.get(one)
+          and waiting_left.get(one) == @waiting.get(one)
+          and not owed.has(one)
+          and not waiting.has(one)
+      }
+    }
+
+    invariant total_cents(owed)
+        - total_cents(waiting)
+        + total_cents(owed_left)
+        - total_cents(waiting_left)
+      == @total_refunded()
+
+    refunded = (owed_left.swap_remove(owner) else 0) - (waiting_left.swap_remove(owner) else 0)
+    credit = refunded.checked_sub(min(amount, 0)) else fail :too_much_money
     if credit == 0 { continue }
     total = total.checked_add(credit) else fail :too_much_money
     owed[owner] = credit
     waiting[owner] = -min(amount, 0)
   }
 
+  prove owed_left.is_empty() and waiting_left.is_empty()
   Credits { owed, waiting }
 }
 

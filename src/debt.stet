@@ -15,6 +15,12 @@ pub type Debt {
 
 pub type Debts = Map<Name, Debt>
 
+pub spec fn debt_of(owner: Text, debts: Debts) -> Debt {
+  debts.get(owner) else Debt { owed: 0, paid: 0, written_off: 0 }
+}
+
+pub spec fn total_paid(debts: Debts) -> Int { debts.values().sum(debt => debt.paid.units) }
+
 // An installment, with the part of it that hasn't been paid or written off.
 pub data Bill { due: Date, amount: Money, outstanding: Money }
 
@@ -56,8 +62,17 @@ internal fn Debt.write_off(edit self, amount: Amount) -> Bool {
   true
 }
 
+// What was paid stays paid, and a write-off stands up to what's still unpaid.
+pub spec fn Debt.settles(self, earlier: Debt, unpaid: Int) -> Bool {
+  @paid == earlier.paid
+    and @owed.units == @paid.units + unpaid
+    and @written_off.units == min(earlier.written_off.units, unpaid)
+}
+
 // The debt once a revision leaves this much unpaid. Any more of the write-off than that lapses.
 internal fn Debt.settled(self, unpaid: Amount) -> Debt fails Problem {
+  claim if succeeds { result.settles(self, unpaid.units) }
+
   owed = @paid.checked_add(unpaid) else fail :too_much_money
   Debt { owed, paid: @paid, written_off: min(@written_off, unpaid) }
 }

@@ -1,6 +1,6 @@
 // Works out the refunds to come, if each installment that isn't overdue is paid on its due date.
 import time { Date }
-import ./balances { total_credit }
+import ./balances { total_cents }
 import ./debt { Bill }
 import ./journal { Posting, Run }
 import ./ledger { Ledger, RefundRun, is_listed, refunded_by }
@@ -32,7 +32,7 @@ spec fn expected_by(day: Int, pay_days: [PayDay]) -> Int {
 // Returns the ledger as it will be. The forecast runs on a copy of the real one, so it's held to
 // the same rules as real refunds.
 pub fn forecast(ledger: Ledger, catch_ups: [CatchUp], on: Date) -> Ledger fails Problem {
-  claim if succeeds { identical(result.balances, ledger.balances) }
+  claim if succeeds { result.is_settled_as(ledger) }
   claim if succeeds {
     result.runs.size >= ledger.runs.size and result.runs[..ledger.runs.size] == ledger.runs
   }
@@ -53,7 +53,7 @@ pub fn forecast(ledger: Ledger, catch_ups: [CatchUp], on: Date) -> Ledger fails 
         == if day < on.day_number() {
           0
         } else {
-          min(ledger.received.units + due_by(day, catch_ups, on), total_credit(ledger.balances))
+          min(ledger.received.units + due_by(day, catch_ups, on), total_cents(ledger.credits.owed))
             - ledger.refunded.units
         }
     }
@@ -71,7 +71,7 @@ pub fn forecast(ledger: Ledger, catch_ups: [CatchUp], on: Date) -> Ledger fails 
       == if at == 0 {
         ledger.refunded.units
       } else {
-        min(future.received.units, total_credit(ledger.balances))
+        min(future.received.units, total_cents(ledger.credits.owed))
       }
 
     invariant every day: Int {
@@ -81,7 +81,7 @@ pub fn forecast(ledger: Ledger, catch_ups: [CatchUp], on: Date) -> Ledger fails 
         } else {
           min(
             ledger.received.units + expected_by(day, pay_days[..at]),
-            total_credit(ledger.balances),
+            total_cents(ledger.credits.owed),
           ) - ledger.refunded.units
         }
     }
@@ -128,7 +128,7 @@ fn expected_payments(catch_ups: [CatchUp], on: Date) -> Map<Date, List<Posting>>
 }
 
 fn collect_and_refund(edit ledger: Ledger, date: Date, payments: [Posting]) fails Problem {
-  claim identical(ledger.balances, old ledger.balances)
+  claim ledger.is_settled_as(old ledger)
   claim every run: RefundRun {
     if is_listed(run, ledger.journal) { is_listed(run, old ledger.journal) }
   }
@@ -137,7 +137,7 @@ fn collect_and_refund(edit ledger: Ledger, date: Date, payments: [Posting]) fail
     and ledger.runs[..old ledger.runs.size] == old ledger.runs
   claim if succeeds {
     ledger.received.units == old ledger.received.units + posted_cents(payments)
-      and ledger.refunded.units == min(ledger.received.units, total_credit(ledger.balances))
+      and ledger.refunded.units == min(ledger.received.units, total_cents(ledger.credits.owed))
   }
 
   claim if succeeds {

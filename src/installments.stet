@@ -38,6 +38,8 @@ internal fn Terms.installments(self, owed: Amount) -> List<Installment> fails Pr
     }
   }
 
+  claim if succeeds { is_orderly(result) }
+
   count = (owed.units / max(@minimum.units, 1)).clamp(1, @count)
   base = owed.units / count
   odd_cents = owed.units % count
@@ -57,18 +59,69 @@ internal fn Terms.installments(self, owed: Amount) -> List<Installment> fails Pr
   installments
 }
 
+pub spec fn planned_cents(installments: [Installment]) -> Int {
+  installments.sum(installment => installment.amount.units)
+}
+
+spec fn cents_due_by(day: Int, installments: [Installment]) -> Int {
+  installments.sum(one => if one.due.day_number() <= day { one.amount.units } else { 0 })
+}
+
+// Each installment is for some money, and is due on a later day than those before it.
+pub spec fn is_orderly(installments: [Installment]) -> Bool {
+  every at, one in installments {
+    one.amount > 0 and every earlier in 0..at {
+      installments[earlier].due.day_number() < one.due.day_number()
+    }
+  }
+}
+
 // Makes a catch-up's installments add up to a new amount. A decrease comes off the latest ones, and
 // only an increase is spread on these terms.
 internal fn Terms.resize(self, installments: [Installment], owed: Amount) -> List<Installment>
     fails Problem {
+  proved require is_orderly(installments)
+  claim if succeeds { is_orderly(result) and planned_cents(result) == owed.units }
+  claim if succeeds and owed.units <= planned_cents(installments) {
+    every day: Int {
+      cents_due_by(day, result) == min(cents_due_by(day, installments), owed.units)
+    }
+  }
+
+  claim if succeeds and owed.units > planned_cents(installments) {
+    @installments(Money.units(owed.units - planned_cents(installments))) returns added
+      and every day: Int {
+        cents_due_by(day, result) == cents_due_by(day, installments) + cents_due_by(day, added)
+      }
+  }
+
+  // Arrears get no fresh start, and nobody is newly asked for money on a day before the terms
+  // begin.
+  claim if succeeds {
+    every day: Int {
+      if day < @first_due.day_number() {
+        cents_due_by(day, result) == min(cents_due_by(day, installments), owed.units)
+      }
+    }
+  }
+
   increase = owed - installments.sum(installment => installment.amount)
   if increase <= 0 { return cut_to(installments, owed) }
   merge_by_day(installments + @installments(increase))
 }
 
 fn cut_to(installments: [Installment], owed: Amount) -> List<Installment> {
+  proved require is_orderly(installments) and owed.units <= planned_cents(installments)
+  claim is_orderly(result) and planned_cents(result) == owed.units
+  claim every day: Int {
+    cents_due_by(day, result) == min(cents_due_by(day, installments), owed.units)
+  }
+
   var kept = List<Installment>(), left = owed
-  for installment in installments {
+  for at, installment in installments {
+    invariant planned_cents(kept) + left.units == owed.units
+    invariant left.units == max(owed.units - planned_cents(installments[..at]), 0)
+
     if left == 0 { break }
     amount = min(installment.amount, left)
     kept.push(Installment { due: installment.due, amount })
@@ -79,6 +132,10 @@ fn cut_to(installments: [Installment], owed: Amount) -> List<Installment> {
 }
 
 fn merge_by_day(installments: [Installment]) -> List<Installment> {
+  proved require every installment in installments { installment.amount > 0 }
+  claim is_orderly(result) and planned_cents(result) == planned_cents(installments)
+  claim every day: Int { cents_due_by(day, result) == cents_due_by(day, installments) }
+
   var amounts = Map<Date, Money>()
   for installment in installments {
     amounts.get_or_insert(installment.due, 0) += installment.amount

@@ -3,14 +3,14 @@ import json { Json }
 import time { Date }
 import ./balances { Balances, balance_of, total_cents, total_credit }
 import ./credits { Credits, Refund, is_payable, refunded_cents, refunded_to }
-import ./debt { Debt, Debts }
+import ./debt { Debt, Debts, debt_of, total_paid }
 import ./journal {
-  Entry, Run, cents_in_by, collected_cents, paid_by, released_cents, written_off_for,
+  Entry, Run, cents_in_by, collected_cents, has_revision, paid_by, released_cents, written_off_for,
 }
 import ./money { Money, is_in_proportion }
 import ./problem { Problem }
 import ./records { Records }
-import ./revision { Revision, Version, assess_first, assess_next }
+import ./revision { Revision, Version, assess_first, assess_next, next_version }
 import ./settlement { settle }
 
 pub data RefundRun { date: Date, refunds: List<Refund> }
@@ -47,13 +47,12 @@ pub spec fn takes_nothing_back(runs: [RefundRun]) -> Bool {
 
 // Refunds are paid only on the days of the journal's runs. If it ends with one that has no list,
 // they've used all of the money that has come in, or else all that's owed has been refunded.
-pub spec fn follows_runs(runs: [RefundRun], journal: [Entry], balances: Balances) -> Bool {
+pub spec fn follows_runs(runs: [RefundRun], journal: [Entry], credited: Int) -> Bool {
   (every run in runs {
     any entry in journal { entry is :refund_run(ordered) and ordered.date == run.date }
   })
     and if journal.last() is some(:refund_run(last)) and last.refunds is none {
-      total_refunded(runs)
-        == min(collected_cents(journal) + released_cents(journal), total_credit(balances))
+      total_refunded(runs) == min(collected_cents(journal) + released_cents(journal), credited)
     }
 }
 
@@ -72,29 +71,69 @@ pub spec fn is_listed(run: RefundRun, journal: [Entry]) -> Bool {
   }
 }
 
-// Unless the journal lists it, each run is shared out in proportion to what the runs before it left
-// each owner waiting for.
-pub spec fn is_shared_fairly(runs: [RefundRun], journal: [Entry], balances: Balances) -> Bool {
+// Unless the journal lists it, each run from `first` on is shared out in proportion to what the
+// runs before it left each owner waiting for, out of these credits.
+pub spec fn is_shared_fairly(
+  runs: [RefundRun],
+  first: Int,
+  journal: [Entry],
+  credits: Balances,
+) -> Bool {
   every at, run in runs {
-    is_listed(run, journal) or is_fair_after(runs[..at], run.refunds, balances)
+    at < first or is_listed(run, journal) or is_fair_after(runs[..at], run.refunds, credits)
   }
 }
 
-spec fn is_fair_after(earlier: [RefundRun], refunds: [Refund], balances: Balances) -> Bool {
-  whole = total_credit(balances) - total_refunded(earlier)
+spec fn is_fair_after(earlier: [RefundRun], refunds: [Refund], credits: Balances) -> Bool {
+  whole = total_cents(credits) - total_refunded(earlier)
   every owner: Text {
     is_in_proportion(
       refunded_to(owner, refunds),
       refunded_cents(refunds),
-      max(-balance_of(owner, balances), 0) - refunded_in_all(owner, earlier),
+      balance_of(owner, credits) - refunded_in_all(owner, earlier),
       whole,
     )
   }
 }
 
-pub spec fn stays_within_credits(runs: [RefundRun], balances: Balances) -> Bool {
-  every owner: Text {
-    refunded_in_all(owner, runs) <= max(-balance_of(owner, balances), 0)
+// What an owner still owes or, if it's negative, is still owed.
+spec fn still_owes(owner: Text, balances: Balances, journal: [Entry], runs: [RefundRun]) -> Int {
+  balance_of(owner, balances) - paid_by(owner, journal) + refunded_in_all(owner, runs)
+}
+
+pub spec fn catch_up_cents(
+  owner: Text,
+  balances: Balances,
+  journal: [Entry],
+  runs: [RefundRun],
+) -> Int {
+  paid_by(owner, journal) + max(still_owes(owner, balances, journal, runs), 0)
+}
+
+pub spec fn credit_cents(
+  owner: Text,
+  balances: Balances,
+  journal: [Entry],
+  runs: [RefundRun],
+) -> Int {
+  refunded_in_all(owner, runs) + max(-still_owes(owner, balances, journal, runs), 0)
+}
+
+// Only a revision can leave anyone having paid, or having been refunded, more than their balance.
+pub spec fn stays_within_balances(runs: [RefundRun], journal: [Entry], balances: Balances) -> Bool {
+  has_revision(journal) or every owner: Text {
+    paid_by(owner, journal) <= max(balance_of(owner, balances), 0)
+      and refunded_in_all(owner, runs) <= max(-balance_of(owner, balances), 0)
+  }
+}
+
+// What was written off and then paid after all counts as paid. Only a revision has any lapse.
+spec fn follows_write_offs(owner: Text, debt: Debt, journal: [Entry]) -> Bool {
+  most = min(written_off_for(owner, journal), debt.owed.units - debt.paid.units)
+  if has_revision(journal) {
+    debt.written_off.units <= most
+  } else {
+    debt.written_off.units == most
   }
 }
 
@@ -103,34 +142,31 @@ spec fn last_day_of(journal: [Entry]) -> Int {
   max(last_day_of(journal[..journal.size - 1]), entry.date().day_number())
 }
 
-// Whether an entry may be added to a journal that has paid these runs.
-spec fn is_acceptable(
-  entry: Entry,
-  journal: [Entry],
-  runs: [RefundRun],
-  balances: Balances,
-) -> Bool {
-  room = Int.max_value() - collected_cents(journal) - released_cents(journal)
+// Whether an entry may be added to the journal. For a revision, this covers only its dates.
+spec fn Ledger.accepts(self, entry: Entry) -> Bool {
+  room = Int.max_value() - collected_cents(@journal) - released_cents(@journal)
   match entry {
     :payment(payment) => {
-      balance = balance_of(payment.owner, balances)
-      balance > 0 and payment.amount.units <= min(balance - paid_by(payment.owner, journal), room)
+      left = max(still_owes(payment.owner, @balances, @journal, @runs), 0)
+      catch_up_cents(payment.owner, @balances, @journal, @runs) > 0
+        and payment.amount.units <= min(left, room)
     }
     :write_off(write_off) => {
-      balance = balance_of(write_off.owner, balances)
-      left = balance - paid_by(write_off.owner, journal) - written_off_for(write_off.owner, journal)
-      balance > 0 and write_off.amount.units <= max(left, 0)
+      left = max(still_owes(write_off.owner, @balances, @journal, @runs), 0)
+        - debt_of(write_off.owner, @debts).written_off.units
+      catch_up_cents(write_off.owner, @balances, @journal, @runs) > 0
+        and write_off.amount.units <= left
     }
     :release(release) => release.amount.units <= room
-    :refund_run(run) => run.date.day_number() >= last_day_of(journal)
+    :refund_run(run) => run.date.day_number() >= last_day_of(@journal)
       and if run.refunds is some(listed) {
-        cash = collected_cents(journal) + released_cents(journal) - total_refunded(runs)
+        cash = collected_cents(@journal) + released_cents(@journal) - total_refunded(@runs)
         is_payable(listed, cash) and every refund in listed {
-          refunded_in_all(refund.owner, runs) + refund.amount.units
-            <= max(-balance_of(refund.owner, balances), 0)
+          refund.amount.units <= -still_owes(refund.owner, @balances, @journal, @runs)
         }
       }
-    :revision(_) => false
+    :revision(revision) => revision.date.day_number() >= last_day_of(@journal)
+      and revision.date <= revision.installments.first_due
   }
 }
 
@@ -142,41 +178,42 @@ pub type Ledger {
   pub readonly credits: Credits,
   pub readonly received: Money = 0,  // payments and releases
   pub readonly refunded: Money = 0,
-  latest_day: Int = Int.min_value(),  // the day number of the latest entry, if there is one
-  version: Version? = none,           // of the records, unless it was opened with just balances
+  latest_day: Int = Int.min_value(),         // the day number of the latest entry, if there is one
+  internal readonly earlier_runs: Size = 0,  // how many are above the last revision
+  // of the records, unless it was opened with just balances
+  internal readonly version: Version? = none,
 }
   claim is_paced(@runs, @journal)
+  claim stays_within_balances(@runs, @journal, @balances)
+  claim if @version is some(version) { identical(version.balances, @balances) }
 
-  // Just the owners with a positive balance have a debt, and it's for that balance.
+  // Just the owners with a catch-up have a debt, and it's for that catch-up.
   claim every owner: Text {
-    (@debts.get(owner)?.owed else 0).units == max(balance_of(owner, @balances), 0)
+    debt_of(owner, @debts).owed.units == catch_up_cents(owner, @balances, @journal, @runs)
   }
 
-  claim every owner: Text { @debts.has(owner) == (balance_of(owner, @balances) > 0) }
+  claim every _, debt in @debts { debt.owed > 0 }
 
   // Each payment and write-off has reached its own owner's debt, and no other.
   claim every owner: Text {
-    (@debts.get(owner)?.paid else 0).units == paid_by(owner, @journal)
+    debt_of(owner, @debts).paid.units == paid_by(owner, @journal)
   }
-  claim every owner, debt in @debts {
-    debt.written_off.units
-      == min(written_off_for(owner, @journal), debt.owed.units - debt.paid.units)
-  }
-  claim @debts.values().sum(debt => debt.paid.units) == collected_cents(@journal)
+  claim every owner: Text { follows_write_offs(owner, debt_of(owner, @debts), @journal) }
+  claim total_paid(@debts) == collected_cents(@journal)
 
   // What an owner has been refunded and what they're waiting for add up to their credit.
   claim every owner: Text {
-    refunded_in_all(owner, @runs) + balance_of(owner, @credits.waiting)
-      == max(-balance_of(owner, @balances), 0)
+    balance_of(owner, @credits.owed) == credit_cents(owner, @balances, @journal, @runs)
   }
 
   claim every owner: Text {
-    @credits.waiting.has(owner) == (balance_of(owner, @balances) < 0)
+    @credits.refunded_so_far(owner) == refunded_in_all(owner, @runs)
   }
-  claim @refunded.units + total_cents(@credits.waiting) == total_credit(@balances)
+  claim @credits.is_sound()
+  claim @refunded.units == @credits.total_refunded()
   claim takes_nothing_back(@runs)
-  claim is_shared_fairly(@runs, @journal, @balances)
-  claim follows_runs(@runs, @journal, @balances)
+  claim is_shared_fairly(@runs, @earlier_runs, @journal, @credits.owed)
+  claim follows_runs(@runs, @journal, total_cents(@credits.owed))
   claim shows_listed_runs(@runs, @journal)
 
   // The totals are the journal's and the runs', and they're complete by the latest entry's day.
@@ -190,11 +227,13 @@ pub type Ledger {
     }
   }
 
+pub spec fn Ledger.is_opening(self) -> Bool { @journal.is_empty() and @earlier_runs == 0 }
+
 // Without the records, this ledger refuses a revision.
 pub fn Ledger.new(balances: Balances) -> Ledger fails Problem {
   claim succeeds == (total_credit(balances) <= Int.max_value())
   claim if succeeds {
-    identical(result.balances, balances) and result.journal.is_empty()
+    identical(result.balances, balances) and result.is_opening() and result.version is none
   }
 
   var debts = Debts()
@@ -207,6 +246,13 @@ pub fn Ledger.new(balances: Balances) -> Ledger fails Problem {
 
 // Opens a ledger that can take revisions too. The records are those from before any of them.
 pub fn Ledger.from_records(records: Records) -> Ledger fails Problem {
+  claim if succeeds {
+    result.is_opening()
+      and result.version is some(version)
+      and assess_first(records) returns first
+      and identical(version, first.version)
+  }
+
   version = assess_first(records).version
   var ledger = Ledger.new(version.balances)
   ledger.version = version
@@ -215,11 +261,44 @@ pub fn Ledger.from_records(records: Records) -> Ledger fails Problem {
 
 pub fn Ledger.cash(self) -> Money { @received - @refunded }
 
+pub spec fn Ledger.is_settled_as(self, other: Ledger) -> Bool {
+  identical(@balances, other.balances)
+    and identical(@version, other.version)
+    and identical(@credits.owed, other.credits.owed)
+    and @earlier_runs == other.earlier_runs
+    and every owner: Text {
+      debt_of(owner, @debts).owed == debt_of(owner, other.debts).owed
+    }
+}
+
 // Adds an entry to the journal, or refuses it and changes nothing.
 pub fn Ledger.record(edit self, entry: Entry) fails Problem {
-  claim succeeds == is_acceptable(entry, old @journal, old @runs, @balances)
-  claim if succeeds { @journal == old @journal + [entry] } else { identical(self, old self) }
-  claim identical(@balances, old @balances)
+  claim if succeeds { (old self).accepts(entry) }
+  claim if entry is not :revision(_) and (old self).accepts(entry) { succeeds }
+  claim if succeeds {
+    identical(@journal, old @journal + [entry])
+  } else {
+    identical(self, old self)
+  }
+
+  // Only a revision changes the balances, the catch-ups or the credits.
+  claim if entry is not :revision(_) { @is_settled_as(old self) }
+  claim if succeeds and entry is :revision(revision) {
+    @earlier_runs == @runs.size
+      and old @version is some(earlier)
+      and @version is not none
+      and identical(@version, next_version(earlier, revision))
+  }
+
+  // A write-off stands up to what's unpaid, and only another write-off adds to it.
+  claim if succeeds {
+    every owner: Text {
+      debt_of(owner, @debts).written_off.units == min(
+        debt_of(owner, old @debts).written_off.units + written_off_for(owner, [entry]),
+        max(still_owes(owner, @balances, @journal, @runs), 0),
+      )
+    }
+  }
 
   // Refunds that have been paid stay as they were.
   claim @runs.size >= old @runs.size and @runs[..old @runs.size] == old @runs
@@ -280,14 +359,14 @@ pub fn Ledger.record(edit self, entry: Entry) fails Problem {
       }
 
       prove if run.refunds is none and not refunds.is_empty() {
-        is_fair_after(@runs, refunds, @balances)
+        is_fair_after(@runs, refunds, @credits.owed)
       }
 
       @refunded += refunds.sum(refund => refund.amount)
       if not refunds.is_empty() { @runs.push(RefundRun { date: run.date, refunds }) }
     }
     :revision(revision) => {
-      version = @next_version(revision)
+      version = @revised_version(revision)
       settled = settle(version.balances, @debts, @credits) catch reason {
         fail revision.refusal(reason)
       }
@@ -296,6 +375,7 @@ pub fn Ledger.record(edit self, entry: Entry) fails Problem {
       @debts = settled.debts
       @credits = settled.credits
       @version = version
+      @earlier_runs = @runs.size
     }
   }
 
@@ -303,7 +383,7 @@ pub fn Ledger.record(edit self, entry: Entry) fails Problem {
   @journal.push(entry)
 }
 
-fn Ledger.next_version(self, revision: Revision) -> Version fails Problem {
+fn Ledger.revised_version(self, revision: Revision) -> Version fails Problem {
   version = @version else fail revision.refusal(:no_records)
   if revision.date.day_number() < @latest_day { fail revision.refusal(:backdated_revision) }
 
@@ -314,16 +394,19 @@ fn Ledger.next_version(self, revision: Revision) -> Version fails Problem {
 }
 
 // The ledger that a journal leads to, or none if an entry is refused.
-pub spec fn ledger_after(balances: Balances, journal: [Entry]) -> Ledger? {
-  entry = journal.last() else return opened(balances)
-  recorded(try ledger_after(balances, journal[..journal.size - 1]), entry)
+pub spec fn ledger_after(opening: Ledger, journal: [Entry]) -> Ledger? {
+  entry = journal.last() else return opening
+  recorded(try ledger_after(opening, journal[..journal.size - 1]), entry)
 }
 
-// These two give `new` and `record` a form that a spec function can call.
-fn opened(balances: Balances) -> Ledger? {
-  Ledger.new(balances) catch _ { return none }
+// How many runs were paid above the journal's last revision, or 0 if it has none.
+pub spec fn runs_above_revision(opening: Ledger, journal: [Entry]) -> Int {
+  entry = journal.last() else return 0
+  if entry is :revision(_) { return ledger_after(opening, journal)?.runs.size else 0 }
+  runs_above_revision(opening, journal[..journal.size - 1])
 }
 
+// This gives `record` a form that a spec function can call.
 fn recorded(ledger: Ledger, entry: Entry) -> Ledger? {
   var next = copy ledger
   next.record(entry) catch _ { return none }
@@ -331,11 +414,11 @@ fn recorded(ledger: Ledger, entry: Entry) -> Ledger? {
 }
 
 // However many entries are added, the earlier runs stay as they were.
-pub proof fn runs_only_grow(balances: Balances, journal: [Entry], longer: [Entry]) {
+pub proof fn runs_only_grow(opening: Ledger, journal: [Entry], longer: [Entry]) {
   require journal.is_prefix_of(longer)
-  claim if ledger_after(balances, longer) returns some(later) {
-    ledger_after(balances, journal) is some(earlier) and earlier.runs.is_prefix_of(later.runs)
+  claim if ledger_after(opening, longer) returns some(later) {
+    ledger_after(opening, journal) is some(earlier) and earlier.runs.is_prefix_of(later.runs)
   }
 
-  if journal.size < longer.size { runs_only_grow(balances, journal, longer[..longer.size - 1]) }
+  if journal.size < longer.size { runs_only_grow(opening, journal, longer[..longer.size - 1]) }
 }

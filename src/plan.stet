@@ -1,7 +1,7 @@
 // Follows each owner's installments from the case's own terms through each revision.
 import ./balances { Balances }
-import ./debt { Debts }
-import ./installments { Installment, Terms }
+import ./debt { Debts, debt_of }
+import ./installments { Installment, Terms, is_orderly, planned_cents }
 import ./ownership { Name }
 import ./problem { Problem }
 import ./revision { Revision }
@@ -11,8 +11,26 @@ pub data Stage { revision: Revision, balances: Balances, debts: Debts }
 
 pub type Plan = Map<Name, List<Installment>>
 
+// Each owner's installments add up to their debt.
+pub spec fn is_plan_for(plan: Plan, debts: Debts) -> Bool {
+  (every _, installments in plan { is_orderly(installments) }) and every owner: Text {
+    planned_cents(plan.get(owner) else []) == debt_of(owner, debts).owed.units
+  }
+}
+
+pub spec fn is_on_terms(plan: Plan, terms: Terms) -> Bool {
+  every _, installments in plan {
+    every at, one in installments { terms.allows(at, installments.size, one.due, one.amount) }
+  }
+}
+
+pub spec fn latest_debts(first: Debts, stages: [Stage]) -> Debts { stages.last()?.debts else first }
+
 // Returns the installments of the debts that the last stage left, or else of the first ones.
 pub fn plan_installments(first: Debts, terms: Terms, stages: [Stage]) -> Plan fails Problem {
+  claim if succeeds { is_plan_for(result, latest_debts(first, stages)) }
+  claim if succeeds and stages.is_empty() { is_on_terms(result, terms) }
+
   var plan = Plan()
   for owner, debt in first { plan[owner] = terms.installments(debt.owed) }
   for stage in stages {
@@ -25,6 +43,9 @@ pub fn plan_installments(first: Debts, terms: Terms, stages: [Stage]) -> Plan fa
 }
 
 fn replan(earlier: Plan, debts: Debts, terms: Terms) -> Plan fails Problem {
+  proved require every _, installments in earlier { is_orderly(installments) }
+  claim if succeeds { is_plan_for(result, debts) }
+
   var plan = Plan()
   for owner, debt in debts {
     plan[owner] = terms.resize(earlier.get(owner) else [], debt.owed)

@@ -1,11 +1,13 @@
 // Revises the records once money has moved, and reassesses each version of them.
 import json { Json }
 import time { Date }
-import ./balances { Balances, net }
+import ./balances { Balances, is_net_of, net, total_cents }
 import ./installments { Terms }
-import ./journal { Entry }
+import ./journal { Entry, has_revision }
 import ./problem { Problem }
-import ./reassessment { Assessment, reassess }
+import ./reassessment {
+  Assessment, follows_owners, follows_shares, is_complete, net_cents, reassess, spares_the_exempt,
+}
 import ./records { Budget, Category, Records, Spellings, Unit }
 
 // Each unit, category or budget replaces the whole one with that name or year, or is added at the
@@ -35,18 +37,48 @@ pub data Version {
 // The assessments are large, so they're no part of the version that a ledger keeps.
 pub data Assessed { version: Version, assessments: List<Assessment> }
 
+// The assessments and the balances are all that `reassess` and `net` claim them to be.
+spec fn Assessed.follows_records(self) -> Bool {
+  records = @version.records
+  records.has_every_budget()
+    and records.is_pooled_in(@assessments.map(one => one.pool))
+    and is_net_of(@version.balances, @assessments)
+    and total_cents(@version.balances) == 0
+    and every one in @assessments {
+      net_cents(one.units) == 0
+        and spares_the_exempt(records, one)
+        and records.limits(one.pool)
+        and is_complete(records, one.pool, one.units)
+        and follows_shares(records, one.pool, one.units)
+        and follows_owners(records, one.pool, one.units)
+    }
+}
+
 pub fn assess_first(records: Records) -> Assessed fails Problem { assess(records, Spellings()) }
 
 pub fn assess_next(version: Version, revision: Revision) -> Assessed fails Problem {
-  assess(revision.apply_to(version.records), version.spellings) catch reason {
+  assess(revision.apply_to(version.records), copy version.spellings) catch reason {
     fail revision.refusal(reason)
   }
 }
 
 // Assesses the records as a journal last revised them. Its other entries play no part.
 pub fn assess_latest(records: Records, journal: [Entry]) -> Assessed fails Problem {
+  claim if succeeds { result.follows_records() }
+  claim if succeeds and not has_revision(journal) { identical(result.version.records, records) }
+  claim if assess_first(records) returns first
+      and version_after(first.version, journal) is some(version) {
+    succeeds and identical(result.version, version)
+  }
+
   var latest = assess_first(records)
-  for entry in journal {
+  spec first = latest.version
+  for at, entry in journal {
+    invariant latest.follows_records()
+    invariant version_after(first, journal[..at]) is some(version)
+      and identical(version, latest.version)
+
+    proof stays_refused(first, journal, at + 1)
     if entry is :revision(revision) { latest = assess_next(latest.version, revision) }
   }
 
@@ -55,6 +87,8 @@ pub fn assess_latest(records: Records, journal: [Entry]) -> Assessed fails Probl
 
 // A name is held to its earlier spelling, or its owner's payments would be left with a stranger.
 fn assess(take records: Records, take spellings: Spellings) -> Assessed fails Problem {
+  claim if succeeds { result.follows_records() }
+
   assessments = reassess(records)
   records.check_owners(edit spellings)
   Assessed { version: Version { records, balances: net(assessments), spellings }, assessments }
@@ -75,7 +109,7 @@ fn Revision.apply_to(self, records: Records) -> Records fails Problem {
     budgets[budget.year] = budget
   }
 
-  var categories = records.categories
+  var categories = copy records.categories
   for name, category in @categories { categories[name] = category }
 
   Records {
@@ -85,4 +119,23 @@ fn Revision.apply_to(self, records: Records) -> Records fails Problem {
     categories,
     budgets: budgets.values(),
   }
+}
+
+// The version that a journal's revisions lead to, or none if one of them is refused.
+pub spec fn version_after(first: Version, journal: [Entry]) -> Version? {
+  entry = journal.last() else return first
+  version = try version_after(first, journal[..journal.size - 1])
+  if entry is :revision(revision) { next_version(version, revision) } else { version }
+}
+
+// This gives `assess_next` a form that a spec function can call.
+pub fn next_version(version: Version, revision: Revision) -> Version? {
+  assess_next(version, revision).version catch _ { return none }
+}
+
+proof fn stays_refused(first: Version, journal: [Entry], size: Int) {
+  require 0 <= size <= journal.size
+  claim if version_after(first, journal[..size]) is none { version_after(first, journal) is none }
+
+  if size < journal.size { stays_refused(first, journal[..journal.size - 1], size) }
 }

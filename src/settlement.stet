@@ -1,12 +1,43 @@
 // Settles each owner afresh after a revision, leaving what they've paid and been refunded as it is.
-import ./balances { Balances }
+import ./balances { Balances, balance_of }
 import ./credits { Credits }
-import ./debt { Debt, Debts }
+import ./debt { Debt, Debts, debt_of, total_paid }
 import ./problem { Problem }
 
 pub data Settlement { debts: Debts, credits: Credits }
 
+// An owner's balance, less all their payments, plus all their refunds.
+spec fn unsettled_cents(owner: Text, balances: Balances, debts: Debts, credits: Credits) -> Int {
+  balance_of(owner, balances) - debt_of(owner, debts).paid.units + credits.refunded_so_far(owner)
+}
+
 pub fn settle(balances: Balances, debts: Debts, credits: Credits) -> Settlement fails Problem {
+  proved require credits.is_sound()
+  claim if succeeds {
+    every owner: Text {
+      debt_of(owner, result.debts)
+        .settles(debt_of(owner, debts), max(unsettled_cents(owner, balances, debts, credits), 0))
+    }
+  }
+
+  claim if succeeds {
+    every owner: Text {
+      balance_of(owner, result.credits.waiting)
+          == max(-unsettled_cents(owner, balances, debts, credits), 0)
+        and result.credits.refunded_so_far(owner) == credits.refunded_so_far(owner)
+    }
+  }
+
+  // A row of zero is left out, and nobody's money is lost with one.
+  claim if succeeds {
+    result.credits.is_sound() and every _, debt in result.debts { debt.owed > 0 }
+  }
+
+  claim if succeeds {
+    total_paid(result.debts) == total_paid(debts)
+      and result.credits.total_refunded() == credits.total_refunded()
+  }
+
   unsettled = unsettled_amounts(balances, debts, credits)
   Settlement { debts: settle_debts(debts, unsettled), credits: credits.settled(unsettled) }
 }
@@ -14,6 +45,14 @@ pub fn settle(balances: Balances, debts: Debts, credits: Credits) -> Settlement 
 // What each owner still owes or, if it's negative, is still owed. They're in the order of the
 // balances, with anyone who no longer has one last, by name.
 fn unsettled_amounts(balances: Balances, debts: Debts, credits: Credits) -> Balances fails Problem {
+  proved require credits.is_sound()
+  claim if succeeds {
+    every owner: Text {
+      balance_of(owner, result) == unsettled_cents(owner, balances, debts, credits)
+        and if debts.has(owner) or credits.owed.has(owner) { result.has(owner) }
+    }
+  }
+
   dropped = (debts.keys() + credits.owed.keys()).filter(owner => not balances.has(owner))
 
   var unsettled = Balances()
@@ -27,11 +66,34 @@ fn unsettled_amounts(balances: Balances, debts: Debts, credits: Credits) -> Bala
 }
 
 fn settle_debts(debts: Debts, unsettled: Balances) -> Debts fails Problem {
-  var settled = Debts()
+  proved require every owner, _ in debts { unsettled.has(owner) }
+  claim if succeeds {
+    every owner: Text {
+      debt_of(owner, result).settles(debt_of(owner, debts), max(balance_of(owner, unsettled), 0))
+    }
+  }
+
+  claim if succeeds { total_paid(result) == total_paid(debts) }
+  claim if succeeds {
+    every _, debt in result { debt.owed > 0 }
+  }
+
+  var settled = Debts(), left = copy debts
   for owner, amount in unsettled {
-    debt = (debts.get(owner) else Debt.new(0)).settled(max(amount, 0))
+    invariant every one: Text {
+      if unsettled.has(one) and not _rest.has(one) {
+        not left.has(one)
+      } else {
+        left.get(one) == debts.get(one) and not settled.has(one)
+      }
+    }
+
+    invariant total_paid(settled) + total_paid(left) == total_paid(debts)
+
+    debt = (left.swap_remove(owner) else Debt.new(0)).settled(max(amount, 0))
     if debt.owed > 0 { settled[owner] = debt }
   }
 
+  prove left.is_empty()
   settled
 }
