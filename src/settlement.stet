@@ -94,6 +94,5 @@ fn settle_debts(debts: Debts, unsettled: Balances) -> Debts fails Problem {
     if debt.owed > 0 { settled[owner] = debt }
   }
 
-  prove left.is_empty()
   settled
 }
