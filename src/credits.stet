@@ -87,6 +87,8 @@ internal fn Credits.settled(self, unsettled: Balances) -> Credits fails Problem 
   }
 
   var owed = Map<Name, Money>(), waiting = Map<Name, Money>(), total: Money = 0
+
+  // Emptying these is how the proof knows that no refund is lost or counted twice.
   var owed_left = copy @owed, waiting_left = copy @waiting
   for owner, amount in unsettled {
     invariant every one: Text {

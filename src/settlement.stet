@@ -78,6 +78,7 @@ fn settle_debts(debts: Debts, unsettled: Balances) -> Debts fails Problem {
     every _, debt in result { debt.owed > 0 }
   }
 
+  // Emptying `left` is how the proof knows that no payment is lost or counted twice.
   var settled = Debts(), left = copy debts
   for owner, amount in unsettled {
     invariant every one: Text {
