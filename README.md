@@ -28,7 +28,9 @@ fn unfunded_refunds(source: [u8], today: Date) -> List<Text> {
 }
 ```
 
-`Case.corrections()` gives the differences, and a `Ledger` takes a journal one entry at a time.
+`Case.corrections()` gives the differences, and a `Ledger` takes a journal one entry at a time. Open
+it with `Ledger.from_records(case.records)`, since one that's made from just balances refuses a
+`Revision`, as `Schedule.new` does.
 
 ## The case file
 [examples/linden-court.json](examples/linden-court.json) is one to start from. Amounts have up to two
@@ -43,7 +45,7 @@ decimal places. Shares have up to six, and can be areas or percentages, since on
 | `records.categories` | By name, each with an optional `old_rule` and `corrected_rule`. A rule may list `exempt` units, and may give `shares` by unit in place of the general ones. Without a `corrected_rule`, the old one stands. With one, nothing of the old one is kept, so repeat any exemptions and shares that still apply. |
 | `records.budgets` | Each has a `year` and `costs`. A cost has a `category` and an `amount`, and `billed_as` if it was filed under another category. Every year with a reopened day has to be listed, if only with no costs, or the case is refused, naming the earliest that's missing. Other years may be left out. |
 | `installments` | The `first_due` date, the `count` of monthly installments, and an optional `minimum` for each. |
-| `journal` | Optional. What has happened since, each with a `type` and a `date`: a `payment` or a `write_off` has an `owner` and an `amount`, a `release` of reserve money has an `amount`, and a `refund_run` pays the `refunds` that it lists, or without a list shares out the cash in hand. Add new entries at the end. |
+| `journal` | Optional. What has happened since, each with a `type` and a `date`: a `payment` or a `write_off` has an `owner` and an `amount`, a `release` of reserve money has an `amount`, and a `refund_run` pays the `refunds` that it lists, or without a list shares out the cash in hand. A `revision` is described below. Add new entries at the end. |
 
 One name is one owner. Records are refused if two deeds have owners whose names differ only in spaces
 or in the capitals A to Z. Other names are compared exactly, so an accent, an É for an é, a hyphen, a
@@ -53,7 +55,7 @@ With an empty journal, the schedule is the plan. As the journal grows, it shows 
 been paid, those that the coming installments will fund, and those that nothing funds yet.
 
 **List each run once its checks go out.** A run with no list is worked out afresh every time, so
-correcting the records or an earlier entry changes it, and it no longer matches the checks. Copy its
+editing the records or an earlier entry changes it, and it no longer matches the checks. Copy its
 rows from "Refunds paid" into the journal:
 
     {"type": "refund_run", "date": "2026-08-10", "refunds": [
@@ -63,9 +65,39 @@ It then pays exactly that, in that order, even if it's out of proportion or leav
 list is refused if it's empty, names an owner twice, has an amount that isn't above zero, gives anyone
 more than they're still owed, or adds up to more than the cash in hand at that place in the journal.
 
+## Revising the records
+**Once money has moved, revise the records, and don't edit them.** An edit has the whole journal judged
+again, so the schedule is refused if anyone turns out to have paid or been refunded too much. For an
+appeal, a second survey or a forgotten deed, add a `revision` at the end of the journal:
+
+    {"type": "revision", "date": "2026-08-14",
+     "installments": {"first_due": "2026-10-01", "count": 2, "minimum": 50.00},
+     "units": [{"name": "1A", "old_share": 80.0, "corrected_share": 70,
+                "deeds": [{"owner": "Dev Shah", "from": "2019-02-01"}]}]}
+
+Besides its `date` and `installments`, it may give `units`, `categories`, `budgets` and
+`look_back_months`, written as in the records. Each unit, category or budget replaces the whole one
+with that name or year, or is added at the end, so repeat the deeds, rules and costs that still apply.
+The rest carries over, and revisions build on one another. **`as_of` can't be revised, so bills since
+then stay uncorrected.**
+
+- **The past stands.** Entries above a revision are judged and shown as they were, and refunds stay as paid.
+- **Each owner is settled afresh.** They still owe their revised balance, less their payments, plus their refunds, or are still owed it if it's negative. Their catch-up is what they've paid plus what they still owe, and their credit is what they've been refunded plus what they're still owed, so an owner may have both.
+- **Installments move as little as they can.** A smaller catch-up comes off the latest ones. Only an increase is spread on the revision's terms, and installments on one day become one.
+- **A write-off stands, up to what's still unpaid.** The rest lapses for good.
+
+The corrections use the records as last revised. The schedule's "Revisions" table shows each balance
+that changed, positive if the owner owes it. In JSON, `revisions` has a `date` and `changes` for each
+entry, and a change has `owner`, `before` and `after`.
+
+Both are refused if a revision lists a unit or a year twice, leaves records that would be refused, or
+has an owner whose name differs only in spaces or capitals from one in an earlier version. The schedule
+is also refused if a revision is dated before an entry above it, or after its own `first_due`.
+
 ## What's proved
 These hold of what `Case.corrections` and `Case.schedule` return, for every case that they accept. The
 claims are in condo.stet. "Within a cent" means less than a cent away from the exact fraction.
+The records and the balances are those as last revised. Applying a revision to the records is only tested.
 
 **The corrections**
 - Corrections across all owners sum to zero cents in every category and year, before any write-off. So do the owners' balances, each of which is the sum of that owner's own corrections.
@@ -75,22 +107,33 @@ claims are in condo.stet. "Within a cent" means less than a cent away from the e
 - A unit's whole difference goes to those who owned it on the reopened days, or whose deeds had taken those days over by `as_of`. Each one's portion is within a cent of their part of the days.
 
 **The catch-ups**
-- Each owner who owes has one catch-up, and nobody else has any. Its installments add up to their balance, and are due month by month. There are no more than `count` of them, and only a lone one is below the `minimum`.
-- What a catch-up shows as paid is that owner's payments in the journal, and is never more than they owe. What it shows as written off is their write-offs, less any of that money which they've since paid.
+- Each owner who has paid or still owes has one catch-up, for the sum of the two, and nobody else has any. Its installments add up to that, and are due on different days, earliest first.
+- With no revision, a catch-up is the owner's balance. Its installments are due month by month, there are no more than `count` of them, and only a lone one is below the `minimum`.
+- What a catch-up shows as paid is that owner's payments in the journal, and is never more than the catch-up. What it shows as written off is their write-offs, less any of that money which they've since paid. After a revision it may be less, but never more.
 - What's outstanding on the installments adds up to the rest, and nothing is taken off one while an earlier one is outstanding. The overdue amount is the part of it that was due before the schedule's day.
 
 **The refunds**
 - There's no day by which the refunds paid exceed the payments and releases that the journal shows up to that day.
 - Refunds are paid only on the days of the journal's runs. After a run with no list, either no cash is left or everyone has been refunded in full.
 - Each list in the journal is shown as a paid run, with its date, owners, amounts and order, whatever the records are.
-- Refunds that have been paid don't change when entries are added to the end of the journal, if the records stay the same, and in the same order.
+- Refunds that have been paid don't change when entries are added to the end of the journal, revisions included, if the case's own `records` stay the same, and in the same order.
 - By each day to come, the forecast has refunded just the cash in hand and what's outstanding on the installments due by then, until nobody is owed more. It doesn't count on overdue ones.
-- No owner's refunds, paid and forecast together, exceed what they're owed. Each run is one that the journal lists, or else is shared in proportion to what owners were still owed, to within a cent.
-- Each owner who is owed has one credit, and nobody else has any. Its refunded, forecast and unfunded amounts agree with the runs. So do the cash in hand and the surplus, and the money released is the journal's.
+- No owner's refunds, paid and forecast together, exceed their credit, which with no revision is just what their balance says that they're owed.
+- Each run since the last revision, if any, is one that the journal lists, or else is shared in proportion to what owners were still owed, to within a cent. Earlier runs stand as they were then.
+- Each owner who has been refunded or is still owed has one credit, for the sum of the two, and nobody else has any. Its refunded, forecast and unfunded amounts agree with the runs. So do the cash in hand and the surplus, and the money released is the journal's.
 
-`Ledger.record` is also proved to refuse just these entries, and to change nothing when it does: a
-payment or a write-off for an owner with no catch-up or for more than is left, a backdated run, a list
-of refunds with one of the faults above, and income that's too large to add up.
+**Revisions**
+- However often the records are revised, an owner's catch-up less their credit is exactly their balance in the corrections, and nobody is both asked to pay and waiting for a refund.
+
+`Ledger.record` is also proved to change nothing when it refuses an entry. Revisions aside, it refuses
+just these: a payment or a write-off for an owner with no catch-up or for more than is left, a backdated
+run, a list of refunds with one of the faults above, and income that's too large to add up. It refuses
+a revision that's backdated or dated after its `first_due`. After each entry, a write-off stands up to
+what's unpaid, and only another write-off adds to it.
+
+The step that resizes one catch-up's installments is proved to take a decrease off the latest, to add
+just the increase on the terms that it's given, and so to put off no arrears that are still owed. That
+each revision takes that step with its own terms is only tested.
 
 The proofs start from a `Case` and end at the values returned. They rely on the standard library's
 claims about dates, sorting and splitting an amount. They don't say that a call can't panic: overflow
@@ -99,12 +142,13 @@ and indexes are checked at run time. Amounts that are too large to add up are re
 ## What's only tested
 - Who gets an odd cent, that no amount depends on the order of the units, and that like costs are added up before they're divided.
 - That a catch-up has as many installments as the terms allow, and that they're equal.
-- Which records and terms are accepted or refused, and so that a sound case gets an answer at all. That includes names that differ only in spaces or capitals, and what each refusal says.
+- Which records, revisions and terms are accepted or refused, and so that a sound case gets an answer at all. That includes names that differ only in spaces or capitals, and what each refusal says.
 - That another project can add the library and call it, and that any balances given straight to `Schedule.new` are scheduled or refused.
+- The balances that "Revisions" shows.
 - Reading the case file, the text and JSON that are printed, the order of their rows, and the exit codes.
-- Size: 1,000 units with 20 categories over 10 years give the right totals. Timed by hand, they take under a second.
+- Size: 1,000 units with 20 categories over 10 years give the right totals. Timed by hand, they take under a second. Each revision reassesses them all, which adds about a tenth of a second.
 
 Besides examples, the tests compare the corrections with a model that walks through each day, and the
-schedule with one that follows each cent, on generated buildings and journals.
+schedule with one that follows each cent, on generated buildings, journals and revisions.
 
 [NOTES.md](NOTES.md) has the decisions that SPEC.md left open.
