@@ -3,7 +3,8 @@
 ## Open questions
 Each has the answer that the program gives today.
 
-- **May a revision mend records that are refused as first written?** No: the corrections and the schedule are both refused, as they are without it, so the board edits those records. The alternative is to give the corrections, which need only the last version.
+- **What if the bank returns money that has already gone out in refunds?** The entry is refused if it's more than the cash in hand, since refunds would then be ahead of collections (rule 3), and those that were paid can't be undone (rule 7). The refusal names the shortfall, and the entry is accepted once a release or other payments above it cover that. Until then the journal can't match the bank statement. The alternative is to relax rule 3, and show cash below zero.
+- **What if the owner is waiting for a refund, because a revision found that they had paid too much?** The returned money comes off that refund first, and their catch-up shrinks by as much, so only the rest is outstanding. Leaving it all outstanding would have them both asked to pay and waiting (rule 11), and refunded money that never arrived (rule 6).
 
 ## Rules that must always hold
 1. Corrections across all owners sum to zero cents in every category and year, before any write-off.
@@ -17,6 +18,8 @@ Each has the answer that the program gives today.
 9. Every reopened day of an accepted case has a budget.
 10. No amount that I owe or am refunded depends on the order in which the units are listed.
 11. However often the records are revised, my catch-up less my credit is exactly my latest balance, and I'm never both asked to pay and waiting for a refund.
+12. What I'm shown as having paid is exactly my payments less those returned, and is never below zero.
+13. My returned payment changes nobody's balance, and no neighbor's catch-up or credit.
 
 ## Other rules
 - What a unit was billed is worked out from the budget and the old shares, so it may differ by odd cents from the real invoices. Arrears on those invoices and interest play no part.
@@ -37,7 +40,9 @@ Each has the answer that the program gives today.
 - Present and former owners get the same installment terms. The earliest installments carry the odd cents, and a catch-up below the minimum is due all at once.
 - Payments settle the earliest installments that are outstanding, and a write-off cancels the earliest that payments haven't settled, overdue or not.
 - A payment of more than is left is refused, but what was written off can still be paid. A payment reaches that money only once nothing else is outstanding.
-- A payment can't be taken back, so it's recorded only once it has cleared.
+- A returned payment needn't match any one payment. It carries no fee, and nothing is spread again, so the installments that it reopens keep their days.
+- A returned payment doesn't change the amount written off, so a write-off that the payment had reached doesn't come back.
+- A payment that's recorded below a returned one is judged by the figures after the return, even if it's dated before it.
 - The association bears a write-off. No refund is reduced, and no neighbor pays more. That much of the refunds waits until the board releases reserve money.
 - An installment is overdue from the day after it's due, and the forecast then stops counting on it.
 - A run with no list refunds nobody first: it pays everyone in proportion to what they're still owed.
@@ -46,9 +51,9 @@ Each has the answer that the program gives today.
 - A refund run spends only what's above it in the journal, and can't be dated before any of those entries. No entry can be dated after the schedule's day.
 - Cash that's left once everyone is refunded is shown as left for the reserve.
 - Entries above a revision are judged and shown as they were. Those below it are judged by the revised figures, even a payment or a write-off that's dated before it.
-- A revision settles each owner afresh: they still owe their revised balance, less their payments, plus their refunds. Money that's due back is a refund like any other, with no priority.
+- A revision settles each owner afresh: they still owe their revised balance, less the payments that weren't returned, plus their refunds. Money that's due back is a refund like any other, with no priority.
 - A smaller catch-up comes off the latest installments, even if that leaves one below the minimum. Only an increase is spread on the revision's terms, and an owner's installments that fall on one day become one.
 - After a revision, a write-off stands up to what's still unpaid. The rest lapses: it's never refunded, and no later revision brings it back.
 - A revision can't remove a unit, a category or a budget. It can give a unit shares of zero, or a budget no costs.
-- Each version of the records has to be acceptable by itself, even if a later revision would mend it.
+- Each version of the records has to be acceptable by itself, even if a later revision would mend it. So records that are refused as first written refuse both the corrections and the schedule, and the board edits them.
 - A revision whose installments would run past the calendar, or whose catch-ups or credits are too large to add up, refuses the schedule but not the corrections.
