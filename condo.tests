@@ -1,5 +1,6 @@
 import ./src/helpers {
-  bare_revision, day, flat, listed_run, one_cost_records, payment, refund_run, release, write_off,
+  bare_revision, day, flat, listed_run, one_cost_records, payment, refund_run, release,
+  returned_payment, write_off,
 }
 
 const example: [u8] = embed "examples/linden-court.json"
@@ -547,4 +548,125 @@ test "a revision's installments can't run off the calendar, even if a later one 
   ])
   expect case.mid_august() fails :refused_revision(date, :beyond_calendar)
     and date == day("2026-08-14")
+}
+
+fn paid(owner: Name, amount: Amount) -> Entry { payment("2026-09-01", owner, amount) }
+
+fn returned(owner: Name, amount: Amount) -> Entry { returned_payment("2026-09-04", owner, amount) }
+
+// The example's schedule for September 5, with more entries at the end of its journal.
+fn september(entries: [Entry]) -> Schedule {
+  Case.from_json(example).then(entries).schedule(day("2026-09-05"))
+}
+
+fn outstanding_of(schedule: Schedule, owner: Str) -> List<Money> {
+  catch_up_of(schedule, owner).installments.map(bill => bill.outstanding)
+}
+
+test "a payment that's returned in full leaves the schedule as it was" {
+  schedule = example_then([
+    `{"type": "payment", "date": "2026-09-01", "owner": "Dev Shah", "amount": 268.40}`,
+    `{"type": "returned_payment", "date": "2026-09-04", "owner": "Dev Shah", "amount": 268.40}`,
+  ]).schedule(day("2026-09-05"))
+  expect schedule == september([])
+
+  dev = catch_up_of(schedule, "Dev Shah")
+  expect dev.paid == 300 and dev.overdue == 268.40
+  expect schedule.catch_ups.sum(one => one.paid) == 800 and schedule.cash == 0
+}
+
+test "part of a payment may be returned, and a run shares out the rest" {
+  entries = [paid("Femi Cole", 494.44), returned("Femi Cole", 94.44)]
+  femi = catch_up_of(september(entries), "Femi Cole")
+  expect femi.paid == 900 and femi.overdue == 94.44
+  expect outstanding_of(september(entries), "Femi Cole") == [0, 94.44, 497.21]
+  expect rows(september(entries + [refund_run("2026-09-05")]).paid_runs[1..])
+    == ["2026-09-05 Ana Ruiz 192.05", "2026-09-05 Chloe Park 207.95"]
+}
+
+test "an owner can pay the returned money again, and no more" {
+  bounced = [paid("Dev Shah", 552.60), returned("Dev Shah", 552.60)]
+  schedule = september(bounced + [payment("2026-09-05", "Dev Shah", 552.60)])
+  expect outstanding_of(schedule, "Dev Shah") == [0, 0, 0]
+  expect forecast_on(schedule, "2026-09-05") == ["Ana Ruiz 265.32", "Chloe Park 287.28"]
+  expect september(bounced + [payment("2026-09-05", "Dev Shah", 552.61)]) fails :overpaid(
+    "Dev Shah",
+    _,
+  )
+}
+
+test "a return leaves a write-off as it is" {
+  eva = catch_up_of(september([paid("Eva Lind", 100), returned("Eva Lind", 100)]), "Eva Lind")
+  expect eva.written_off == 200 and eva.overdue == 283.61
+}
+
+test "a write-off that the payment had reached doesn't come back, but can be entered again" {
+  bounced = [paid("Eva Lind", 725.41), returned("Eva Lind", 725.41)]
+  eva = catch_up_of(september(bounced), "Eva Lind")
+  expect eva.paid == 0 and eva.written_off == 0 and eva.overdue == 483.61
+  expect september(bounced + [write_off("2026-09-05", "Eva Lind", 200)]) == september([])
+}
+
+// Gives 1A a corrected share.
+fn survey_of_1a(date: Str, corrected_share: Share) -> Entry {
+  :revision(Revision {
+    ..bare_revision(date),
+    units: [flat("1A", "Dev Shah", 80, corrected_share)],
+  })
+}
+
+test "a revision doesn't count a payment that was returned" {
+  schedule = september([
+    paid("Dev Shah", 268.40),
+    returned("Dev Shah", 268.40),
+    survey_of_1a("2026-09-05", 70),
+  ])
+  dev = catch_up_of(schedule, "Dev Shah")
+  expect dev.owed == 300 and dev.paid == 300 and credit_of(schedule, "Dev Shah").owed == 292.67
+}
+
+const two_payments: List<Entry> = [paid("Dev Shah", 268.40), paid("Eva Lind", 100)]
+
+test "a payment may be returned in parts, or on the day that it was made" {
+  returns: List<Entry> = each(
+    [returned("Eva Lind", 60), returned("Eva Lind", 40)],
+    [returned_payment("2026-09-01", "Eva Lind", 100)],
+  )
+  expect september(two_payments + returns) == september(two_payments[..1])
+}
+
+test "a bad return refuses the schedule, but not the corrections" {
+  evas = "the returned payment for Eva Lind on"
+  too_large = "2026-09-04 is more than they've paid, less earlier returns"
+  refused: List<(List<Entry>, Text)> = [
+    ([returned("Eva Lind", 100.01)], "{evas} {too_large}"),
+    ([returned("Eva Lind", 60), returned("Eva Lind", 40.01)], "{evas} {too_large}"),
+    ([returned("Eva Lind", 0)], "{evas} 2026-09-04 has an amount of zero"),
+    ([returned("Ana Ruiz", 1)], "the returned payment for Ana Ruiz on {too_large}"),
+    (
+      [returned_payment("2026-08-31", "Eva Lind", 100)],
+      "{evas} 2026-08-31 is dated before an entry above it",
+    ),
+    (
+      [returned("Eva Lind", 100), refund_run("2026-09-03")],
+      "the refund run on 2026-09-03 is dated before an entry above it",
+    ),
+  ]
+  (entries, refusal) = refused[each(0..refused.size)]
+  case = Case.from_json(example).then(two_payments + entries)
+  expect case.schedule(day("2026-09-05")) fails Problem(problem) and "{problem}" == refusal
+  expect case.corrections() == Case.from_json(example).corrections()
+}
+
+// The run of August 10 spent Dev's first payment.
+test "money that was already refunded can't be returned until other money covers it" {
+  bounced = returned("Dev Shah", 300)
+  expect september([paid("Eva Lind", 100), bounced]) fails Problem(problem)
+    and "{problem}"
+      == "the returned payment for Dev Shah on 2026-09-04 is more than the cash in hand, "
+        + "so 200.00 has to be released or collected above it to cover the refunds paid"
+
+  schedule = september([paid("Eva Lind", 100), release("2026-09-04", 200), bounced])
+  expect catch_up_of(schedule, "Dev Shah").overdue == 568.40 and schedule.cash == 0
+  expect schedule.paid_runs == september([]).paid_runs
 }

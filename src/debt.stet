@@ -51,6 +51,13 @@ internal fn Debt.pay(edit self, amount: Amount) -> Bool {
   true
 }
 
+// A write-off that the payment had reached doesn't come back.
+internal fn Debt.return_payment(edit self, amount: Amount) {
+  require amount <= @paid
+
+  @paid -= amount
+}
+
 // Returns false if the amount is more than is outstanding.
 internal fn Debt.write_off(edit self, amount: Amount) -> Bool {
   claim result == (@paid.units + old @written_off.units + amount.units <= @owed.units)

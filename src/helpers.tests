@@ -19,6 +19,10 @@ pub fn payment(date: Str, owner: Name, amount: Amount) -> Entry {
   :payment(Posting { date: day(date), owner, amount })
 }
 
+pub fn returned_payment(date: Str, owner: Name, amount: Amount) -> Entry {
+  :returned_payment(Posting { date: day(date), owner, amount })
+}
+
 pub fn write_off(date: Str, owner: Name, amount: Amount) -> Entry {
   :write_off(Posting { date: day(date), owner, amount })
 }

@@ -7,11 +7,12 @@ import ./ownership { Name }
 import ./revision { Revision }
 
 pub type Entry =
-  | payment(Posting)    // an owner's money has cleared
-  | write_off(Posting)  // the board stops asking for part of a catch-up
-  | release(Release)    // the board makes reserve money available for refunds
-  | refund_run(Run)     // refunds are paid out of the cash in hand
-  | revision(Revision)  // the records are revised, and each owner is settled afresh
+  | payment(Posting)           // an owner's money has come in
+  | write_off(Posting)         // the board stops asking for part of a catch-up
+  | release(Release)           // the board makes reserve money available for refunds
+  | refund_run(Run)            // refunds are paid out of the cash in hand
+  | revision(Revision)         // the records are revised, and each owner is settled afresh
+  | returned_payment(Posting)  // the bank takes back money that an owner had paid
 
 pub data Posting { date: Date, owner: Name, amount: Amount }
 pub data Release { date: Date, amount: Amount }
@@ -23,7 +24,7 @@ pub Entry is Json { tag = :member("type") }
 
 pub fn Entry.date(self) -> Date {
   match self {
-    :payment(posting) | :write_off(posting) => posting.date
+    :payment(posting) | :write_off(posting) | :returned_payment(posting) => posting.date
     :release(release) => release.date
     :refund_run(run) => run.date
     :revision(revision) => revision.date
@@ -37,15 +38,21 @@ pub spec fn cents_in_by(day: Int, entry: Entry) -> Int {
   match entry {
     :payment(payment) => if payment.date.day_number() <= day { payment.amount.units } else { 0 }
     :release(release) => if release.date.day_number() <= day { release.amount.units } else { 0 }
+    :returned_payment(returned) => if returned.date.day_number() <= day {
+      -returned.amount.units
+    } else {
+      0
+    }
     :write_off(_) | :refund_run(_) | :revision(_) => 0
   }
 }
 
+// An owner's payments, less those that were returned.
 pub spec fn paid_by(owner: Text, journal: [Entry]) -> Int {
-  journal.sum(entry => if entry is :payment(payment) and payment.owner == owner {
-    payment.amount.units
-  } else {
-    0
+  journal.sum(entry => match entry {
+    :payment(payment) if payment.owner == owner => payment.amount.units
+    :returned_payment(returned) if returned.owner == owner => -returned.amount.units
+    else => 0
   })
 }
 
@@ -59,7 +66,11 @@ pub spec fn written_off_for(owner: Text, journal: [Entry]) -> Int {
 }
 
 pub spec fn collected_cents(journal: [Entry]) -> Int {
-  journal.sum(entry => if entry is :payment(payment) { payment.amount.units } else { 0 })
+  journal.sum(entry => match entry {
+    :payment(payment) => payment.amount.units
+    :returned_payment(returned) => -returned.amount.units
+    else => 0
+  })
 }
 
 pub spec fn released_cents(journal: [Entry]) -> Int {

@@ -5,7 +5,8 @@ import ./balances { Balances, balance_of, total_cents, total_credit }
 import ./credits { Credits, Refund, is_payable, refunded_cents, refunded_to }
 import ./debt { Debt, Debts, debt_of, total_paid }
 import ./journal {
-  Entry, Run, cents_in_by, collected_cents, has_revision, paid_by, released_cents, written_off_for,
+  Entry, Posting, Run, cents_in_by, collected_cents, has_revision, paid_by, released_cents,
+  written_off_for,
 }
 import ./money { Money, is_in_proportion }
 import ./problem { Problem }
@@ -167,6 +168,11 @@ spec fn Ledger.accepts(self, entry: Entry) -> Bool {
       }
     :revision(revision) => revision.date.day_number() >= last_day_of(@journal)
       and revision.date <= revision.installments.first_due
+    :returned_payment(returned) => {
+      cash = collected_cents(@journal) + released_cents(@journal) - total_refunded(@runs)
+      0 < returned.amount.units <= min(paid_by(returned.owner, @journal), cash)
+        and returned.date.day_number() >= last_day_of(@journal)
+    }
   }
 }
 
@@ -176,7 +182,7 @@ pub type Ledger {
   pub readonly runs: List<RefundRun> = [],
   pub readonly debts: Debts,
   pub readonly credits: Credits,
-  pub readonly received: Money = 0,  // payments and releases
+  pub readonly received: Money = 0,  // payments and releases, less returned payments
   pub readonly refunded: Money = 0,
   latest_day: Int = Int.min_value(),         // the day number of the latest entry, if there is one
   internal readonly earlier_runs: Size = 0,  // how many are above the last revision
@@ -377,10 +383,25 @@ pub fn Ledger.record(edit self, entry: Entry) fails Problem {
       @version = version
       @earlier_runs = @runs.size
     }
+    :returned_payment(returned) => {
+      @check_return(returned)
+      @debts[returned.owner].return_payment(returned.amount)
+      @received -= returned.amount
+    }
   }
 
   @latest_day = max(@latest_day, entry.date().day_number())
   @journal.push(entry)
+}
+
+fn Ledger.check_return(self, returned: Posting) fails Problem {
+  Posting { date, owner, amount } = returned
+  if amount == 0 { fail :empty_return(owner, date) }
+  if amount > (@debts.get(owner)?.paid else 0) { fail :return_too_large(owner, date) }
+  if date.day_number() < @latest_day { fail :backdated_return(owner, date) }
+
+  // The refunds that this money paid for can't be undone, and would be ahead of collections.
+  if amount > @cash() { fail :return_beyond_cash(owner, date, amount - @cash()) }
 }
 
 fn Ledger.revised_version(self, revision: Revision) -> Version fails Problem {

@@ -1,5 +1,6 @@
 import ./helpers {
-  bare_revision, day, flat, listed_run, one_cost_records, payment, refund_run, release, write_off,
+  bare_revision, day, flat, listed_run, one_cost_records, payment, refund_run, release,
+  returned_payment, write_off,
 }
 import ./records { Unit }
 
@@ -204,4 +205,35 @@ test "a revision is refused if its catch-ups or credits are too large to add up"
 
   expect ledger.record(revising(units)) fails :refused_revision(_, :too_much_money)
   expect ledger == before
+}
+
+test "a return that's refused changes nothing" {
+  (entry, reason) = each(
+    (returned_payment("2026-03-01", "Bo", 0), Problem.empty_return("Bo", day("2026-03-01"))),
+    (
+      returned_payment("2026-03-01", "Cy", 80.01),
+      Problem.return_too_large("Cy", day("2026-03-01")),
+    ),
+    (returned_payment("2026-03-01", "bo", 1), Problem.return_too_large("bo", day("2026-03-01"))),
+    (returned_payment("2026-02-02", "Bo", 1), Problem.backdated_return("Bo", day("2026-02-02"))),
+    (
+      returned_payment("2026-03-01", "Bo", 100.01),
+      Problem.return_beyond_cash("Bo", day("2026-03-01"), 0.01),
+    ),
+  )
+  before = after(money_moved + [release("2026-02-03", 100)])
+  var ledger = copy before
+  expect ledger.record(entry) fails Problem(problem) and problem == reason
+  expect ledger == before
+}
+
+test "one return may cover several payments, and a run can't spend what was returned" {
+  returned: List<Entry> = [
+    payment("2026-02-01", "Bo", 60),
+    payment("2026-02-02", "Bo", 60),
+    returned_payment("2026-02-03", "Bo", 100),
+  ]
+  expect after(returned + [refund_run("2026-02-03")]).paid()
+    == ["2026-02-03 Ann 5.00", "2026-02-03 Di 15.00"]
+  expect after(returned + [listed_run("2026-02-03", [("Di", 20.01)])]) fails :run_beyond_cash(_)
 }

@@ -1,5 +1,6 @@
 // The reasons for which the library refuses what the board supplies.
 import time { Date }
+import ./money { Money }
 
 pub type Problem =
   | unknown_unit(category: Text, unit: Text)
@@ -28,6 +29,10 @@ pub type Problem =
   | no_records
   | backdated_revision
   | due_before_revision(first_due: Date)
+  | empty_return(owner: Text, on: Date)
+  | return_too_large(owner: Text, on: Date)
+  | backdated_return(owner: Text, on: Date)
+  | return_beyond_cash(owner: Text, on: Date, shortfall: Money)
 
 Problem is Shown {
   fn text(self) -> Text {
@@ -66,6 +71,14 @@ Problem is Shown {
       :no_records => "there are only balances, and no records to revise"
       :backdated_revision => "it's dated before an entry above it"
       :due_before_revision(first_due) => "it's dated after its own first_due, {first_due}"
+      :empty_return(owner, on) => "the returned payment for {owner} on {on} has an amount of zero"
+      :return_too_large(owner, on) =>
+        "the returned payment for {owner} on {on} is more than they've paid, less earlier returns"
+      :backdated_return(owner, on) =>
+        "the returned payment for {owner} on {on} is dated before an entry above it"
+      :return_beyond_cash(owner, on, shortfall) =>
+        "the returned payment for {owner} on {on} is more than the cash in hand, "
+          + "so {shortfall} has to be released or collected above it to cover the refunds paid"
     }
   }
 }
