@@ -670,3 +670,32 @@ test "money that was already refunded can't be returned until other money covers
   expect catch_up_of(schedule, "Dev Shah").overdue == 568.40 and schedule.cash == 0
   expect schedule.paid_runs == september([]).paid_runs
 }
+
+// The revision leaves Dev with a balance of 7.33, so he's waiting for 561.07 of what he has paid.
+const overpaid: List<Entry> = [paid("Dev Shah", 268.40), survey_of_1a("2026-09-02", 70)]
+
+test "an owner isn't refunded a payment that bounced below a revision" {
+  expect credit_of(september(overpaid), "Dev Shah").owed == 561.07
+  expect september(overpaid + [returned("Dev Shah", 268.40)]) == september(overpaid[1..])
+}
+
+test "what a waiting refund doesn't cover is outstanding, on its old day" {
+  schedule = september(
+    overpaid + [
+      listed_run("2026-09-03", [("Dev Shah", 100)]),
+      release("2026-09-04", 400),
+      returned("Dev Shah", 500),
+    ]
+  )
+  dev = catch_up_of(schedule, "Dev Shah")
+  expect dev.owed == 107.33 and dev.paid == 68.40 and dev.overdue == 38.93
+  expect dues_of(schedule, "Dev Shah") == ["2026-08-01 107.33"]
+  expect credit_of(schedule, "Dev Shah")
+    == Credit { owner: "Dev Shah", owed: 100, refunded: 100, forecast: 0, unfunded: 0 }
+}
+
+test "a later revision adds to the catch-up as the return left it" {
+  schedule = september(overpaid + [returned("Dev Shah", 268.40), survey_of_1a("2026-09-05", 80)])
+  expect dues_of(schedule, "Dev Shah")
+    == ["2026-08-01 284.20", "2026-09-01 15.80", "2026-10-01 276.30", "2026-11-01 276.30"]
+}

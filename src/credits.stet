@@ -2,7 +2,7 @@
 import json { Json }
 import time { Date }
 import ./balances { Balances, balance_of, total_cents, total_credit }
-import ./money { Money, apportion, is_in_proportion }
+import ./money { Amount, Money, apportion, is_in_proportion }
 import ./ownership { Name }
 import ./problem { Problem }
 
@@ -121,6 +121,21 @@ internal fn Credits.settled(self, unsettled: Balances) -> Credits fails Problem 
 
   prove owed_left.is_empty() and waiting_left.is_empty()
   Credits { owed, waiting }
+}
+
+// Cancels up to this much of the refund that an owner is waiting for, and returns how much it did.
+internal fn Credits.set_off(edit self, owner: Name, most: Amount) -> Amount {
+  amount = min(most, @waiting.get(owner) else 0)
+  if amount == 0 { return 0 }
+
+  @waiting[owner] -= amount
+  @owed[owner] -= amount
+  if @owed[owner] == 0 {
+    @waiting.retain((name, _) => name != owner)
+    @owed.retain((name, _) => name != owner)
+  }
+
+  amount
 }
 
 pub fn Credits.refunded(self, owner: Str) -> Money {

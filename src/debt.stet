@@ -51,11 +51,13 @@ internal fn Debt.pay(edit self, amount: Amount) -> Bool {
   true
 }
 
-// A write-off that the payment had reached doesn't come back.
-internal fn Debt.return_payment(edit self, amount: Amount) {
-  require amount <= @paid
+// The part that's set off against a refund isn't asked for again. A write-off that the payment had
+// reached doesn't come back.
+internal fn Debt.return_payment(edit self, amount: Amount, set_off: Amount) {
+  require set_off <= amount <= @paid
 
   @paid -= amount
+  @owed -= set_off
 }
 
 // Returns false if the amount is more than is outstanding.

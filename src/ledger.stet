@@ -385,7 +385,11 @@ pub fn Ledger.record(edit self, entry: Entry) fails Problem {
     }
     :returned_payment(returned) => {
       @check_return(returned)
-      @debts[returned.owner].return_payment(returned.amount)
+
+      // After a revision, the owner may be waiting to get back the very money that has bounced.
+      set_off = @credits.set_off(returned.owner, returned.amount)
+      @debts[returned.owner].return_payment(returned.amount, set_off)
+      if @debts[returned.owner].owed == 0 { @debts.retain((owner, _) => owner != returned.owner) }
       @received -= returned.amount
     }
   }

@@ -237,3 +237,21 @@ test "one return may cover several payments, and a run can't spend what was retu
     == ["2026-02-03 Ann 5.00", "2026-02-03 Di 15.00"]
   expect after(returned + [listed_run("2026-02-03", [("Di", 20.01)])]) fails :run_beyond_cash(_)
 }
+
+test "a return that leaves no catch-up or credit drops those rows, and keeps the others' order" {
+  units: List<Unit> = [
+    flat("A", "Cy", 500, 500),
+    flat("D", "Di", 500, 200),
+    flat("C", "Zed", 500, 560),
+    flat("B", "Yu", 500, 740),
+  ]
+  var ledger =
+    with_records([payment("2026-02-01", "Cy", 80), payment("2026-02-01", "Bo", 1), revising(units)])
+  expect ledger.debts.keys() == ["Cy", "Zed", "Yu", "Bo"]
+  expect ledger.credits.owed.keys() == ["Cy", "Di", "Bo"]
+
+  ledger.record(returned_payment("2026-03-02", "Cy", 80))
+  expect ledger.debts.keys() == ["Zed", "Yu", "Bo"]
+  expect ledger.credits.owed.keys() == ["Di", "Bo"]
+    and ledger.credits.waiting.keys() == ["Di", "Bo"]
+}

@@ -6,7 +6,8 @@ import ./ownership { Name }
 import ./problem { Problem }
 import ./revision { Revision }
 
-// A revision, with the balances and the debts that it left.
+// A revision, with the balances and the debts that it left. A returned payment below it may shrink
+// a debt further, but never one that it increased, so one cut to the installments does for both.
 pub data Stage { revision: Revision, balances: Balances, debts: Debts }
 
 pub type Plan = Map<Name, List<Installment>>

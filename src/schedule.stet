@@ -2,7 +2,7 @@
 import json { Json }
 import time { Date }
 import ./balances { BalanceChange, Balances, balance_of, changes_between, total_cents }
-import ./debt { Bill, clears_earliest_first, debt_of }
+import ./debt { Bill, Debt, clears_earliest_first, debt_of }
 import ./forecast { due_by, forecast }
 import ./installments { Terms }
 import ./journal { Entry, collected_cents, has_revision, paid_by, released_cents, written_off_for }
@@ -142,6 +142,10 @@ fn replay(opening: Ledger, journal: [Entry], on: Date) -> (Ledger, List<Stage>) 
     ledger.record(entry)
     if entry is :revision(revision) {
       stages.push(Stage { revision, balances: ledger.balances, debts: ledger.debts })
+    }
+
+    if entry is :returned_payment(returned) and edit stages.last() is some(stage) {
+      stage.debts[returned.owner] = ledger.debts.get(returned.owner) else Debt.new(0)
     }
   }
 
