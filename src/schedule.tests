@@ -1,4 +1,4 @@
-import ./helpers { day, payment, refund_run, release, write_off }
+import ./helpers { day, payment, refund_run, release, returned_payment, write_off }
 import ./money { Amount }
 
 // Ann and Di are owed 100 and 300, which Bo and Cy pay on the first of February and of March.
@@ -63,7 +63,13 @@ type Balance = Int where -3000 <= it <= 3000
 type Day = Int where 0 <= it <= 120
 type Months = Int where 1 <= it <= 5
 type Owner = Int where 0 <= it <= 3
-type Step = pays(Owner, Cents) | forgiven(Owner, Cents) | releases(Cents) | refunds
+
+type Step =
+  | pays(Owner, Cents)
+  | bounces(Owner, Cents)
+  | forgiven(Owner, Cents)
+  | releases(Cents)
+  | refunds
 
 fn nth_day(number: Day) -> Date {
   day("2026-01-01").plus_days(number) else panic("it's in 2026")
@@ -76,6 +82,7 @@ fn journal_of(balances: Balances, steps: [(Day, Step)]) -> List<Entry> {
     date = "{nth_day(number)}"
     ledger.record(match step {
       :pays(owner, cents) => payment(date, "{owner}", Money.units(cents))
+      :bounces(owner, cents) => returned_payment(date, "{owner}", Money.units(cents))
       :forgiven(owner, cents) => write_off(date, "{owner}", Money.units(cents))
       :releases(cents) => release(date, Money.units(cents))
       :refunds => refund_run(date)
@@ -108,12 +115,11 @@ test "whatever happens, the schedule accounts for every cent" (
   expect schedule.catch_ups.size == balances.count((_, balance) => balance > 0)
   expect schedule.credits.size == balances.count((_, balance) => balance < 0)
   for catch_up in schedule.catch_ups {
-    expect catch_up.paid
-      == journal.sum(entry => if entry is :payment(paid) and paid.owner == catch_up.owner {
-        paid.amount
-      } else {
-        Money(0)
-      })
+    expect catch_up.paid == journal.sum(entry => match entry {
+      :payment(paid) if paid.owner == catch_up.owner => Money(paid.amount)
+      :returned_payment(returned) if returned.owner == catch_up.owner => -returned.amount
+      else => Money(0)
+    })
   }
 
   for credit in schedule.credits {

@@ -2,7 +2,8 @@
 import time { Date }
 import ./balances { Balances }
 import ./helpers {
-  day, flat, listed_run, one_cost_records, payment, refund_run, release, shared_out, write_off,
+  day, flat, listed_run, one_cost_records, payment, refund_run, release, returned_payment,
+  shared_out, write_off,
 }
 import ./installments { Terms }
 import ./journal { Entry }
@@ -24,6 +25,7 @@ type Pick = Int where 0 <= it <= 5
 
 type Step =
   | pays(Pick, Cents)
+  | bounces(Pick, Cents)
   | forgiven(Pick, Cents)
   | releases(Cents)
   | refunds
@@ -137,6 +139,20 @@ fn Model.apply(edit self, step: Step) -> Entry? {
 
       @cash += cents
       payment(date, @accounts[at].owner, Money.units(cents))
+    }
+    :bounces(payer, wanted) => {
+      at = try @pick(payer, account => account.cents_that_are(:paid) > 0)
+      edit account = @accounts[at]
+      cents = min(wanted, min(account.cents_that_are(:paid), @cash))
+      if cents == 0 { return none }
+      for _ in 0..cents {
+        account.debt[try account.debt.find_last_where(cent => cent.state == :paid)].state = :open
+      }
+
+      // Nothing is spread again, so there are no dates to give.
+      account.settle(@balances.get(account.owner) else 0, [], 0)
+      @cash -= cents
+      returned_payment(date, account.owner, Money.units(cents))
     }
     :forgiven(debtor, cents) => {
       at = try @pick(debtor, has_catch_up)
