@@ -10,8 +10,8 @@ import ./src/debt
 import ./src/installments
 import ./src/journal { has_revision }
 import ./src/ledger {
-  follows_runs, is_paced, is_shared_fairly, ledger_after, runs_above_revision, runs_only_grow,
-  shows_listed_runs, stays_within_balances,
+  follows_runs, is_paced, is_shared_fairly, ledger_after, runs_above_resettling,
+  return_leaves_neighbors, runs_only_grow, shows_listed_runs, stays_within_balances,
 }
 import ./src/money
 import ./src/ownership
@@ -22,7 +22,7 @@ import ./src/reassessment {
 }
 import ./src/records
 import ./src/revision { assess_latest }
-import ./src/schedule { are_catch_ups, draw_up, follow_terms }
+import ./src/schedule { are_catch_ups, billed_to, credited_to, draw_up, follow_terms }
 import ./src/shares
 
 pub type Money = money.Money
@@ -150,13 +150,14 @@ pub fn Case.schedule(self, on: Date) -> Schedule fails Problem {
     result.on == on and are_catch_ups(result.catch_ups, owed, @journal, result.paid_runs, on)
   }
 
+  claim if succeeds { result.shows_what_was_paid(@journal) }
   claim if succeeds and not has_revision(@journal) { follow_terms(result.catch_ups, @installments) }
   claim if succeeds {
     result.accounts_for_credits(owed, @journal) and result.accounts_for_cash(@journal)
   }
 
   // However often the records are revised, each owner ends up with just their latest balance.
-  claim if succeeds { result.nets_to(owed) }
+  claim if succeeds { result.nets_to(owed) and result.shows_rows_of(after) }
   claim if succeeds { stays_within_balances(result.paid_runs, @journal, owed) }
 
   // The paid refunds are the journal's, and never run ahead of its income.
@@ -179,12 +180,13 @@ pub fn Case.schedule(self, on: Date) -> Schedule fails Problem {
 
   claim if succeeds { result.matches_installments() }
 
-  // Paid or forecast, each owner has their part of an unlisted run. A run above the last revision
-  // had it in the schedule of the journal up to that run, and stands since.
+  // Paid or forecast, each owner has their part of an unlisted run. A run above the last revision,
+  // or above a return that cut a credit, had it in the schedule of the journal up to that run, and
+  // stands since.
   claim if succeeds {
     is_shared_fairly(
       result.paid_runs + result.forecast_runs,
-      runs_above_revision(opening, @journal),
+      runs_above_resettling(opening, @journal),
       @journal,
       after.credits.owed,
     )
@@ -203,5 +205,37 @@ pub proof fn paid_refunds_stand(case: Case, on: Date, later: Case, later_on: Dat
 
   if Ledger.from_records(case.records) returns opening {
     runs_only_grow(opening, case.journal, later.journal)
+  }
+}
+
+// Adding a returned payment to the journal changes nobody's balance, and no neighbor's catch-up or
+// credit, whatever the day of the schedule.
+pub proof fn returns_spare_neighbors(
+  case: Case,
+  on: Date,
+  later: Case,
+  later_on: Date,
+  returned: Posting,
+) {
+  require identical(case.records, later.records)
+  require identical(later.journal, case.journal + [Entry.returned_payment(returned)])
+  claim if case.schedule(on) returns _
+      and later.schedule(later_on) returns _
+      and case.corrections() returns before
+      and later.corrections() returns after {
+    identical(before.balances, after.balances)
+  }
+
+  claim if case.schedule(on) returns first and later.schedule(later_on) returns second {
+    every owner: Text {
+      if owner != returned.owner {
+        billed_to(owner, second.catch_ups) == billed_to(owner, first.catch_ups)
+          and credited_to(owner, second.credits) == credited_to(owner, first.credits)
+      }
+    }
+  }
+
+  if Ledger.from_records(case.records) returns opening {
+    return_leaves_neighbors(opening, case.journal, later.journal, returned)
   }
 }

@@ -125,6 +125,16 @@ internal fn Credits.settled(self, unsettled: Balances) -> Credits fails Problem 
 
 // Cancels up to this much of the refund that an owner is waiting for, and returns how much it did.
 internal fn Credits.set_off(edit self, owner: Name, most: Amount) -> Amount {
+  proved require @is_sound()
+  claim result.units == min(most.units, balance_of(owner, old @waiting))
+  claim if result == 0 { identical(self, old self) }
+  claim @is_sound() and @total_refunded() == (old self).total_refunded()
+  claim every one: Text {
+    balance_of(one, @waiting)
+        == balance_of(one, old @waiting) - (if one == owner { result.units } else { 0 })
+      and @refunded_so_far(one) == (old self).refunded_so_far(one)
+  }
+
   amount = min(most, @waiting.get(owner) else 0)
   if amount == 0 { return 0 }
 

@@ -33,6 +33,10 @@ pub fn Entry.date(self) -> Date {
 
 pub spec fn has_revision(journal: [Entry]) -> Bool { journal.any(entry => entry is :revision(_)) }
 
+pub spec fn has_return(owner: Text, journal: [Entry]) -> Bool {
+  journal.any(entry => entry is :returned_payment(returned) and returned.owner == owner)
+}
+
 // The cents that an entry brings in on or before a day number. A write-off brings in nothing.
 pub spec fn cents_in_by(day: Int, entry: Entry) -> Int {
   match entry {

@@ -5,14 +5,14 @@ import ./balances { Balances, balance_of, total_cents, total_credit }
 import ./credits { Credits, Refund, is_payable, refunded_cents, refunded_to }
 import ./debt { Debt, Debts, debt_of, total_paid }
 import ./journal {
-  Entry, Posting, Run, cents_in_by, collected_cents, has_revision, paid_by, released_cents,
-  written_off_for,
+  Entry, Posting, Run, cents_in_by, collected_cents, has_return, has_revision, paid_by,
+  released_cents, written_off_for,
 }
 import ./money { Money, is_in_proportion }
 import ./problem { Problem }
 import ./records { Records }
 import ./revision { Revision, Version, assess_first, assess_next, next_version }
-import ./settlement { settle }
+import ./settlement { settle, settle_return }
 
 pub data RefundRun { date: Date, refunds: List<Refund> }
 
@@ -128,10 +128,11 @@ pub spec fn stays_within_balances(runs: [RefundRun], journal: [Entry], balances:
   }
 }
 
-// What was written off and then paid after all counts as paid. Only a revision has any lapse.
+// What was written off and then paid after all counts as paid. Only a revision, or the return of a
+// payment that reached it, has any lapse.
 spec fn follows_write_offs(owner: Text, debt: Debt, journal: [Entry]) -> Bool {
   most = min(written_off_for(owner, journal), debt.owed.units - debt.paid.units)
-  if has_revision(journal) {
+  if has_revision(journal) or has_return(owner, journal) {
     debt.written_off.units <= most
   } else {
     debt.written_off.units == most
@@ -185,7 +186,7 @@ pub type Ledger {
   pub readonly received: Money = 0,  // payments and releases, less returned payments
   pub readonly refunded: Money = 0,
   latest_day: Int = Int.min_value(),         // the day number of the latest entry, if there is one
-  internal readonly earlier_runs: Size = 0,  // how many are above the last revision
+  internal readonly earlier_runs: Size = 0,  // how many are above the last entry that resettled
   // of the records, unless it was opened with just balances
   internal readonly version: Version? = none,
 }
@@ -200,7 +201,7 @@ pub type Ledger {
 
   claim every _, debt in @debts { debt.owed > 0 }
 
-  // Each payment and write-off has reached its own owner's debt, and no other.
+  // Each payment, return and write-off has reached its own owner's debt, and no other.
   claim every owner: Text {
     debt_of(owner, @debts).paid.units == paid_by(owner, @journal)
   }
@@ -277,6 +278,15 @@ pub spec fn Ledger.is_settled_as(self, other: Ledger) -> Bool {
     }
 }
 
+// Whether an entry may change what any owner's catch-up or credit comes to.
+pub spec fn Ledger.is_resettled_by(self, entry: Entry) -> Bool {
+  match entry {
+    :revision(_) => true
+    :returned_payment(returned) => balance_of(returned.owner, @credits.waiting) > 0
+    else => false
+  }
+}
+
 // Adds an entry to the journal, or refuses it and changes nothing.
 pub fn Ledger.record(edit self, entry: Entry) fails Problem {
   claim if succeeds { (old self).accepts(entry) }
@@ -287,13 +297,31 @@ pub fn Ledger.record(edit self, entry: Entry) fails Problem {
     identical(self, old self)
   }
 
-  // Only a revision changes the balances, the catch-ups or the credits.
-  claim if entry is not :revision(_) { @is_settled_as(old self) }
+  // Only a revision changes the balances. Nothing else changes the catch-ups or the credits, but a
+  // return by an owner who is waiting for a refund.
+  claim if entry is not :revision(_) {
+    identical(@balances, old @balances) and identical(@version, old @version)
+  }
+
+  claim if not (old self).is_resettled_by(entry) { @is_settled_as(old self) }
+  claim if succeeds and (old self).is_resettled_by(entry) { @earlier_runs == @runs.size }
   claim if succeeds and entry is :revision(revision) {
-    @earlier_runs == @runs.size
-      and old @version is some(earlier)
+    old @version is some(earlier)
       and @version is not none
       and identical(@version, next_version(earlier, revision))
+  }
+
+  // A return adds to no catch-up, changes no write-off, and leaves the neighbors alone.
+  claim if entry is :returned_payment(returned) {
+    every owner: Text {
+      debt_of(owner, @debts).owed <= debt_of(owner, old @debts).owed
+        and debt_of(owner, @debts).written_off == debt_of(owner, old @debts).written_off
+        and if owner != returned.owner {
+          debt_of(owner, @debts) == debt_of(owner, old @debts)
+            and balance_of(owner, @credits.owed) == balance_of(owner, old @credits.owed)
+            and balance_of(owner, @credits.waiting) == balance_of(owner, old @credits.waiting)
+        }
+    }
   }
 
   // A write-off stands up to what's unpaid, and only another write-off adds to it.
@@ -385,11 +413,8 @@ pub fn Ledger.record(edit self, entry: Entry) fails Problem {
     }
     :returned_payment(returned) => {
       @check_return(returned)
-
-      // After a revision, the owner may be waiting to get back the very money that has bounced.
-      set_off = @credits.set_off(returned.owner, returned.amount)
-      @debts[returned.owner].return_payment(returned.amount, set_off)
-      if @debts[returned.owner].owed == 0 { @debts.retain((owner, _) => owner != returned.owner) }
+      set_off = settle_return(edit @debts, edit @credits, returned.owner, returned.amount)
+      if set_off > 0 { @earlier_runs = @runs.size }
       @received -= returned.amount
     }
   }
@@ -424,11 +449,15 @@ pub spec fn ledger_after(opening: Ledger, journal: [Entry]) -> Ledger? {
   recorded(try ledger_after(opening, journal[..journal.size - 1]), entry)
 }
 
-// How many runs were paid above the journal's last revision, or 0 if it has none.
-pub spec fn runs_above_revision(opening: Ledger, journal: [Entry]) -> Int {
+// How many runs were paid above the last entry that resettled the ledger, or 0 if none did.
+pub spec fn runs_above_resettling(opening: Ledger, journal: [Entry]) -> Int {
   entry = journal.last() else return 0
-  if entry is :revision(_) { return ledger_after(opening, journal)?.runs.size else 0 }
-  runs_above_revision(opening, journal[..journal.size - 1])
+  above = journal[..journal.size - 1]
+  if ledger_after(opening, above) is some(ledger) and ledger.is_resettled_by(entry) {
+    return ledger.runs.size
+  }
+
+  runs_above_resettling(opening, above)
 }
 
 // This gives `record` a form that a spec function can call.
@@ -446,4 +475,26 @@ pub proof fn runs_only_grow(opening: Ledger, journal: [Entry], longer: [Entry]) 
   }
 
   if journal.size < longer.size { runs_only_grow(opening, journal, longer[..longer.size - 1]) }
+}
+
+// A return at the end of a journal changes no balance, and no other owner's debt or credit.
+pub proof fn return_leaves_neighbors(
+  opening: Ledger,
+  journal: [Entry],
+  longer: [Entry],
+  returned: Posting,
+) {
+  require identical(longer, journal + [Entry.returned_payment(returned)])
+  claim if ledger_after(opening, longer) returns some(later) {
+    ledger_after(opening, journal) is some(earlier)
+      and identical(later.balances, earlier.balances)
+      and every owner: Text {
+        if owner != returned.owner {
+          debt_of(owner, later.debts) == debt_of(owner, earlier.debts)
+            and balance_of(owner, later.credits.owed) == balance_of(owner, earlier.credits.owed)
+        }
+      }
+  }
+
+  prove identical(longer[..longer.size - 1], journal)
 }

@@ -5,10 +5,12 @@ import ./balances { BalanceChange, Balances, balance_of, changes_between, total_
 import ./debt { Bill, Debt, clears_earliest_first, debt_of }
 import ./forecast { due_by, forecast }
 import ./installments { Terms }
-import ./journal { Entry, collected_cents, has_revision, paid_by, released_cents, written_off_for }
+import ./journal {
+  Entry, collected_cents, has_return, has_revision, paid_by, released_cents, written_off_for,
+}
 import ./ledger {
   Ledger, RefundRun, catch_up_cents, credit_cents, follows_runs, is_paced, is_shared_fairly,
-  ledger_after, refunded_by, refunded_in_all, runs_above_revision, shows_listed_runs,
+  ledger_after, refunded_by, refunded_in_all, runs_above_resettling, shows_listed_runs,
   stays_within_balances, takes_nothing_back, total_refunded,
 }
 import ./money { Money }
@@ -88,7 +90,7 @@ pub fn draw_up(opening: Ledger, terms: Terms, journal: [Entry], on: Date) -> Sch
   claim if succeeds {
     is_shared_fairly(
       result.paid_runs + result.forecast_runs,
-      runs_above_revision(opening, journal),
+      runs_above_resettling(opening, journal),
       journal,
       after.credits.owed,
     )
@@ -103,9 +105,13 @@ pub fn draw_up(opening: Ledger, terms: Terms, journal: [Entry], on: Date) -> Sch
       and are_catch_ups(result.catch_ups, after.balances, journal, result.paid_runs, on)
   }
 
+  claim if succeeds { result.shows_what_was_paid(journal) }
   claim if succeeds and not has_revision(journal) { follow_terms(result.catch_ups, terms) }
   claim if succeeds { result.accounts_for_credits(after.balances, journal) }
-  claim if succeeds { result.nets_to(after.balances) }
+  claim if succeeds {
+    result.nets_to(after.balances) and result.shows_rows_of(after)
+  }
+
   claim if succeeds { result.accounts_for_cash(journal) }
   claim if succeeds { result.matches_installments() }
 
@@ -157,7 +163,7 @@ spec fn is_replay(ledger: Ledger, stages: [Stage], opening: Ledger, journal: [En
   identical(ledger.journal, journal)
     and ledger_after(opening, journal) is some(after)
     and identical(after, ledger)
-    and ledger.earlier_runs == runs_above_revision(opening, journal)
+    and ledger.earlier_runs == runs_above_resettling(opening, journal)
     and stages.is_empty() == (not has_revision(journal))
     and (if stages.is_empty() { ledger.is_settled_as(opening) })
     and match opening.version {
@@ -201,13 +207,15 @@ spec fn bills_what_is_owed(catch_up: CatchUp) -> Bool {
     }
 }
 
-// What was written off and then paid after all counts as paid. Only a revision has any lapse.
+// What was written off and then paid after all counts as paid. Only a revision, or the return of a
+// payment that reached it, has any lapse.
 spec fn follows_journal(catch_up: CatchUp, journal: [Entry]) -> Bool {
   paid = paid_by(catch_up.owner, journal)
   most = min(written_off_for(catch_up.owner, journal), catch_up.owed.units - paid)
+  may_lapse = has_revision(journal) or has_return(catch_up.owner, journal)
   catch_up.paid.units == paid
     and 0 <= catch_up.written_off.units <= most
-    and (has_revision(journal) or catch_up.written_off.units == most)
+    and (may_lapse or catch_up.written_off.units == most)
 }
 
 spec fn overdue_cents(bills: [Bill], on: Date) -> Int {
@@ -265,12 +273,31 @@ spec fn are_credits(
 
 pub spec fn Schedule.credited_cents(self) -> Int { @credits.sum(credit => credit.owed.units) }
 
-spec fn billed_to(owner: Text, catch_ups: [CatchUp]) -> Int {
+pub spec fn billed_to(owner: Text, catch_ups: [CatchUp]) -> Int {
   catch_ups.sum(catch_up => if catch_up.owner == owner { catch_up.owed.units } else { 0 })
 }
 
-spec fn credited_to(owner: Text, credits: [Credit]) -> Int {
+pub spec fn credited_to(owner: Text, credits: [Credit]) -> Int {
   credits.sum(credit => if credit.owner == owner { credit.owed.units } else { 0 })
+}
+
+// Each owner is shown as having paid their payments less those returned, which is never negative.
+// Anyone without a catch-up has paid nothing.
+pub spec fn Schedule.shows_what_was_paid(self, journal: [Entry]) -> Bool {
+  every owner: Text {
+    paid_by(owner, journal) >= 0 and shown_as_paid(owner, @catch_ups) == paid_by(owner, journal)
+  }
+}
+
+spec fn shown_as_paid(owner: Text, catch_ups: [CatchUp]) -> Int {
+  catch_ups.sum(catch_up => if catch_up.owner == owner { catch_up.paid.units } else { 0 })
+}
+
+pub spec fn Schedule.shows_rows_of(self, ledger: Ledger) -> Bool {
+  every owner: Text {
+    billed_to(owner, @catch_ups) == debt_of(owner, ledger.debts).owed.units
+      and credited_to(owner, @credits) == balance_of(owner, ledger.credits.owed)
+  }
 }
 
 // An owner's catch-up less their credit is their balance, and they're never both asked to pay and
@@ -321,6 +348,10 @@ fn list_catch_ups(ledger: Ledger, plan: Plan, on: Date) -> List<CatchUp> {
 
   claim every owner: Text {
     billed_to(owner, result) == debt_of(owner, ledger.debts).owed.units
+  }
+
+  claim every owner: Text {
+    shown_as_paid(owner, result) == debt_of(owner, ledger.debts).paid.units
   }
 
   var catch_ups = List<CatchUp>()

@@ -1,7 +1,10 @@
-// Settles each owner afresh after a revision, leaving what they've paid and been refunded as it is.
+// Settles each owner afresh after a revision, leaving what they've paid and been refunded as it is,
+// and one owner after a returned payment.
 import ./balances { Balances, balance_of }
 import ./credits { Credits }
 import ./debt { Debt, Debts, debt_of, total_paid }
+import ./money { Amount }
+import ./ownership { Name }
 import ./problem { Problem }
 
 pub data Settlement { debts: Debts, credits: Credits }
@@ -96,4 +99,40 @@ fn settle_debts(debts: Debts, unsettled: Balances) -> Debts fails Problem {
   }
 
   settled
+}
+
+// After a revision, an owner may be waiting to get back the very money that has bounced. Returns
+// how much of the amount was set off against that refund, and so came off their catch-up too.
+pub fn settle_return(
+  edit debts: Debts,
+  edit credits: Credits,
+  payer: Name,
+  amount: Amount,
+) -> Amount {
+  proved require credits.is_sound() and every _, debt in debts { debt.owed > 0 }
+  proved require 0 < amount <= debt_of(payer, debts).paid
+  claim result.units == min(amount.units, balance_of(payer, old credits.waiting))
+  claim if result == 0 { identical(credits, old credits) }
+  claim every owner: Text {
+    before = debt_of(owner, old debts)
+    after = debt_of(owner, debts)
+    after.written_off == before.written_off
+      and after.paid.units == before.paid.units - (if owner == payer { amount.units } else { 0 })
+      and after.owed.units == before.owed.units - (if owner == payer { result.units } else { 0 })
+  }
+
+  claim every owner: Text {
+    balance_of(owner, credits.waiting)
+        == balance_of(owner, old credits.waiting) - (if owner == payer { result.units } else { 0 })
+      and credits.refunded_so_far(owner) == (old credits).refunded_so_far(owner)
+  }
+
+  claim credits.is_sound() and every _, debt in debts { debt.owed > 0 }
+  claim total_paid(debts) == total_paid(old debts) - amount.units
+  claim credits.total_refunded() == (old credits).total_refunded()
+
+  set_off = credits.set_off(payer, amount)
+  debts[payer].return_payment(amount, set_off)
+  if debts[payer].owed == 0 { debts.retain((owner, _) => owner != payer) }
+  set_off
 }
