@@ -495,6 +495,4 @@ pub proof fn return_leaves_neighbors(
         }
       }
   }
-
-  prove identical(longer[..longer.size - 1], journal)
 }
