@@ -48,6 +48,10 @@ fn main() {
   schedule = Case { ..case, journal: revisable.journal }.schedule(today)
   change = schedule.revisions[0].changes[0]
   Console.print("{change.owner} {change.before} {change.after}")
+
+  ledger.record(:returned_payment(payment)) catch refusal { Console.print("{refusal}") }
+  ledger.record(:returned_payment(Posting { ..payment, amount: 380 }))
+  Console.print("cash {ledger.cash()}, Dev Shah owes {ledger.debts["Dev Shah"].outstanding()}")
 }
 STET
 
@@ -62,4 +66,6 @@ cash 380.00, Chloe Park is owed 903.98
 the revision on 2026-08-15 is refused: there are only balances, and no records to revise
 Chloe Park owes 691.87
 Ana Ruiz -1473.81 0.00
+the returned payment for Dev Shah on 2026-08-15 is more than the cash in hand, so 120.00 has to be released or collected above it to cover the refunds paid
+cash 0.00, Dev Shah owes 432.60
 TEXT

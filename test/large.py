@@ -1,7 +1,8 @@
 #!/usr/bin/env python3
 """Runs a large association through the built program, $PROGRAM, and checks what it prints.
 
-There are 1,000 units, 20 categories, 10 years, 36 installments and at the end 12 revisions.
+There are 1,000 units, 20 categories, 10 years, 36 installments and at the end 12 revisions and a
+return of every payment.
 """
 import json
 import os
@@ -158,6 +159,25 @@ for credit in revised["credits"]:
     balances[credit["owner"]] += credit["owed"]
     assert credit["refunded"] == credit["owed"] or credit["owner"] not in asked_to_pay
 assert not any(balances.values())
+
+# Every payment is returned, and the reserve covers the refunds that they paid for.
+collected = total(revised["catch_ups"], "paid")
+case["journal"] += [{"type": "release", "date": "2029-12-31", "amount": float(collected)}] + [
+    {**entry, "type": "returned_payment", "date": "2029-12-31"}
+    for entry in case["journal"]
+    if entry["type"] == "payment"
+]
+
+returned = run("schedule", "--on", "2029-12-31")
+assert returned["paid_runs"] == revised["paid_runs"] and returned["cash"] == revised["cash"]
+assert not any(catch_up["paid"] for catch_up in returned["catch_ups"])
+
+still_owes = Counter(latest["balances"])
+still_owes.update({credit["owner"]: credit["refunded"] for credit in revised["credits"]})
+assert +still_owes == {one["owner"]: total(one["installments"]) for one in returned["catch_ups"]}
+assert -still_owes == +Counter(
+    {credit["owner"]: credit["owed"] - credit["refunded"] for credit in returned["credits"]}
+)
 
 case["journal"] = []
 case["records"]["units"] = list(revised_units.values())

@@ -135,6 +135,18 @@ test "both commands explain why a revision is refused" with scenarios {
     == refusal("the revision on 2026-08-14 is refused: {reason}")
 }
 
+test "a returned payment leaves no trace in the report, and a bad one is explained" with scenarios {
+  last = `"amount": 200.00}`
+  posting = `"date": "2026-08-14", "owner": "Dev Shah", "amount"`
+  start =
+    "{last}, \{\"type\": \"payment\", {posting}: 50}, \{\"type\": \"returned_payment\", {posting}"
+  arguments = each("schedule case --on 2026-08-15", "schedule case --on 2026-08-15 --json")
+  expect run_edited(arguments, last, "{start}: 50}") == run(arguments)
+  expect run_edited(arguments, last, "{start}: 0}")
+    == refusal("the returned payment for Dev Shah on 2026-08-14 has an amount of zero")
+  expect run_edited("corrections case", last, "{start}: 0}") == run("corrections case")
+}
+
 test "a mistake in the case is explained" with scenarios {
   expect run_edited("corrections case", `["G1"`, `["G9"`)
     == refusal("category elevator names G9, which isn't a unit")
