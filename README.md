@@ -45,7 +45,7 @@ decimal places. Shares have up to six, and can be areas or percentages, since on
 | `records.categories` | By name, each with an optional `old_rule` and `corrected_rule`. A rule may list `exempt` units, and may give `shares` by unit in place of the general ones. Without a `corrected_rule`, the old one stands. With one, nothing of the old one is kept, so repeat any exemptions and shares that still apply. |
 | `records.budgets` | Each has a `year` and `costs`. A cost has a `category` and an `amount`, and `billed_as` if it was filed under another category. Every year with a reopened day has to be listed, if only with no costs, or the case is refused, naming the earliest that's missing. Other years may be left out. |
 | `installments` | The `first_due` date, the `count` of monthly installments, and an optional `minimum` for each. |
-| `journal` | Optional. What has happened since, each with a `type` and a `date`: a `payment` or a `write_off` has an `owner` and an `amount`, a `release` of reserve money has an `amount`, and a `refund_run` pays the `refunds` that it lists, or without a list shares out the cash in hand. A `revision` is described below. Add new entries at the end. |
+| `journal` | Optional. What has happened since, each with a `type` and a `date`: a `payment`, a `returned_payment` or a `write_off` has an `owner` and an `amount`, a `release` of reserve money has an `amount`, and a `refund_run` pays the `refunds` that it lists, or without a list shares out the cash in hand. Returned payments and a `revision` are described below. Add new entries at the end. |
 
 One name is one owner. Records are refused if two deeds have owners whose names differ only in spaces
 or in the capitals A to Z. Other names are compared exactly, so an accent, an É for an é, a hyphen, a
@@ -65,6 +65,25 @@ It then pays exactly that, in that order, even if it's out of proportion or leav
 list is refused if it's empty, names an owner twice, has an amount that isn't above zero, gives anyone
 more than they're still owed, or adds up to more than the cash in hand at that place in the journal.
 
+## Returned payments
+When a check bounces or a debit is reversed, leave the payment in the journal, and add at the end:
+
+    {"type": "returned_payment", "date": "2026-09-04", "owner": "Dev Shah", "amount": 268.40}
+
+It may return part of a payment, or several at once. From there on the owner has paid that much less,
+so their Paid, the total Collected and the cash in hand each fall by it, and they can pay it again.
+
+- **Nothing is spread again, and there's no fee.** What's still paid or written off settles the earliest installments. The rest is outstanding, and overdue if its day has passed.
+- **The amount written off doesn't change.** A write-off that the payment had reached doesn't come back, but the board can enter it again.
+- **The owner's own waiting refund goes first.** If a revision found that they had paid too much, the return comes off what they're still owed, and as much comes off their latest installments. Only the rest is outstanding.
+
+The schedule is refused, and the corrections are still given, if the amount is zero or more than that
+owner's payments above it less those already returned, or if it's dated before an entry above it.
+
+**It's also refused if it's more than the cash in hand,** since the money has then gone out in refunds,
+which would be ahead of collections. The refusal gives the shortfall. Record a `release` of that much,
+or other payments, above the return.
+
 ## Revising the records
 **Once money has moved, revise the records, and don't edit them.** An edit has the whole journal judged
 again, so the schedule is refused if anyone turns out to have paid or been refunded too much. For an
@@ -82,7 +101,7 @@ The rest carries over, and revisions build on one another. **`as_of` can't be re
 then stay uncorrected.**
 
 - **The past stands.** Entries above a revision are judged and shown as they were, and refunds stay as paid.
-- **Each owner is settled afresh.** They still owe their revised balance, less their payments, plus their refunds, or are still owed it if it's negative. Their catch-up is what they've paid plus what they still owe, and their credit is what they've been refunded plus what they're still owed, so an owner may have both.
+- **Each owner is settled afresh.** They still owe their revised balance, less the payments that weren't returned, plus their refunds, or are still owed it if it's negative. Their catch-up is what they've paid plus what they still owe, and their credit is what they've been refunded plus what they're still owed, so an owner may have both.
 - **Installments move as little as they can.** A smaller catch-up comes off the latest ones. Only an increase is spread on the revision's terms, and installments on one day become one.
 - **A write-off stands, up to what's still unpaid.** The rest lapses for good.
 
@@ -109,31 +128,36 @@ The records and the balances are those as last revised. Applying a revision to t
 **The catch-ups**
 - Each owner who has paid or still owes has one catch-up, for the sum of the two, and nobody else has any. Its installments add up to that, and are due on different days, earliest first.
 - With no revision, a catch-up is the owner's balance. Its installments are due month by month, there are no more than `count` of them, and only a lone one is below the `minimum`.
-- What a catch-up shows as paid is that owner's payments in the journal, and is never more than the catch-up. What it shows as written off is their write-offs, less any of that money which they've since paid. After a revision it may be less, but never more.
+- What a catch-up shows as paid is that owner's payments in the journal less those returned, and is never below zero or more than the catch-up. What it shows as written off is their write-offs, less any of that money which they've since paid. After a revision, or a returned payment of theirs, it's at most their write-offs and at most what's unpaid.
 - What's outstanding on the installments adds up to the rest, and nothing is taken off one while an earlier one is outstanding. The overdue amount is the part of it that was due before the schedule's day.
 
 **The refunds**
-- There's no day by which the refunds paid exceed the payments and releases that the journal shows up to that day.
+- There's no day by which the refunds paid exceed the payments and releases, less the returned payments, that the journal shows up to that day.
 - Refunds are paid only on the days of the journal's runs. After a run with no list, either no cash is left or everyone has been refunded in full.
 - Each list in the journal is shown as a paid run, with its date, owners, amounts and order, whatever the records are.
 - Refunds that have been paid don't change when entries are added to the end of the journal, revisions included, if the case's own `records` stay the same, and in the same order.
 - By each day to come, the forecast has refunded just the cash in hand and what's outstanding on the installments due by then, until nobody is owed more. It doesn't count on overdue ones.
 - No owner's refunds, paid and forecast together, exceed their credit, which with no revision is just what their balance says that they're owed.
-- Each run since the last revision, if any, is one that the journal lists, or else is shared in proportion to what owners were still owed, to within a cent. Earlier runs stand as they were then.
+- Each run since the last revision or return that cut a credit, if any, is one that the journal lists, or else is shared in proportion to what owners were still owed, to within a cent. Earlier runs stand as they were then.
 - Each owner who has been refunded or is still owed has one credit, for the sum of the two, and nobody else has any. Its refunded, forecast and unfunded amounts agree with the runs. So do the cash in hand and the surplus, and the money released is the journal's.
 
 **Revisions**
 - However often the records are revised, an owner's catch-up less their credit is exactly their balance in the corrections, and nobody is both asked to pay and waiting for a refund.
 
+**Returned payments**
+- Adding one at the end of the journal changes nobody's balance, nor the amount of any neighbor's catch-up or credit. That it leaves the days and amounts of their installments alone is only tested.
+
 `Ledger.record` is also proved to change nothing when it refuses an entry. Revisions aside, it refuses
 just these: a payment or a write-off for an owner with no catch-up or for more than is left, a backdated
-run, a list of refunds with one of the faults above, and income that's too large to add up. It refuses
-a revision that's backdated or dated after its `first_due`. After each entry, a write-off stands up to
-what's unpaid, and only another write-off adds to it.
+run, a list of refunds or a returned payment with one of the faults above, and income that's too large
+to add up. It refuses a revision that's backdated or dated after its `first_due`. After each entry, a
+write-off stands up to what's unpaid, and only another write-off adds to it. A returned payment adds
+to no catch-up, and changes no write-off.
 
 The step that resizes one catch-up's installments is proved to take a decrease off the latest, to add
 just the increase on the terms that it's given, and so to put off no arrears that are still owed. That
-each revision takes that step with its own terms is only tested.
+each revision takes that step with its own terms, and that a return which shrinks a catch-up takes it
+off the latest installments, is only tested.
 
 The proofs start from a `Case` and end at the values returned. They rely on the standard library's
 claims about dates, sorting and splitting an amount. They don't say that a call can't panic: overflow
