@@ -115,7 +115,7 @@ is also refused if a revision is dated before an entry above it, or after its ow
 
 ## What's proved
 These hold of what `Case.corrections` and `Case.schedule` return, for every case that they accept. The
-claims are in condo.stet. "Within a cent" means less than a cent away from the exact fraction.
+claims are in condo.stet and src/. "Within a cent" means less than a cent away from the exact fraction.
 The records and the balances are those as last revised. Applying a revision to the records is only tested.
 
 **The corrections**
@@ -128,8 +128,9 @@ The records and the balances are those as last revised. Applying a revision to t
 **The catch-ups**
 - Each owner who has paid or still owes has one catch-up, for the sum of the two, and nobody else has any. Its installments add up to that, and are due on different days, earliest first.
 - With no revision, a catch-up is the owner's balance. Its installments are due month by month, there are no more than `count` of them, and only a lone one is below the `minimum`.
-- What a catch-up shows as paid is that owner's payments in the journal less those returned, and is never below zero or more than the catch-up. What it shows as written off is their write-offs, less any of that money which they've since paid. After a revision, or a returned payment of theirs, it's at most their write-offs and at most what's unpaid.
-- What's outstanding on the installments adds up to the rest, and nothing is taken off one while an earlier one is outstanding. The overdue amount is the part of it that was due before the schedule's day.
+- What a catch-up shows as paid is that owner's payments in the journal less those returned, and is never below zero or more than the catch-up.
+- What it shows as written off is their write-offs, less any of that money which they've since paid. After a revision, or a returned payment of theirs, it's proved to be no more than their write-offs or than what's unpaid, and the exact figure is only tested.
+- What's outstanding on the installments adds up to what's neither paid nor written off, and nothing is taken off one while an earlier one is outstanding. The overdue amount is the part of it that was due before the schedule's day.
 
 **The refunds**
 - There's no day by which the refunds paid exceed the payments and releases, less the returned payments, that the journal shows up to that day.
@@ -138,35 +139,33 @@ The records and the balances are those as last revised. Applying a revision to t
 - Refunds that have been paid don't change when entries are added to the end of the journal, revisions included, if the case's own `records` stay the same, and in the same order.
 - By each day to come, the forecast has refunded just the cash in hand and what's outstanding on the installments due by then, until nobody is owed more. It doesn't count on overdue ones.
 - No owner's refunds, paid and forecast together, exceed their credit, which with no revision is just what their balance says that they're owed.
-- Each run since the last revision or return that cut a credit, if any, is one that the journal lists, or else is shared in proportion to what owners were still owed, to within a cent. Earlier runs stand as they were then.
+- A run with no list, paid or forecast, is shared in proportion to what owners were still owed at the time, to within a cent.
 - Each owner who has been refunded or is still owed has one credit, for the sum of the two, and nobody else has any. Its refunded, forecast and unfunded amounts agree with the runs. So do the cash in hand and the surplus, and the money released is the journal's.
 
 **Revisions**
 - However often the records are revised, an owner's catch-up less their credit is exactly their balance in the corrections, and nobody is both asked to pay and waiting for a refund.
 
 **Returned payments**
-- Adding one at the end of the journal changes nobody's balance, nor the amount of any neighbor's catch-up or credit. That it leaves the days and amounts of their installments alone is only tested.
+- Adding one at the end of the journal changes nobody's balance, nor the amount of any neighbor's catch-up or credit. There's less money to share out, though, so their refunds may come later or be left unfunded.
 
-`Ledger.record` is also proved to change nothing when it refuses an entry. Revisions aside, it refuses
-just these: a payment or a write-off for an owner with no catch-up or for more than is left, a backdated
-run, a list of refunds or a returned payment with one of the faults above, and income that's too large
-to add up. It refuses a revision that's backdated or dated after its `first_due`. After each entry, a
-write-off stands up to what's unpaid, and only another write-off adds to it. A returned payment adds
-to no catch-up, and changes no write-off.
+**Taking one entry at a time, with `Ledger.record`**
+- An entry that's refused changes nothing.
+- Revisions aside, just these are refused: a payment or a write-off for an owner with no catch-up or for more than is left, a backdated run, a list of refunds or a returned payment with one of the faults above, and income that's too large to add up.
+- A revision is refused if it's backdated or dated after its `first_due`.
+- In the ledger, a write-off stands up to what's unpaid, and only another write-off adds to it. A returned payment changes no write-off, and adds to no catch-up.
 
-The step that resizes one catch-up's installments is proved to take a decrease off the latest, to add
-just the increase on the terms that it's given, and so to put off no arrears that are still owed. That
-each revision takes that step with its own terms, and that a return which shrinks a catch-up takes it
-off the latest installments, is only tested.
+**Installments after a revision or a return**
+- The step that resizes one catch-up takes a decrease off the latest installments, and spreads just the increase on the terms that it's given. So it puts off no arrears that are still owed.
+- The use of that step is only tested: that each revision goes by its own terms, and that a return moves nobody's installments, except to cut the latest ones of an owner who was waiting for a refund.
 
 The proofs start from a `Case` and end at the values returned. They rely on the standard library's
 claims about dates, sorting and splitting an amount. They don't say that a call can't panic: overflow
-and indexes are checked at run time. Amounts that are too large to add up are refused.
+and indexes are checked at run time.
 
 ## What's only tested
 - Who gets an odd cent, that no amount depends on the order of the units, and that like costs are added up before they're divided.
 - That a catch-up has as many installments as the terms allow, and that they're equal.
-- Which records, revisions and terms are accepted or refused, and so that a sound case gets an answer at all. That includes names that differ only in spaces or capitals, and what each refusal says.
+- Which records, revisions and terms are accepted or refused, and so that a sound case gets an answer at all. That includes names that differ only in spaces or capitals, budgets that are too large to add up, and what each refusal says.
 - That another project can add the library and call it, and that any balances given straight to `Schedule.new` are scheduled or refused.
 - The balances that "Revisions" shows.
 - Reading the case file, the text and JSON that are printed, the order of their rows, and the exit codes.
