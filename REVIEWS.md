@@ -38,3 +38,50 @@ examples/linden-court.json, and the dates are in 2026.
    the elevator bills G1 and G2 for it again, so Ana goes from being owed money to owing 805.44.
 5. **A sale after `as_of` is ignored, even if the deed takes over the past.** With such a deed for 2A on
    July 2, Femi is still billed 1,491.65, and the buyer nothing.
+
+## 2027-01-07, at 47bd3bd
+**No bug found.** This looked where the review above didn't.
+
+### What was tried
+- The library, called from another project, on 1,500 random cases with 60,000 entries. `Ledger.record`
+  carried on past 47,000 refusals, and then agreed with `Case.schedule`, the command and, with no
+  revision, `Schedule.new`. Each case and schedule was saved as JSON and read back the same.
+- The same cases, with one thing changed. No figure moved when an empty revision was put anywhere in
+  the journal, the shares were scaled, or the deeds and budgets were shuffled. Revising gave the same
+  corrections as editing. Paying each installment on its day gave just the forecast refunds. The
+  schedule's tables matched its JSON, row for row.
+- Repeated keys in categories, shares and exemptions, wrong fields inside an entry, nulls, amounts in
+  quotes, wide and right-to-left characters in names, a link, a folder and wrong command lines.
+- Size in other directions: 300 categories, 500 deeds for a unit, a million costs, 360 installments,
+  1,000 daily runs, 300 revisions, about 10,000 returns set off against refunds, and 400,000 calls of
+  `Ledger.record`. Each took under 3 s.
+
+### A line of NOTES.md that's wrong
+"Rows follow the order of the units" doesn't hold of owners after a sale. In examples/linden-court.json,
+give G1, the first unit, a deed to Gus Hale from 2026-01-01. He's last in the balances, and after Chloe
+of G2 in the refunds. Owners go by the first reopened year in which they appear, and only then by unit.
+No amount is affected. It isn't counted as a bug, since the owner's ticket in 01ec95b says that the order
+of rows "stays as today", and this was the order then.
+
+### For the owner to decide
+These follow README.md and NOTES.md, but could hurt a user. Each starts from
+examples/linden-court.json, and the dates are in 2026.
+
+1. **A slip in a revision's unit name adds a unit.** README.md's own revision, with "1a" for "1A", gives
+   the building a fifth unit, and changes every balance. Dev's is 385.19 and not 7.33, and Femi's is
+   1,156.58 and not 1,811.50. Owners' names are checked for capitals and spaces, but units' aren't.
+2. **A slip in a revision's year or category is accepted, and does nothing.** A 2025 budget with no costs
+   takes Ana's refund to 636.40. Typed as 2052, it leaves her at 1,473.81, with no warning, though that
+   slip is refused in the records. "Elevator" for "elevator" is passed over in the same way.
+3. **Money that arrives but isn't owed can't be recorded.** A revision of 1A to 70 is dated August 30,
+   and Dev's 268.40 for September 1 is already in the mail. Recording it refuses the whole schedule, and
+   leaving it out means that the journal doesn't match the bank, and doesn't show it as due back to him.
+4. **A category with its own shares misses the survey.** Write out the old areas as `shares` in general's
+   `old_rule`, with no `corrected_rule`. The units' corrected shares then play no part in that category,
+   so Femi owes 990.84 and not 1,491.65.
+5. **Undoing a mistaken revision doesn't restore the schedule.** On September 2, set `look_back_months`
+   to 0 and then back to 24. The balances return, but on September 5 nothing is overdue, where 1,046.45
+   was, and Eva's write-off of 200.00 is gone. Deleting the mistaken entry avoids this.
+6. **A wrong year in a date can pass.** With a `first_due` of 2025-08-01, before `as_of`, all that's unpaid
+   is overdue at once. A payment dated 2016 is accepted. A revision dated 2062 refuses the schedule, but
+   the corrections go by it.
