@@ -699,3 +699,37 @@ test "a later revision adds to the catch-up as the return left it" {
   expect dues_of(schedule, "Dev Shah")
     == ["2026-08-01 284.20", "2026-09-01 15.80", "2026-10-01 276.30", "2026-11-01 276.30"]
 }
+
+// The refusal that the corrections and the schedule both give.
+fn Case.refusal_of_both(self) -> Text? {
+  _ = @corrections() catch problem {
+    expect @refusal() == "{problem}"
+    return "{problem}"
+  }
+
+  none
+}
+
+const revision_refused = "the revision on 2026-08-14 is refused"
+
+test "a slip in a revised unit's name doesn't add a unit" {
+  name = each("1a", "1A ", "1 A")
+  expect example_revised(units_json([smaller_1a.replace("1A", name)])).refusal_of_both()
+    == "{revision_refused}: units \"1A\" and \"{name}\" differ only in spaces or capitals"
+}
+
+test "nor can the first records spell a unit in two ways" {
+  var case = Case.from_json(example)
+  case.records.units.push(flat("g1", "Gus Hale", 0, 40))
+  expect case.refusal_of_both() == `units "G1" and "g1" differ only in spaces or capitals`
+}
+
+test "any other new name adds a unit" {
+  case = example_revised(`
+    "units": [{"name": "3A", "old_share": 0, "corrected_share": 40,
+               "deeds": [{"owner": "Gus Hale", "from": "2010-01-01"}]}]
+    `)
+  balances = case.corrections().balances
+  expect balances["Gus Hale"] == 4167.85 and balances["Dev Shah"] == -514.35
+  expect catch_up_of(case.revised_schedule(), "Gus Hale").owed == 4167.85
+}
