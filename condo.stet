@@ -99,6 +99,9 @@ pub fn Case.corrections(self) -> Corrections fails Problem {
     every one in result.assessments { spares_the_exempt(revised, one) }
   }
 
+  // No unit bears costs twice, under two spellings of its name.
+  claim if succeeds { revised.has_distinct_units() }
+
   // No reopened day goes uncorrected for want of a budget.
   claim if succeeds { revised.has_every_budget() }
 

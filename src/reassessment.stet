@@ -114,7 +114,7 @@ pub fn reassess(records: Records) -> List<Assessment> fails Problem {
   }
 
   claim if succeeds { result.map(assessment => assessment.pool) == records.pools() }
-  claim if succeeds { records.has_every_budget() }
+  claim if succeeds { records.has_distinct_units() and records.has_every_budget() }
   claim if succeeds {
     records.is_pooled_in(result.map(assessment => assessment.pool))
   }

@@ -42,8 +42,15 @@ internal fn Records.category(self, name: Str) -> read Category fails Problem {
   @categories.get(name) else fail :unknown_category(name)
 }
 
+// No two units have names that are the same without their spaces and the capitals A to Z.
+pub spec fn Records.has_distinct_units(self) -> Bool {
+  @units.all_distinct(unit => unit.name.replace(" ", "").lower_ascii())
+}
+
 // Refuses records that would charge something twice or that name what doesn't exist.
 internal fn Records.check(self) fails Problem {
+  claim if succeeds { @has_distinct_units() }
+
   var units = Set<Text>()
   for unit in @units {
     if units.has(unit.name) { fail :repeated_unit(unit.name) }

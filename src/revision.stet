@@ -40,7 +40,8 @@ pub data Assessed { version: Version, assessments: List<Assessment> }
 // The assessments and the balances are all that `reassess` and `net` claim them to be.
 spec fn Assessed.follows_records(self) -> Bool {
   records = @version.records
-  records.has_every_budget()
+  records.has_distinct_units()
+    and records.has_every_budget()
     and records.is_pooled_in(@assessments.map(one => one.pool))
     and is_net_of(@version.balances, @assessments)
     and total_cents(@version.balances) == 0

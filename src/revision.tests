@@ -75,3 +75,50 @@ test "a name keeps its spelling, even after a version that leaves it out" {
   expect reason_for(sold_to[..2]) is none
   expect reason_for(sold_to) is some(:similar_owners("Ann", "ann") | :similar_owners("Ed", "ED"))
 }
+
+// Each row is one unit's name, typed in ways that differ only in spaces and the capitals A to Z.
+const unit_names: [[Str; 3]; 6] = [
+  ["1A", "1a", " 1 A "],
+  ["1B", "1b", "1B "],
+  ["1-A", "1-a", "1 - A"],
+  ["1\tA", "1\ta", "1\t A"],
+  ["Étage", "ÉTAGE", "É tage"],
+  ["étage", "éTAGE", " étage"],
+]
+
+type Door = Int where 0 <= it < 6
+type Spelling = Int where 0 <= it < 3
+
+test "a version is refused just when it spells a unit in two ways, and both are quoted" (
+  versions: [[(Door, Spelling)?; 3]; 3],
+) {
+  var records = sample_records(), journal = List<Entry>()
+  var typed = Set<(Door, Spelling)>(), reasons = List<Text>()
+  for at, slots in versions {
+    listed = Set.of(slots.filter_map(slot => slot))
+    units = listed.map(((door, spelling)) => flat(unit_names[door][spelling], "Ed", 1, 1))
+    if at == 0 {
+      records.units += units
+    } else {
+      journal.push(:revision(Revision { ..bare, units }))
+    }
+
+    typed.add_all(listed)
+    for (door, spelling) in typed {
+      for other in 0..3 {
+        if other == spelling or not typed.has((door, other)) { continue }
+        names = "\"{unit_names[door][spelling]}\" and \"{unit_names[door][other]}\""
+        reasons.push("units {names} differ only in spaces or capitals")
+      }
+    }
+
+    if not reasons.is_empty() {
+      start = if at == 0 { "" } else { "the revision on 2026-03-01 is refused: " }
+      expect assess_latest(records, journal) fails Problem(problem)
+        and reasons.any(reason => "{problem}" == start + reason)
+      return
+    }
+
+    expect assess_latest(records, journal).version.records.units.size == 3 + typed.size
+  }
+}
