@@ -20,6 +20,7 @@ Each has the answer that the program gives today.
 11. However often the records are revised, my catch-up less my credit is exactly my latest balance, and I'm never both asked to pay and waiting for a refund.
 12. What I'm shown as having paid is exactly my payments less those returned, and is never below zero.
 13. My returned payment changes nobody's balance, and no neighbor's catch-up or credit.
+14. No two units of an accepted case have names that differ only in spaces or capitals.
 
 ## Other rules
 - What a unit was billed is worked out from the budget and the old shares, so it may differ by odd cents from the real invoices. Arrears on those invoices and interest play no part.

@@ -51,6 +51,9 @@ One name is one owner. Records are refused if two deeds have owners whose names 
 or in the capitals A to Z. Other names are compared exactly, so an accent, an É for an é, a hyphen, a
 tab or a no-break space still makes one person two. Look through the balances for anyone listed twice.
 
+Units are checked in the same way, as first written and as revised, so records with both "1A" and "1a"
+or "1 A" are refused.
+
 With an empty journal, the schedule is the plan. As the journal grows, it shows the refunds that have
 been paid, those that the coming installments will fund, and those that nothing funds yet.
 
@@ -100,6 +103,9 @@ with that name or year, or is added at the end, so repeat the deeds, rules and c
 The rest carries over, and revisions build on one another. **`as_of` can't be revised, so bills since
 then stay uncorrected.**
 
+**Any other slip in a unit's name adds a unit.** "1a" for "1A" is refused, but "1-A" or "A1" is taken
+as a new unit, and changes every balance. Look through the corrections for a unit that shouldn't be there.
+
 - **The past stands.** Entries above a revision are judged and shown as they were, and refunds stay as paid.
 - **Each owner is settled afresh.** They still owe their revised balance, less the payments that weren't returned, plus their refunds, or are still owed it if it's negative. Their catch-up is what they've paid plus what they still owe, and their credit is what they've been refunded plus what they're still owed, so an owner may have both.
 - **Installments move as little as they can.** A smaller catch-up comes off the latest ones. Only an increase is spread on the revision's terms, and installments on one day become one.
@@ -121,6 +127,7 @@ The records and the balances are those as last revised. Applying a revision to t
 **The corrections**
 - Corrections across all owners sum to zero cents in every category and year, before any write-off. So do the owners' balances, each of which is the sum of that owner's own corrections.
 - If a budget year has a day inside the look-back limit, it has a budget, and each of its costs is assessed once. It's reopened for just those days, and in proportion to them, to the nearest cent.
+- No two units have names that differ only in spaces or in the capitals A to Z.
 - Each unit in the records is assessed for each of those costs. What it's taken to have been billed is within a cent of its old share, and its corrected charge is within a cent of its corrected share. So a unit whose share didn't change can still get a cent's difference. Each set of charges adds up to the reopened cost.
 - An exempt unit's corrected charge is zero. Its owners are credited all that it was billed for the reopened days, and none of them is charged.
 - A unit's whole difference goes to those who owned it on the reopened days, or whose deeds had taken those days over by `as_of`. Each one's portion is within a cent of their part of the days.
@@ -165,7 +172,7 @@ and indexes are checked at run time.
 ## What's only tested
 - Who gets an odd cent, that no amount depends on the order of the units, and that like costs are added up before they're divided.
 - That a catch-up has as many installments as the terms allow, and that they're equal.
-- Which records, revisions and terms are accepted or refused, and so that a sound case gets an answer at all. That includes names that differ only in spaces or capitals, budgets that are too large to add up, and what each refusal says.
+- Which records, revisions and terms are accepted or refused, and so that a sound case gets an answer at all. That includes owners' names that differ only in spaces or capitals, budgets that are too large to add up, and what each refusal says.
 - That another project can add the library and call it, and that any balances given straight to `Schedule.new` are scheduled or refused.
 - The balances that "Revisions" shows.
 - Reading the case file, the text and JSON that are printed, the order of their rows, and the exit codes.

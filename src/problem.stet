@@ -12,6 +12,7 @@ pub type Problem =
   | similar_owners(first: Text, second: Text)
   | unknown_category(name: Text)
   | repeated_unit(name: Text)
+  | similar_units(first: Text, second: Text)
   | repeated_year(year: Int)
   | missing_year(year: Int)
   | too_much_money
@@ -49,6 +50,8 @@ Problem is Shown {
         "the deeds name \"{first}\" and \"{second}\", which differ only in spaces or capitals"
       :unknown_category(name) => "a budget names {name}, which isn't a category"
       :repeated_unit(name) => "unit {name} is listed twice"
+      :similar_units(first, second) =>
+        "units \"{first}\" and \"{second}\" differ only in spaces or capitals"
       :repeated_year(year) => "there are two budgets for {year}"
       :missing_year(year) =>
         "there's no budget for {year}, which has days inside the look-back limit"

@@ -51,10 +51,19 @@ pub spec fn Records.has_distinct_units(self) -> Bool {
 internal fn Records.check(self) fails Problem {
   claim if succeeds { @has_distinct_units() }
 
-  var units = Set<Text>()
-  for unit in @units {
+  var units = Set<Text>(), unit_spellings = Spellings()
+  for at, unit in @units {
+    invariant every done in @units[..at] {
+      unit_spellings.has(done.name.replace(" ", "").lower_ascii())
+    }
+
+    invariant @units[..at].all_distinct(done => done.name.replace(" ", "").lower_ascii())
+
     if units.has(unit.name) { fail :repeated_unit(unit.name) }
+    key = spelling_key(unit.name)
+    if unit_spellings.get(key) is some(first) { fail :similar_units(first, unit.name) }
     units.add(unit.name)
+    unit_spellings[key] = unit.name
   }
 
   var spellings = Spellings()
@@ -76,15 +85,17 @@ internal fn Records.check(self) fails Problem {
   }
 }
 
-// Each owner's name, by what's left of it without spaces or capitals.
+// Each owner's or unit's name, by what's left of it without spaces or capitals.
 pub type Spellings = Map<Text, Text>
+
+fn spelling_key(name: Str) -> Text { name.replace(" ", "").lower_ascii() }
 
 // Adds the owners' names. Refuses two spellings of one name, which would keep a person's debts and
 // credits from being netted.
 internal fn Records.check_owners(self, edit spellings: Spellings) fails Problem {
   for unit in @units {
     for deed in unit.deeds {
-      first = spellings.get_or_insert(deed.owner.replace(" ", "").lower_ascii(), deed.owner)
+      first = spellings.get_or_insert(spelling_key(deed.owner), deed.owner)
       if first != deed.owner { fail :similar_owners(first, deed.owner) }
     }
   }
