@@ -733,3 +733,55 @@ test "any other new name adds a unit" {
   expect balances["Gus Hale"] == 4167.85 and balances["Dev Shah"] == -514.35
   expect catch_up_of(case.revised_schedule(), "Gus Hale").owed == 4167.85
 }
+
+fn balance_of_ana(gives: Str) -> Money {
+  case = example_revised(gives)
+  _ = case.revised_schedule()
+  case.corrections().balances["Ana Ruiz"]
+}
+
+fn budget_json(year: Int, costs: Str = "") -> Text {
+  "\"budgets\": [\{\"year\": {year}, \"costs\": [{costs}]}]"
+}
+
+test "a slip in a revised budget's year isn't ignored" {
+  year = each(2052, 2027, 2022, 9999)
+  expect example_revised(budget_json(year)).refusal_of_both()
+    == "{revision_refused}: it adds a budget for {year}, which has no day inside the look-back limit"
+}
+
+test "a revision may replace any budget that's listed, reopened or not" {
+  expect balance_of_ana(budget_json(2025)) == -636.40
+  expect changes(example_revised(budget_json(2023))).is_empty()
+}
+
+test "an added year is judged by the revision's own look-back" {
+  expect balance_of_ana("{budget_json(2022)}, \"look_back_months\": 43") == -1851.92
+  expect example_revised("{budget_json(2022)}, \"look_back_months\": 42").refusal_of_both()
+    == "{revision_refused}: it adds a budget for 2022, which has no day inside the look-back limit"
+}
+
+test "a slip in a revised category's name isn't ignored" {
+  name = each("Elevator", "elevater")
+  expect balance_of_ana(no_exemption) == -207.85
+  expect example_revised(no_exemption.replace("elevator", name)).refusal_of_both()
+    == "{revision_refused}: it adds category \"{name}\", which no cost of a reopened year names"
+}
+
+test "a revision may add a category that a cost of a reopened year names" {
+  roof = `"categories": {"roof": {}}`
+  cost = each(
+    `{"category": "roof", "amount": 1000.00}`,
+    `{"category": "general", "amount": 1000.00, "billed_as": "roof"}`,
+  )
+  expect balance_of_ana("{roof}, {budget_json(2026, cost)}") == -1148.39
+  expect example_revised("{roof}, {budget_json(2023, cost)}").refusal_of_both()
+    == "{revision_refused}: it adds category \"roof\", which no cost of a reopened year names"
+}
+
+test "the first records may hold an unused year or category, and a revision may replace it" {
+  var case = example_revised("\"categories\": \{\"roof\": \{}}, {budget_json(2052)}")
+  case.records.categories["roof"] = Category {}
+  case.records.budgets.push(Budget { year: 2052, costs: [] })
+  expect changes(case).is_empty()
+}
