@@ -21,7 +21,7 @@ import ./src/reassessment {
   follows_owners, follows_shares, is_complete, net_cents, spares_the_exempt,
 }
 import ./src/records
-import ./src/revision { assess_latest }
+import ./src/revision { assess_first, assess_latest, revisions_add_only_reopened }
 import ./src/schedule { are_catch_ups, billed_to, credited_to, draw_up, follow_terms }
 import ./src/shares
 
@@ -104,6 +104,11 @@ pub fn Case.corrections(self) -> Corrections fails Problem {
 
   // No reopened day goes uncorrected for want of a budget.
   claim if succeeds { revised.has_every_budget() }
+
+  // No revision adds a year or a category that would play no part.
+  claim if succeeds {
+    assess_first(@records) returns first and revisions_add_only_reopened(first.version, @journal)
+  }
 
   // Every cost is assessed for its days inside the look-back limit, and for no others.
   claim if succeeds {

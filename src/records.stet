@@ -177,6 +177,21 @@ pub spec fn Records.has_every_budget(self) -> Bool {
   }
 }
 
+// Each year that the earlier records lack has a day inside the limit, and each category that they
+// lack is named by a cost of such a year.
+pub spec fn Records.adds_only_reopened(self, earlier: Records) -> Bool {
+  (every budget in @budgets {
+    @open_from(budget.year) < @open_until(budget.year)
+      or any listed in earlier.budgets { listed.year == budget.year }
+  })
+    and every name, _ in @categories {
+      earlier.categories.has(name) or any budget in @budgets {
+        @open_from(budget.year) < @open_until(budget.year)
+          and any cost in budget.costs { cost.category == name or cost.billed_as == name }
+      }
+    }
+}
+
 fn Records.budget_year_of(self, day: Date) -> Int {
   claim every year in 0..10_000 { (@year_start(year) <= day.day_number()) == (year <= result) }
 

@@ -58,6 +58,8 @@ spec fn Assessed.follows_records(self) -> Bool {
 pub fn assess_first(records: Records) -> Assessed fails Problem { assess(records, Spellings()) }
 
 pub fn assess_next(version: Version, revision: Revision) -> Assessed fails Problem {
+  claim if succeeds { result.version.records.adds_only_reopened(version.records) }
+
   assess(revision.apply_to(version.records), copy version.spellings) catch reason {
     fail revision.refusal(reason)
   }
@@ -67,6 +69,10 @@ pub fn assess_next(version: Version, revision: Revision) -> Assessed fails Probl
 pub fn assess_latest(records: Records, journal: [Entry]) -> Assessed fails Problem {
   claim if succeeds { result.follows_records() }
   claim if succeeds and not has_revision(journal) { identical(result.version.records, records) }
+  claim if succeeds {
+    assess_first(records) returns first and revisions_add_only_reopened(first.version, journal)
+  }
+
   claim if assess_first(records) returns first
       and version_after(first.version, journal) is some(version) {
     succeeds and identical(result.version, version)
@@ -76,6 +82,7 @@ pub fn assess_latest(records: Records, journal: [Entry]) -> Assessed fails Probl
   spec first = latest.version
   for at, entry in journal {
     invariant latest.follows_records()
+    invariant revisions_add_only_reopened(first, journal[..at])
     invariant version_after(first, journal[..at]) is some(version)
       and identical(version, latest.version)
 
@@ -127,6 +134,17 @@ pub spec fn version_after(first: Version, journal: [Entry]) -> Version? {
   entry = journal.last() else return first
   version = try version_after(first, journal[..journal.size - 1])
   if entry is :revision(revision) { next_version(version, revision) } else { version }
+}
+
+// Each revision is judged by the records as it leaves them, whatever a later one does.
+pub spec fn revisions_add_only_reopened(first: Version, journal: [Entry]) -> Bool {
+  every at, entry in journal {
+    if entry is :revision(_) {
+      version_after(first, journal[..at]) is some(before)
+        and version_after(first, journal[..at + 1]) is some(after)
+        and after.records.adds_only_reopened(before.records)
+    }
+  }
 }
 
 // This gives `assess_next` a form that a spec function can call.

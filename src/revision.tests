@@ -1,4 +1,5 @@
 import ./helpers { bare_revision, day, flat, sample_records }
+import ./ownership { Name }
 import ./records { Cost }
 
 const bare = bare_revision("2026-03-01")
@@ -120,5 +121,88 @@ test "a version is refused just when it spells a unit in two ways, and both are 
     }
 
     expect assess_latest(records, journal).version.records.units.size == 3 + typed.size
+  }
+}
+
+type Year = Int where 2020 <= it <= 2027
+type Months = Int where 0 <= it <= 36
+type Kind = general | pool | roof | lift
+
+// A revision with at most one budget, of at most one cost, and at most one category.
+data Amendment { year: Year?, cost: (Kind, Kind?)?, category: Kind?, months: Months? }
+
+fn Amendment.revision(self) -> Revision {
+  var revision = Revision { ..bare, look_back_months: @months }, costs = List<Cost>()
+  if @cost is some((kind, billed_as)) {
+    costs.push(Cost {
+      category: kind.name,
+      amount: 0,
+      billed_as: billed_as.map(one => Name(one.name)),
+    })
+  }
+
+  if @year is some(year) { revision.budgets.push(Budget { year, costs }) }
+  if @category is some(kind) { revision.categories[kind.name] = Category {} }
+  revision
+}
+
+// Walks through the look-back a day at a time.
+fn reopened_years(records: Records) -> Set<Int> {
+  limit = records.as_of.plus_months(-records.look_back_months) else panic("a nearby date")
+  Set.of(
+    limit.through(records.as_of)
+      .filter(date => date < records.as_of)
+      .map(date => if date.month >= records.year_starts_in_month {
+        Int(date.year)
+      } else {
+        date.year - 1
+      })
+  )
+}
+
+test "a revision is refused just when it adds what isn't reopened, or the same edit would be" (
+  first_month: time.Month,
+  amendments: [Amendment; 6],
+) {
+  var records = Records { ..sample_records(), year_starts_in_month: first_month }
+  records.categories["pool"] = Category {}
+  var version = assess_first(records).version
+  for amendment in amendments {
+    revision = amendment.revision()
+    var edited = copy version.records, unused = List<Text>()
+    edited.look_back_months = amendment.months else edited.look_back_months
+    reopened = reopened_years(edited)
+    for budget in revision.budgets {
+      if edited.budgets.find_where(one => one.year == budget.year) is some(at) {
+        edited.budgets[at] = budget
+      } else {
+        edited.budgets.push(budget)
+        if not reopened.has(budget.year) { unused.push("adds a budget for {budget.year},") }
+      }
+    }
+
+    costs = edited.budgets.filter(one => reopened.has(one.year)).flat_map(one => one.costs)
+    for name, category in revision.categories {
+      is_named = costs.any(cost => cost.category == name or cost.billed_as == name)
+      if not edited.categories.has(name) and not is_named {
+        unused.push("adds category \"{name}\"")
+      }
+
+      edited.categories[name] = category
+    }
+
+    if not unused.is_empty() {
+      expect assess_next(version, revision) fails :refused_revision(_, reason)
+        and unused.any(part => "{reason}".contains(part))
+      continue
+    }
+
+    expected = assess_first(edited) catch problem {
+      expect assess_next(version, revision) fails :refused_revision(_, reason) and reason == problem
+      continue
+    }
+
+    version = assess_next(version, revision).version
+    expect version == expected.version
   }
 }
