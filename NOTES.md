@@ -21,6 +21,7 @@ Each has the answer that the program gives today.
 12. What I'm shown as having paid is exactly my payments less those returned, and is never below zero.
 13. My returned payment changes nobody's balance, and no neighbor's catch-up or credit.
 14. No two units of an accepted case have names that differ only in spaces or capitals.
+15. Any year or category that a revision adds is one that it leaves reopened, or the case is refused.
 
 ## Other rules
 - What a unit was billed is worked out from the budget and the old shares, so it may differ by odd cents from the real invoices. Arrears on those invoices and interest play no part.
@@ -56,5 +57,6 @@ Each has the answer that the program gives today.
 - A smaller catch-up comes off the latest installments, even if that leaves one below the minimum. Only an increase is spread on the revision's terms, and an owner's installments that fall on one day become one.
 - After a revision, a write-off stands up to what's still unpaid. The rest lapses: it's never refunded, and no later revision brings it back.
 - A revision can't remove a unit, a category or a budget. It can give a unit shares of zero, or a budget no costs.
+- A cost of zero names its category like any other. A later revision may leave a year or a category unused that an earlier one added.
 - Each version of the records has to be acceptable by itself, even if a later revision would mend it. So records that are refused as first written refuse both the corrections and the schedule, and the board edits them.
 - A revision whose installments would run past the calendar, or whose catch-ups or credits are too large to add up, refuses the schedule but not the corrections.

@@ -106,6 +106,11 @@ then stay uncorrected.**
 **Any other slip in a unit's name adds a unit.** "1a" for "1A" is refused, but "1-A" or "A1" is taken
 as a new unit, and changes every balance. Look through the corrections for a unit that shouldn't be there.
 
+**A year or a category that a revision adds has to be used,** so that "2052" for "2025" or "Elevator" for
+"elevator" isn't ignored. In the records as that revision leaves them, the year needs a reopened day, and
+the category a cost of a reopened year that names it, as its `category` or `billed_as`. Any that's already
+listed can be replaced, used or not, and the first records may hold unused ones.
+
 - **The past stands.** Entries above a revision are judged and shown as they were, and refunds stay as paid.
 - **Each owner is settled afresh.** They still owe their revised balance, less the payments that weren't returned, plus their refunds, or are still owed it if it's negative. Their catch-up is what they've paid plus what they still owe, and their credit is what they've been refunded plus what they're still owed, so an owner may have both.
 - **Installments move as little as they can.** A smaller catch-up comes off the latest ones. Only an increase is spread on the revision's terms, and installments on one day become one.
@@ -115,9 +120,10 @@ The corrections use the records as last revised. The schedule's "Revisions" tabl
 that changed, positive if the owner owes it. In JSON, `revisions` has a `date` and `changes` for each
 entry, and a change has `owner`, `before` and `after`.
 
-Both are refused if a revision lists a unit or a year twice, leaves records that would be refused, or
-has an owner whose name differs only in spaces or capitals from one in an earlier version. The schedule
-is also refused if a revision is dated before an entry above it, or after its own `first_due`.
+Both are refused if a revision lists a unit or a year twice, adds an unused year or category, leaves
+records that would be refused, or has an owner whose name differs only in spaces or capitals from one in
+an earlier version. The schedule is also refused if a revision is dated before an entry above it, or
+after its own `first_due`.
 
 ## What's proved
 These hold of what `Case.corrections` and `Case.schedule` return, for every case that they accept. The
@@ -150,6 +156,7 @@ The records and the balances are those as last revised. Applying a revision to t
 - Each owner who has been refunded or is still owed has one credit, for the sum of the two, and nobody else has any. Its refunded, forecast and unfunded amounts agree with the runs. So do the cash in hand and the surplus, and the money released is the journal's.
 
 **Revisions**
+- Each year that a revision adds to the records has a reopened day, and each category that it adds is named by a cost of a reopened year, in the records as that revision leaves them.
 - However often the records are revised, an owner's catch-up less their credit is exactly their balance in the corrections, and nobody is both asked to pay and waiting for a refund.
 
 **Returned payments**

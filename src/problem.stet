@@ -30,6 +30,8 @@ pub type Problem =
   | no_records
   | backdated_revision
   | due_before_revision(first_due: Date)
+  | unused_year(year: Int)
+  | unused_category(name: Text)
   | empty_return(owner: Text, on: Date)
   | return_too_large(owner: Text, on: Date)
   | backdated_return(owner: Text, on: Date)
@@ -74,6 +76,10 @@ Problem is Shown {
       :no_records => "there are only balances, and no records to revise"
       :backdated_revision => "it's dated before an entry above it"
       :due_before_revision(first_due) => "it's dated after its own first_due, {first_due}"
+      :unused_year(year) =>
+        "it adds a budget for {year}, which has no day inside the look-back limit"
+      :unused_category(name) =>
+        "it adds category \"{name}\", which no cost of a reopened year names"
       :empty_return(owner, on) => "the returned payment for {owner} on {on} has an amount of zero"
       :return_too_large(owner, on) =>
         "the returned payment for {owner} on {on} is more than they've paid, less earlier returns"

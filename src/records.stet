@@ -214,6 +214,36 @@ fn Records.check_budgeted(self, period: Period) fails Problem {
   }
 }
 
+fn Records.reopens_year(self, year: time.Year) -> Bool fails Problem {
+  claim if succeeds { result == (@open_from(year) < @open_until(year)) }
+
+  look_back = Period.look_back(@as_of, @look_back_months) else return false
+  @budget_year_of(look_back.from) <= year <= @budget_year_of(look_back.last_day())
+}
+
+fn Records.reopens_category(self, name: Str) -> Bool fails Problem {
+  @budgets.any(
+    budget => @reopens_year(budget.year)
+      and budget.costs.any(cost => cost.category == name or cost.billed_as == name)
+  )
+}
+
+// Refuses a new year or category that would play no part. It's likely to be a slip for one that's
+// listed, which would then go unrevised.
+internal fn Records.check_additions(self, earlier: Records) fails Problem {
+  claim if succeeds { @adds_only_reopened(earlier) }
+
+  for budget in @budgets {
+    is_new = not earlier.budgets.any(listed => listed.year == budget.year)
+    if is_new and not @reopens_year(budget.year) { fail :unused_year(budget.year) }
+  }
+
+  for name, _ in @categories {
+    is_new = not earlier.categories.has(name)
+    if is_new and not @reopens_category(name) { fail :unused_category(name) }
+  }
+}
+
 // Returns the costs that have days inside the look-back limit, oldest year first.
 internal fn Records.pools(self) -> List<Pool> fails Problem {
   claim if succeeds {

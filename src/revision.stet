@@ -120,13 +120,16 @@ fn Revision.apply_to(self, records: Records) -> Records fails Problem {
   var categories = copy records.categories
   for name, category in @categories { categories[name] = category }
 
-  Records {
+  revised = Records {
     ..records,
     look_back_months: @look_back_months else records.look_back_months,
     units: units.values(),
     categories,
     budgets: budgets.values(),
   }
+
+  revised.check_additions(records)
+  revised
 }
 
 // The version that a journal's revisions lead to, or none if one of them is refused.

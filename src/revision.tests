@@ -33,7 +33,8 @@ test "so does a category or a budget" {
   categories = Map<Text, Category>.of_pairs([("roof", Category {}), ("elevator", Category {})])
   added = Budget { year: 2022, costs: [Cost { category: "roof", amount: 1 }] }
   replaced = Budget { year: 2024, costs: [] }
-  records = after([Revision { ..bare, categories, budgets: [added, replaced] }]).records
+  revision = Revision { ..bare, categories, budgets: [added, replaced], look_back_months: 48 }
+  records = after([revision]).records
 
   before = sample_records()
   expect records.categories.keys() == ["general", "elevator", "roof"]
