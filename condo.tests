@@ -785,3 +785,46 @@ test "the first records may hold an unused year or category, and a revision may 
   case.records.budgets.push(Budget { year: 2052, costs: [] })
   expect changes(case).is_empty()
 }
+
+fn example_first_due(first_due: Str) -> Case {
+  var case = Case.from_json(example)
+  case.installments.first_due = day(first_due)
+  case
+}
+
+test "a first_due before as_of refuses the schedule, but not the corrections" {
+  first_due = each("2025-08-01", "2026-06-30")
+  case = example_first_due(first_due)
+  expect case.refusal() == "first_due, {first_due}, is before as_of, 2026-07-01"
+  expect case.corrections() == Case.from_json(example).corrections()
+}
+
+test "the first installment may be due on as_of" {
+  expect example_first_due("2026-07-01")
+      .mid_august().catch_ups
+      .map(one => "{one.owner} {one.overdue}")
+    == ["Dev Shah 268.40", "Eva Lind 283.61", "Femi Cole 494.44"]
+}
+
+// The example, with a revision as the only entry in its journal.
+fn example_with_only(revision: Text) -> Case {
+  case = example_then([revision])
+  Case { ..case, journal: case.journal.last_items(1) }
+}
+
+test "a revision's first_due is held to as_of too, whatever the revision's date" {
+  date = each("2026-06-01", "2026-08-14")
+  case = example_with_only(revision_json(date: date, first_due: "2026-06-30"))
+  expect case.refusal()
+    == "the revision on {date} is refused: first_due, 2026-06-30, is before as_of, 2026-07-01"
+  expect case.corrections() == Case.from_json(example).corrections()
+}
+
+test "an entry may be dated before as_of" {
+  revision = revision_json(date: "2026-06-01", first_due: "2026-07-01")
+  expect example_with_only(revision).refusal() is none
+
+  var early = Case.from_json(example)
+  early.journal[0] = release("2026-06-20", 300)
+  expect early.mid_august() == Case.from_json(example).mid_august()
+}
