@@ -22,7 +22,7 @@ import ./src/reassessment {
 }
 import ./src/records
 import ./src/revision { assess_first, assess_latest, revisions_add_only_reopened }
-import ./src/schedule { are_catch_ups, billed_to, credited_to, draw_up, follow_terms }
+import ./src/schedule { are_catch_ups, are_due_from, billed_to, credited_to, draw_up, follow_terms }
 import ./src/shares
 
 pub type Money = money.Money
@@ -157,6 +157,9 @@ pub fn Case.schedule(self, on: Date) -> Schedule fails Problem {
   claim if succeeds {
     result.on == on and are_catch_ups(result.catch_ups, owed, @journal, result.paid_runs, on)
   }
+
+  // Nobody is asked for money before the day on which the correction takes effect.
+  claim if succeeds { are_due_from(result.catch_ups, @records.as_of) }
 
   claim if succeeds { result.shows_what_was_paid(@journal) }
   claim if succeeds and not has_revision(@journal) { follow_terms(result.catch_ups, @installments) }

@@ -169,6 +169,8 @@ spec fn Ledger.accepts(self, entry: Entry) -> Bool {
       }
     :revision(revision) => revision.date.day_number() >= last_day_of(@journal)
       and revision.date <= revision.installments.first_due
+      and @version is some(version)
+      and version.records.as_of <= revision.installments.first_due
     :returned_payment(returned) => {
       cash = collected_cents(@journal) + released_cents(@journal) - total_refunded(@runs)
       0 < returned.amount.units <= min(paid_by(returned.owner, @journal), cash)

@@ -230,6 +230,12 @@ spec fn follows_calendar(catch_up: CatchUp, on: Date) -> Bool {
   }
 }
 
+pub spec fn are_due_from(catch_ups: [CatchUp], earliest: Date) -> Bool {
+  every catch_up in catch_ups {
+    every bill in catch_up.installments { earliest <= bill.due }
+  }
+}
+
 pub spec fn follow_terms(catch_ups: [CatchUp], terms: Terms) -> Bool {
   every catch_up in catch_ups {
     every at, bill in catch_up.installments {
