@@ -22,6 +22,7 @@ Each has the answer that the program gives today.
 13. My returned payment changes nobody's balance, and no neighbor's catch-up or credit.
 14. No two units of an accepted case have names that differ only in spaces or capitals.
 15. Any year or category that a revision adds is one that it leaves reopened, or the case is refused.
+16. No installment in a case's schedule is due before `as_of`.
 
 ## Other rules
 - What a unit was billed is worked out from the budget and the old shares, so it may differ by odd cents from the real invoices. Arrears on those invoices and interest play no part.
@@ -40,6 +41,7 @@ Each has the answer that the program gives today.
 - A category's own shares have to cover every unit that isn't exempt. A reopened cost that no unit would bear is refused.
 - A unit or a budget year that's listed twice is refused, and so is an unknown field, a rule's unknown unit or a reopened cost's unknown category. So is a budget for 9999, even outside the look-back, since the calendar ends with that year.
 - Present and former owners get the same installment terms. The earliest installments carry the odd cents, and a catch-up below the minimum is due all at once.
+- A `first_due` before `as_of` refuses the schedule even if nobody has an installment on those terms. `Schedule.new` is given no `as_of`, so it takes any `first_due`.
 - Payments settle the earliest installments that are outstanding, and a write-off cancels the earliest that payments haven't settled, overdue or not.
 - A payment of more than is left is refused, but what was written off can still be paid. A payment reaches that money only once nothing else is outstanding.
 - A returned payment needn't match any one payment. It carries no fee, and nothing is spread again, so the installments that it reopens keep their days.

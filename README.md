@@ -54,6 +54,10 @@ tab or a no-break space still makes one person two. Look through the balances fo
 Units are checked in the same way, as first written and as revised, so records with both "1A" and "1a"
 or "1 A" are refused.
 
+The schedule is refused, and the corrections are still given, if the case's `first_due` or a revision's
+is before `as_of`. An entry's own date isn't held to `as_of`, since a board may release money early, so
+an entry that's dated last year by mistake can still be accepted.
+
 With an empty journal, the schedule is the plan. As the journal grows, it shows the refunds that have
 been paid, those that the coming installments will fund, and those that nothing funds yet.
 
@@ -140,6 +144,7 @@ The records and the balances are those as last revised. Applying a revision to t
 
 **The catch-ups**
 - Each owner who has paid or still owes has one catch-up, for the sum of the two, and nobody else has any. Its installments add up to that, and are due on different days, earliest first.
+- No installment is due before `as_of`, whatever the revisions.
 - With no revision, a catch-up is the owner's balance. Its installments are due month by month, there are no more than `count` of them, and only a lone one is below the `minimum`.
 - What a catch-up shows as paid is that owner's payments in the journal less those returned, and is never below zero or more than the catch-up.
 - What it shows as written off is their write-offs, less any of that money which they've since paid. After a revision, or a returned payment of theirs, it's proved to be no more than their write-offs or than what's unpaid, and the exact figure is only tested.
@@ -165,7 +170,7 @@ The records and the balances are those as last revised. Applying a revision to t
 **Taking one entry at a time, with `Ledger.record`**
 - An entry that's refused changes nothing.
 - Revisions aside, just these are refused: a payment or a write-off for an owner with no catch-up or for more than is left, a backdated run, a list of refunds or a returned payment with one of the faults above, and income that's too large to add up.
-- A revision is refused if it's backdated or dated after its `first_due`.
+- A revision is refused if it's backdated or dated after its `first_due`, or if that's before `as_of`.
 - In the ledger, a write-off stands up to what's unpaid, and only another write-off adds to it. A returned payment changes no write-off, and adds to no catch-up.
 
 **Installments after a revision or a return**

@@ -21,6 +21,11 @@ pub spec fn Terms.allows(self, at: Int, size: Int, due: Date, amount: Money) -> 
     and (size == 1 or amount >= @minimum)
 }
 
+// A date before the correction takes effect would put everyone in arrears from the start.
+internal fn Terms.check_start(self, as_of: Date) fails Problem {
+  if @first_due < as_of { fail :due_before_as_of(@first_due, as_of) }
+}
+
 // The installments are equal, except that the earliest ones carry the odd cents.
 internal fn Terms.installments(self, owed: Amount) -> List<Installment> fails Problem {
   require owed > 0
@@ -39,6 +44,9 @@ internal fn Terms.installments(self, owed: Amount) -> List<Installment> fails Pr
   }
 
   claim if succeeds { is_orderly(result) }
+  claim if succeeds {
+    every installment in result { @first_due <= installment.due }
+  }
 
   count = (owed.units / max(@minimum.units, 1)).clamp(1, @count)
   base = owed.units / count
@@ -76,6 +84,10 @@ pub spec fn is_orderly(installments: [Installment]) -> Bool {
   }
 }
 
+spec fn has_due_date(installments: [Installment], due: Date) -> Bool {
+  any one in installments { one.due == due }
+}
+
 // Makes a catch-up's installments add up to a new amount. A decrease comes off the latest ones, and
 // only an increase is spread on these terms.
 internal fn Terms.resize(self, installments: [Installment], owed: Amount) -> List<Installment>
@@ -105,6 +117,10 @@ internal fn Terms.resize(self, installments: [Installment], owed: Amount) -> Lis
     }
   }
 
+  claim if succeeds {
+    every one in result { @first_due <= one.due or has_due_date(installments, one.due) }
+  }
+
   increase = owed - installments.sum(installment => installment.amount)
   if increase <= 0 { return cut_to(installments, owed) }
   merge_by_day(installments + @installments(increase))
@@ -113,6 +129,7 @@ internal fn Terms.resize(self, installments: [Installment], owed: Amount) -> Lis
 fn cut_to(installments: [Installment], owed: Amount) -> List<Installment> {
   proved require is_orderly(installments) and owed.units <= planned_cents(installments)
   claim is_orderly(result) and planned_cents(result) == owed.units
+  claim every one in result { has_due_date(installments, one.due) }
   claim every day: Int {
     cents_due_by(day, result) == min(cents_due_by(day, installments), owed.units)
   }
@@ -134,6 +151,7 @@ fn cut_to(installments: [Installment], owed: Amount) -> List<Installment> {
 fn merge_by_day(installments: [Installment]) -> List<Installment> {
   proved require every installment in installments { installment.amount > 0 }
   claim is_orderly(result) and planned_cents(result) == planned_cents(installments)
+  claim every one in result { has_due_date(installments, one.due) }
   claim every day: Int { cents_due_by(day, result) == cents_due_by(day, installments) }
 
   var amounts = Map<Date, Money>()

@@ -438,6 +438,9 @@ fn Ledger.check_return(self, returned: Posting) fails Problem {
 fn Ledger.revised_version(self, revision: Revision) -> Version fails Problem {
   version = @version else fail revision.refusal(:no_records)
   if revision.date.day_number() < @latest_day { fail revision.refusal(:backdated_revision) }
+  revision.installments.check_start(version.records.as_of) catch reason {
+    fail revision.refusal(reason)
+  }
 
   // Otherwise an increase would be overdue before anyone was told of it.
   first_due = revision.installments.first_due

@@ -2,7 +2,8 @@ import ./helpers {
   bare_revision, day, flat, listed_run, one_cost_records, payment, refund_run, release,
   returned_payment, write_off,
 }
-import ./records { Unit }
+import ./installments { Terms }
+import ./records { Budget, Unit }
 
 // Ann and Di are owed 100 and 300, which Bo and Cy owe.
 fn after(entries: [Entry]) -> Ledger {
@@ -176,7 +177,13 @@ test "a revision that's refused changes nothing" {
   (revision, reason) = each(
     (bare_revision("2026-02-01"), Problem.backdated_revision),
     (bare_revision("2026-10-02"), Problem.due_before_revision(day("2026-10-01"))),
+    (
+      Revision { ..bare, installments: Terms { first_due: day("2025-12-31"), count: 1 } },
+      Problem.due_before_as_of(day("2025-12-31"), day("2026-01-01")),
+    ),
     (Revision { ..bare, look_back_months: 13 }, Problem.missing_year(2024)),
+    (Revision { ..bare, units: [flat("a", "Ann", 0, 0)] }, Problem.similar_units("A", "a")),
+    (Revision { ..bare, budgets: [Budget { year: 2052, costs: [] }] }, Problem.unused_year(2052)),
     (Revision { ..bare, units: [flat("E", "ANN", 0, 0)] }, Problem.similar_owners("Ann", "ANN")),
   )
   before = with_records(money_moved)

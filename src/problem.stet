@@ -25,6 +25,7 @@ pub type Problem =
   | refund_not_positive(owner: Text, on: Date)
   | refund_too_large(owner: Text, on: Date)
   | run_beyond_cash(on: Date)
+  | due_before_as_of(first_due: Date, as_of: Date)
   | future_entry(dated: Date, on: Date)
   | refused_revision(on: Date, reason: Problem)
   | no_records
@@ -70,6 +71,7 @@ Problem is Shown {
       :refund_too_large(owner, on) =>
         "the refund run on {on} gives {owner} more than they're still owed"
       :run_beyond_cash(on) => "the refund run on {on} adds up to more than the cash in hand"
+      :due_before_as_of(first_due, as_of) => "first_due, {first_due}, is before as_of, {as_of}"
       :future_entry(dated, on) =>
         "the schedule is for {on}, but the journal has an entry for {dated}"
       :refused_revision(on, reason) => "the revision on {on} is refused: {reason}"

@@ -59,6 +59,7 @@ pub fn assess_first(records: Records) -> Assessed fails Problem { assess(records
 
 pub fn assess_next(version: Version, revision: Revision) -> Assessed fails Problem {
   claim if succeeds { result.version.records.adds_only_reopened(version.records) }
+  claim if succeeds { result.version.records.as_of == version.records.as_of }
 
   assess(revision.apply_to(version.records), copy version.spellings) catch reason {
     fail revision.refusal(reason)
@@ -134,6 +135,8 @@ fn Revision.apply_to(self, records: Records) -> Records fails Problem {
 
 // The version that a journal's revisions lead to, or none if one of them is refused.
 pub spec fn version_after(first: Version, journal: [Entry]) -> Version? {
+  claim if result is some(last) { last.records.as_of == first.records.as_of }
+
   entry = journal.last() else return first
   version = try version_after(first, journal[..journal.size - 1])
   if entry is :revision(revision) { next_version(version, revision) } else { version }

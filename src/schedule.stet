@@ -15,7 +15,10 @@ import ./ledger {
 }
 import ./money { Money }
 import ./ownership { Name }
-import ./plan { Plan, Stage, is_on_terms, is_plan_for, latest_debts, plan_installments }
+import ./plan {
+  Plan, Stage, is_on_terms, is_plan_for, is_planned_from, latest_debts, plan_installments,
+  terms_start_from,
+}
 import ./problem { Problem }
 import ./revision { version_after }
 
@@ -105,6 +108,10 @@ pub fn draw_up(opening: Ledger, terms: Terms, journal: [Entry], on: Date) -> Sch
       and are_catch_ups(result.catch_ups, after.balances, journal, result.paid_runs, on)
   }
 
+  claim if succeeds and opening.version is some(first) {
+    are_due_from(result.catch_ups, first.records.as_of)
+  }
+
   claim if succeeds { result.shows_what_was_paid(journal) }
   claim if succeeds and not has_revision(journal) { follow_terms(result.catch_ups, terms) }
   claim if succeeds { result.accounts_for_credits(after.balances, journal) }
@@ -115,6 +122,7 @@ pub fn draw_up(opening: Ledger, terms: Terms, journal: [Entry], on: Date) -> Sch
   claim if succeeds { result.accounts_for_cash(journal) }
   claim if succeeds { result.matches_installments() }
 
+  if opening.version is some(first) { terms.check_start(first.records.as_of) }
   (ledger, stages) = replay(opening, journal, on)
   prove identical(after, ledger)
   catch_ups = list_catch_ups(ledger, plan_installments(opening.debts, terms, stages), on)
@@ -140,9 +148,14 @@ fn replay(opening: Ledger, journal: [Entry], on: Date) -> (Ledger, List<Stage>) 
     every entry in journal { entry.date() <= on }
   }
 
+  claim if succeeds and opening.version is some(first) {
+    terms_start_from(result.1, first.records.as_of)
+  }
+
   var ledger = copy opening, stages = List<Stage>()
   for at, entry in journal {
     invariant is_replay(ledger, stages, opening, journal[..at])
+    invariant if opening.version is some(first) { terms_start_from(stages, first.records.as_of) }
 
     if entry.date() > on { fail :future_entry(entry.date(), on) }
     ledger.record(entry)
@@ -350,6 +363,10 @@ fn list_catch_ups(ledger: Ledger, plan: Plan, on: Date) -> List<CatchUp> {
   claim are_catch_ups(result, ledger.balances, ledger.journal, ledger.runs, on)
   claim every terms: Terms {
     if is_on_terms(plan, terms) { follow_terms(result, terms) }
+  }
+
+  claim every earliest: Date {
+    if is_planned_from(plan, earliest) { are_due_from(result, earliest) }
   }
 
   claim every owner: Text {
