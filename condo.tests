@@ -828,3 +828,15 @@ test "an entry may be dated before as_of" {
   early.journal[0] = release("2026-06-20", 300)
   expect early.mid_august() == Case.from_json(example).mid_august()
 }
+
+test "a payment that's too large is refused, with the most that could be paid there" {
+  refused: List<(Case, Name, Amount, Amount)> = [
+    (Case.from_json(example), "Dev Shah", 600, 552.60),
+    (Case.from_json(example), "Eva Lind", 725.42, 725.41),  // including what was written off
+    (example_revised(units_json([smaller_1a])), "Dev Shah", 268.40, 0),
+  ]
+  (case, owner, amount, most) = refused[each(0..refused.size)]
+  expect case.then([payment("2026-08-14", owner, amount)]).refusal()
+    == "the payment by {owner} on 2026-08-14 is more than is left to pay, which is {most}"
+  expect case.then([payment("2026-08-14", owner, most)]).refusal() is none
+}
