@@ -10,6 +10,7 @@ import ./journal { Entry }
 import ./ledger { Ledger, RefundRun }
 import ./money { Money }
 import ./ownership { Name }
+import ./problem { Problem }
 import ./records { Unit }
 import ./revision { Revision }
 import ./schedule { Schedule, draw_up }
@@ -271,6 +272,17 @@ fn Model.expect_to_match(self, schedule: Schedule) {
   )
 }
 
+// Each owner can pay all of their cents that aren't paid, and is told how many if they pay more.
+fn Model.expect_payment_limits(self, take ledger: Ledger, journal: [Entry], excess: Owed) {
+  for entry in journal { ledger.record(entry) }
+  for account in @accounts.filter(has_catch_up) {
+    most = Money.units(account.debt.count(cent => cent.state != :paid))
+    too_large = payment("{@today}", account.owner, most + Money.units(excess))
+    expect ledger.record(too_large) fails Problem(problem) and "{problem}".ends_with(" {most}")
+    ledger.record(payment("{@today}", account.owner, most))
+  }
+}
+
 test "each installment and refund matches the model's" (world: World, steps: List<Step>) {
   var model = Model {}
   model.settle(world.balances(), month_ends[..world.count], world.minimum)
@@ -352,6 +364,7 @@ test "so does each one before and after any revisions" (
   minimum: Cents,
   rounds: [([Step; 6], Appeal); 4],
   last_steps: List<Step>,
+  excess: Owed,
 ) {
   var flats = revised(List.filled_by(4, at => Flat { owner: Person.all[at] }), first_findings)
   opening = Ledger.from_records(one_cost_records(units_of(flats), 4))
@@ -363,8 +376,10 @@ test "so does each one before and after any revisions" (
     journal += steps.filter_map(step => model.apply(step))
     journal.push(model.revise(appeal, edit flats))
     model.expect_to_match(draw_up(opening, terms, journal, model.today))
+    model.expect_payment_limits(opening, journal, excess)
   }
 
   journal += last_steps.filter_map(step => model.apply(step))
   model.expect_to_match(draw_up(opening, terms, journal, model.today))
+  model.expect_payment_limits(opening, journal, excess)
 }
