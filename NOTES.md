@@ -44,6 +44,7 @@ Each has the answer that the program gives today.
 - A `first_due` before `as_of` refuses the schedule even if nobody has an installment on those terms. `Schedule.new` is given no `as_of`, so it takes any `first_due`.
 - Payments settle the earliest installments that are outstanding, and a write-off cancels the earliest that payments haven't settled, overdue or not.
 - A payment of more than is left is refused, but what was written off can still be paid. A payment reaches that money only once nothing else is outstanding.
+- The refusal of a payment gives no figure if the owner has no catch-up at all, or if the amount is too large to add up. It says that instead.
 - A returned payment needn't match any one payment. It carries no fee, and nothing is spread again, so the installments that it reopens keep their days.
 - A returned payment doesn't change the amount written off, so a write-off that the payment had reached doesn't come back.
 - A payment that's recorded below a returned one is judged by the figures after the return, even if it's dated before it.

@@ -61,6 +61,11 @@ an entry that's dated last year by mistake can still be accepted.
 With an empty journal, the schedule is the plan. As the journal grows, it shows the refunds that have
 been paid, those that the coming installments will fund, and those that nothing funds yet.
 
+**A payment of more than is left to pay is refused,** since it may be a slip. The refusal gives the most
+that the owner could pay at that place in the journal, counting what was written off. If they really sent
+more, as when a revision lowers their debt while the check is in the mail, record that much, and send the
+rest back outside the journal. If it's 0.00, or they have no catch-up at all, send it all back.
+
 **List each run once its checks go out.** A run with no list is worked out afresh every time, so
 editing the records or an earlier entry changes it, and it no longer matches the checks. Copy its
 rows from "Refunds paid" into the journal:
@@ -170,6 +175,7 @@ The records and the balances are those as last revised. Applying a revision to t
 **Taking one entry at a time, with `Ledger.record`**
 - An entry that's refused changes nothing.
 - Revisions aside, just these are refused: a payment or a write-off for an owner with no catch-up or for more than is left, a backdated run, a list of refunds or a returned payment with one of the faults above, and income that's too large to add up.
+- When a payment is refused as more than is left, the figure in the `Problem` is just the most that would be accepted in its place.
 - A revision is refused if it's backdated or dated after its `first_due`, or if that's before `as_of`.
 - In the ledger, a write-off stands up to what's unpaid, and only another write-off adds to it. A returned payment changes no write-off, and adds to no catch-up.
 

@@ -408,6 +408,7 @@ test "such an owner can't pay more, and can be listed for just what they're owed
   expect case.then([payment("2026-08-15", "Dev Shah", 0.01)]).mid_august() fails :overpaid(
     "Dev Shah",
     _,
+    0,
   )
 
   funded = case.then([release("2026-08-15", 300)])
@@ -592,6 +593,7 @@ test "an owner can pay the returned money again, and no more" {
   expect september(bounced + [payment("2026-09-05", "Dev Shah", 552.61)]) fails :overpaid(
     "Dev Shah",
     _,
+    552.60,
   )
 }
 

@@ -8,7 +8,7 @@ import ./journal {
   Entry, Posting, Run, cents_in_by, collected_cents, has_return, has_revision, paid_by,
   released_cents, written_off_for,
 }
-import ./money { Money, is_in_proportion }
+import ./money { Amount, Money, is_in_proportion }
 import ./problem { Problem }
 import ./records { Records }
 import ./revision { Revision, Version, assess_first, assess_next, next_version }
@@ -299,6 +299,13 @@ pub fn Ledger.record(edit self, entry: Entry) fails Problem {
     identical(self, old self)
   }
 
+  // The figure that an overpayment is refused with is the most that would be accepted in its place.
+  claim if entry is :payment(payment) and fails Problem.overpaid(_, _, most) {
+    every amount: Amount {
+      (old self).accepts(:payment(Posting { ..payment, amount })) == (amount <= most)
+    }
+  }
+
   // Only a revision changes the balances. Nothing else changes the catch-ups or the credits, but a
   // return by an owner who is waiting for a refund.
   claim if entry is not :revision(_) {
@@ -373,7 +380,10 @@ pub fn Ledger.record(edit self, entry: Entry) fails Problem {
     :payment(payment) => {
       received = @received.checked_add(payment.amount) else fail :too_much_money
       edit debt = @debts.get(payment.owner) else fail :owes_nothing(payment.owner)
-      if not debt.pay(payment.amount) { fail :overpaid(payment.owner, payment.date) }
+      if not debt.pay(payment.amount) {
+        fail :overpaid(payment.owner, payment.date, debt.owed - debt.paid)
+      }
+
       @received = received
     }
     :write_off(write_off) => {

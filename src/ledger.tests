@@ -64,7 +64,7 @@ test "a run can't spend money that comes in later" {
 test "an entry has to fit its owner's catch-up" {
   expect after([payment("2026-02-01", "Ann", 1)]) fails :owes_nothing("Ann")
   expect after([write_off("2026-02-01", "bo", 1)]) fails :owes_nothing("bo")
-  expect after([payment("2026-02-01", "Bo", 240.01)]) fails :overpaid("Bo", _)
+  expect after([payment("2026-02-01", "Bo", 240.01)]) fails :overpaid("Bo", _, 240)
   expect after([write_off("2026-02-01", "Bo", 240.01)]) fails :write_off_too_large("Bo", _)
 }
 
@@ -169,7 +169,7 @@ test "owners who no longer have a balance come last, by name" {
 test "an entry below a revision is judged by its figures, whatever the entry's date" {
   revised = money_moved + [revising([flat("A", "Ann", 500, 590), flat("B", "Bo", 500, 550)])]
   expect with_records(revised + [payment("2026-02-20", "Ann", 140)]).cash() == 140
-  expect with_records(revised + [payment("2026-02-20", "Bo", 0.01)]) fails :overpaid("Bo", _)
+  expect with_records(revised + [payment("2026-02-20", "Bo", 0.01)]) fails :overpaid("Bo", _, 0)
 }
 
 test "a revision that's refused changes nothing" {

@@ -17,7 +17,7 @@ pub type Problem =
   | missing_year(year: Int)
   | too_much_money
   | owes_nothing(owner: Text)
-  | overpaid(owner: Text, on: Date)
+  | overpaid(owner: Text, on: Date, most: Money)
   | write_off_too_large(owner: Text, on: Date)
   | backdated_run(on: Date)
   | empty_run(on: Date)
@@ -60,7 +60,8 @@ Problem is Shown {
         "there's no budget for {year}, which has days inside the look-back limit"
       :too_much_money => "the amounts are too large to add up"
       :owes_nothing(owner) => "the journal names {owner}, who has no catch-up to pay"
-      :overpaid(owner, on) => "the payment by {owner} on {on} is more than is left to pay"
+      :overpaid(owner, on, most) =>
+        "the payment by {owner} on {on} is more than is left to pay, which is {most}"
       :write_off_too_large(owner, on) =>
         "the write-off for {owner} on {on} is more than is outstanding"
       :backdated_run(on) => "the refund run on {on} is dated before an entry above it"

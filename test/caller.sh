@@ -60,7 +60,7 @@ stet build --dev -o caller
 diff - out <<'TEXT'
 Ana Ruiz 945.68 0.00
 Chloe Park 1023.98 0.00
-the payment by Dev Shah on 2026-08-15 is more than is left to pay
+the payment by Dev Shah on 2026-08-15 is more than is left to pay, which is 52.60
 cash 500.00, Dev Shah owes 52.60
 cash 380.00, Chloe Park is owed 903.98
 the revision on 2026-08-15 is refused: there are only balances, and no records to revise

@@ -194,7 +194,11 @@ test "a refusal names what the board has to mend" with scenarios {
       `"Ana Ruiz", "amount"`,
       "the journal names Ana Ruiz, who has no catch-up to pay",
     ),
-    (": 500.00", ": 1491.66", "the payment by Femi Cole on 2026-08-03 is more than is left to pay"),
+    (
+      ": 500.00",
+      ": 1491.66",
+      "the payment by Femi Cole on 2026-08-03 is more than is left to pay, which is 1491.65",
+    ),
     (
       ": 200.00",
       ": 725.42",
