@@ -30,7 +30,10 @@ Each has the answer that the program gives today.
 - One old and one corrected set of shares and exemptions cover the whole look-back. A category whose rule changed during it can be listed under two names.
 - A corrected rule replaces the old one, and keeps none of its exemptions or shares.
 - Costs with the same year, category and `billed_as` are added up before they're divided. A misfiled cost is corrected under its true category. No cost can be negative.
-- Odd cents go to the largest remainders. On a tie they go to the unit whose name sorts first by code point, and in a refund run to the owner whose name does. Between one unit's owners, they go to the one who answers for the earliest day. Rows follow the order of the units in the records as last revised, with anyone who no longer has a balance last, by name.
+- Odd cents go to the largest remainders. On a tie they go to the unit whose name sorts first by code point, and in a refund run to the owner whose name does. Between one unit's owners, they go to the one who answers for the earliest day.
+- The corrections go by year, oldest first. Within a cost, rows follow the order of the units in the records as last revised, and a unit's owners go by the earliest day that each answers for.
+- The balances list owners as they first appear in those rows: by the first reopened year with a cost in which they answer for a day, and only then by unit. So a buyer who first appears in a later year comes after everyone from the earlier ones, even if theirs is the first unit.
+- Catch-ups and credits follow the order of the balances, with anyone who no longer has one last, by name. A run with no list follows the credits as they were at its place in the journal. A revision's changes go by name.
 - The old and corrected charges are each rounded, so a unit whose share didn't change can be billed or refunded odd cents.
 - A difference belongs to whoever owned the unit on the days that were billed. Where the law or a deed passes it to the buyer, the board marks that deed.
 - A sale after `as_of` is ignored, even with `takes_over_past`. The seller is still billed or refunded, and is shown as the present owner.

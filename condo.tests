@@ -842,3 +842,21 @@ test "a payment that's too large is refused, with the most that could be paid th
     == "the payment by {owner} on 2026-08-14 is more than is left to pay, which is {most}"
   expect case.then([payment("2026-08-14", owner, most)]).refusal() is none
 }
+
+test "owners go by the first reopened year with a cost that they answer for, and then by unit" {
+  var case = Case.from_json(example)
+  case.records.units[0].deeds.push(Deed { owner: "Gus Hale", from: day("2026-01-01") })
+  expect case.corrections().balances.keys()
+    == ["Ana Ruiz", "Chloe Park", "Dev Shah", "Eva Lind", "Femi Cole", "Gus Hale"]
+
+  schedule = case.mid_august()
+  owed: List<Text> = ["Ana Ruiz", "Chloe Park", "Gus Hale"]
+  expect schedule.credits.map(one => one.owner) == owed
+  expect schedule.paid_runs[0].refunds.map(refund => refund.owner) == owed
+
+  // With no costs in 2024, all but Gus first appear in 2025, and 2A's seller is before its buyer.
+  case.records.budgets[1].costs = []
+  case.records.units.reverse()
+  expect case.corrections().balances.keys()
+    == ["Eva Lind", "Femi Cole", "Dev Shah", "Chloe Park", "Ana Ruiz", "Gus Hale"]
+}
