@@ -1,10 +1,7 @@
 # Notes
 
 ## Open questions
-Each has the answer that the program gives today.
-
-- **What if the bank returns money that has already gone out in refunds?** The entry is refused if it's more than the cash in hand, since refunds would then be ahead of collections (rule 3), and those that were paid can't be undone (rule 7). The refusal names the shortfall, and the entry is accepted once a release or other payments above it cover that. Until then the journal can't match the bank statement. The alternative is to relax rule 3, and show cash below zero.
-- **What if the owner is waiting for a refund, because a revision found that they had paid too much?** The returned money comes off that refund first, and their catch-up shrinks by as much, so only the rest is outstanding. Leaving it all outstanding would have them both asked to pay and waiting (rule 11), and refunded money that never arrived (rule 6).
+None.
 
 ## Rules that must always hold
 1. Corrections across all owners sum to zero cents in every category and year, before any write-off.
@@ -48,6 +45,8 @@ Each has the answer that the program gives today.
 - Payments settle the earliest installments that are outstanding, and a write-off cancels the earliest that payments haven't settled, overdue or not.
 - A payment of more than is left is refused, but what was written off can still be paid. A payment reaches that money only once nothing else is outstanding.
 - The refusal of a payment gives no figure if the owner has no catch-up at all, or if the amount is too large to add up. It says that instead.
+- A return of more than the cash in hand is refused, naming the shortfall, since refunds would be ahead of collections (rule 3), and those that were paid can't be undone (rule 7). It's accepted once a release or other payments above it cover that.
+- If its owner is waiting for a refund, a return comes off that refund first, and their catch-up shrinks by as much. Only the rest is outstanding (rules 6 and 11).
 - A returned payment needn't match any one payment. It carries no fee, and nothing is spread again, so the installments that it reopens keep their days.
 - A returned payment doesn't change the amount written off, so a write-off that the payment had reached doesn't come back.
 - A payment that's recorded below a returned one is judged by the figures after the return, even if it's dated before it.

@@ -93,8 +93,11 @@ The schedule is refused, and the corrections are still given, if the amount is z
 owner's payments above it less those already returned, or if it's dated before an entry above it.
 
 **It's also refused if it's more than the cash in hand,** since the money has then gone out in refunds,
-which would be ahead of collections. The refusal gives the shortfall. Record a `release` of that much,
-or other payments, above the return.
+which would be ahead of collections. The refusal gives the shortfall. Then:
+
+- **If the owner has already made the check good,** the first payment can stand for both, with no further entry. Record neither the return nor the new check.
+- **Otherwise cover the shortfall first,** with a `release` or other payments. Add the return below them, and date it no earlier than that money, even if the bank took it sooner.
+- **Never move the return above a run that has been paid.** That may be accepted, but a run with no list would be worked out again, and would no longer match its checks.
 
 ## Revising the records
 **Once money has moved, revise the records, and don't edit them.** An edit has the whole journal judged

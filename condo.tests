@@ -673,6 +673,15 @@ test "money that was already refunded can't be returned until other money covers
   expect schedule.paid_runs == september([]).paid_runs
 }
 
+test "such a return is dated no earlier than the money that covers it" {
+  covered = release("2026-09-05", 300)
+  expect september([covered, returned("Dev Shah", 300)]) fails :backdated_return("Dev Shah", _)
+
+  schedule = september([covered, returned_payment("2026-09-05", "Dev Shah", 300)])
+  expect catch_up_of(schedule, "Dev Shah").paid == 0
+  expect schedule.paid_runs == september([]).paid_runs
+}
+
 // The revision leaves Dev with a balance of 7.33, so he's waiting for 561.07 of what he has paid.
 const overpaid: List<Entry> = [paid("Dev Shah", 268.40), survey_of_1a("2026-09-02", 70)]
 
