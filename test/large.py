@@ -182,3 +182,18 @@ assert -still_owes == +Counter(
 case["journal"] = []
 case["records"]["units"] = list(revised_units.values())
 assert run("corrections") == latest
+
+# One revision may add half of the years and categories, since it reopens them all.
+records = case["records"]
+added = {name: records["categories"].pop(name) for name in list(exempt)[10:]}
+case["journal"] = [{
+    "type": "revision",
+    "date": date,
+    "installments": terms,
+    "look_back_months": 120,
+    "categories": added,
+    "budgets": records["budgets"],
+}]
+records["look_back_months"] = 60
+records["budgets"] = [{**budget, "costs": budget["costs"][:10]} for budget in records["budgets"][5:]]
+assert run("corrections") == latest

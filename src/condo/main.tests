@@ -130,9 +130,25 @@ test "a schedule that was saved before there were revisions still reads" with sc
 
 test "both commands explain why a revision is refused" with scenarios {
   arguments = each("corrections case", "schedule case --on 2026-08-15")
-  reason = "there's no budget for 2022, which has days inside the look-back limit"
-  expect run_revised(arguments, `"look_back_months": 48,`)
-    == refusal("the revision on 2026-08-14 is refused: {reason}")
+  (gives, reason) = each(
+    (
+      `"look_back_months": 48,`,
+      "there's no budget for 2022, which has days inside the look-back limit",
+    ),
+    (
+      `"units": [{"name": "1A ", "old_share": 80, "corrected_share": 70, "deeds": []}],`,
+      `units "1A" and "1A " differ only in spaces or capitals`,
+    ),
+    (
+      `"budgets": [{"year": 2052, "costs": []}],`,
+      "it adds a budget for 2052, which has no day inside the look-back limit",
+    ),
+    (
+      `"categories": {"Elevator": {}},`,
+      `it adds category "Elevator", which no cost of a reopened year names`,
+    ),
+  )
+  expect run_revised(arguments, gives) == refusal("the revision on 2026-08-14 is refused: {reason}")
 }
 
 test "a returned payment leaves no trace in the report, and a bad one is explained" with scenarios {
@@ -187,6 +203,11 @@ test "a refusal names what the board has to mend" with scenarios {
       `"first_due": "2026-08`,
       `"first_due": "9999-11`,
       "a budget year, the look-back or an installment is outside the years 0 to 9999",
+    ),
+    (
+      `"first_due": "2026`,
+      `"first_due": "2025`,
+      "first_due, 2025-08-01, is before as_of, 2026-07-01",
     ),
     ("11000.00", "92233720368547758.07", "the amounts are too large to add up"),
     (
