@@ -51,8 +51,8 @@ One name is one owner. Records are refused if two deeds have owners whose names 
 or in the capitals A to Z. Other names are compared exactly, so an accent, an É for an é, a hyphen, a
 tab or a no-break space still makes one person two. Look through the balances for anyone listed twice.
 
-Units are checked in the same way, as first written and as revised, so records with both "1A" and "1a"
-or "1 A" are refused.
+Units' names are checked in the same way, as first written and as revised. Records that have "1A" can't
+also have "1a" or "1 A", but any other name is another unit.
 
 The schedule is refused, and the corrections are still given, if the case's `first_due` or a revision's
 is before `as_of`. An entry's own date isn't held to `as_of`, since a board may release money early, so
@@ -115,18 +115,18 @@ with that name or year, or is added at the end, so repeat the deeds, rules and c
 The rest carries over, and revisions build on one another. **`as_of` can't be revised, so bills since
 then stay uncorrected.**
 
-**Any other slip in a unit's name adds a unit.** "1a" for "1A" is refused, but "1-A" or "A1" is taken
-as a new unit, and changes every balance. Look through the corrections for a unit that shouldn't be there.
+- **The past stands.** Entries above a revision are judged and shown as they were, and refunds stay as paid.
+- **Each owner is settled afresh.** They still owe their revised balance, less the payments that weren't returned, plus their refunds, or are still owed it if it's negative. Their catch-up is what they've paid plus what they still owe, and their credit is what they've been refunded plus what they're still owed, so an owner may have both.
+- **Installments move as little as they can.** A smaller catch-up comes off the latest ones. Only an increase is spread on the revision's terms, and installments on one day become one.
+- **A write-off stands, up to what's still unpaid.** The rest lapses for good.
+
+**A new name adds a unit, even if it's a slip.** "1a" for "1A" is refused, but "1-A" or "A1" is taken as
+a new unit, and changes every balance. Look through the corrections for one that shouldn't be there.
 
 **A year or a category that a revision adds has to be used,** so that "2052" for "2025" or "Elevator" for
 "elevator" isn't ignored. In the records as that revision leaves them, the year needs a reopened day, and
 the category a cost of a reopened year that names it, as its `category` or `billed_as`. Any that's already
 listed can be replaced, used or not, and the first records may hold unused ones.
-
-- **The past stands.** Entries above a revision are judged and shown as they were, and refunds stay as paid.
-- **Each owner is settled afresh.** They still owe their revised balance, less the payments that weren't returned, plus their refunds, or are still owed it if it's negative. Their catch-up is what they've paid plus what they still owe, and their credit is what they've been refunded plus what they're still owed, so an owner may have both.
-- **Installments move as little as they can.** A smaller catch-up comes off the latest ones. Only an increase is spread on the revision's terms, and installments on one day become one.
-- **A write-off stands, up to what's still unpaid.** The rest lapses for good.
 
 The corrections use the records as last revised. The schedule's "Revisions" table shows each balance
 that changed, positive if the owner owes it. In JSON, `revisions` has a `date` and `changes` for each
