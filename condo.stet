@@ -4,15 +4,16 @@ pub module
 
 import json { Json }
 import time { Date }
+import ./src/accounts { stays_within_balances }
 import ./src/balances { is_net_of, total_cents }
 import ./src/credits
 import ./src/debt
+import ./src/history {
+  ledger_after, return_leaves_neighbors, runs_above_resettling, runs_only_grow,
+}
 import ./src/installments
 import ./src/journal { has_revision }
-import ./src/ledger {
-  follows_runs, is_paced, is_shared_fairly, ledger_after, runs_above_resettling,
-  return_leaves_neighbors, runs_only_grow, shows_listed_runs, stays_within_balances,
-}
+import ./src/ledger
 import ./src/money
 import ./src/ownership
 import ./src/period
@@ -21,6 +22,7 @@ import ./src/reassessment {
   follows_owners, follows_shares, is_complete, net_cents, spares_the_exempt,
 }
 import ./src/records
+import ./src/refund_runs { follows_runs, is_paced, is_shared_fairly, shows_listed_runs }
 import ./src/revision { assess_first, assess_latest, revisions_add_only_reopened }
 import ./src/schedule { are_catch_ups, are_due_from, billed_to, credited_to, draw_up, follow_terms }
 import ./src/shares
@@ -60,7 +62,7 @@ pub type Schedule = schedule.Schedule
 pub type CatchUp = schedule.CatchUp
 pub type Bill = debt.Bill
 pub type Credit = schedule.Credit
-pub type RefundRun = ledger.RefundRun
+pub type RefundRun = refund_runs.RefundRun
 pub type Refund = credits.Refund
 pub type RevisionSummary = schedule.RevisionSummary
 pub type BalanceChange = balances.BalanceChange

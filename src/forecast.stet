@@ -3,8 +3,9 @@ import time { Date }
 import ./balances { total_cents }
 import ./debt { Bill }
 import ./journal { Posting, Run }
-import ./ledger { Ledger, RefundRun, is_listed, refunded_by }
+import ./ledger { Ledger }
 import ./problem { Problem }
+import ./refund_runs { RefundRun, is_listed, refunded_by }
 import ./schedule { CatchUp }
 
 // A date with the payments that are expected on it.

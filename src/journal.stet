@@ -37,8 +37,13 @@ pub spec fn has_return(owner: Text, journal: [Entry]) -> Bool {
   journal.any(entry => entry is :returned_payment(returned) and returned.owner == owner)
 }
 
+pub spec fn last_day_of(journal: [Entry]) -> Int {
+  entry = journal.last() else return Int.min_value()
+  max(last_day_of(journal[..journal.size - 1]), entry.date().day_number())
+}
+
 // The cents that an entry brings in on or before a day number. A write-off brings in nothing.
-pub spec fn cents_in_by(day: Int, entry: Entry) -> Int {
+spec fn cents_in_by(day: Int, entry: Entry) -> Int {
   match entry {
     :payment(payment) => if payment.date.day_number() <= day { payment.amount.units } else { 0 }
     :release(release) => if release.date.day_number() <= day { release.amount.units } else { 0 }
@@ -49,6 +54,10 @@ pub spec fn cents_in_by(day: Int, entry: Entry) -> Int {
     }
     :write_off(_) | :refund_run(_) | :revision(_) => 0
   }
+}
+
+pub spec fn received_by(day: Int, journal: [Entry]) -> Int {
+  journal.sum(entry => cents_in_by(day, entry))
 }
 
 // An owner's payments, less those that were returned.

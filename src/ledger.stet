@@ -1,148 +1,23 @@
 // Follows the journal, and pays refunds only out of the money that it shows has come in.
-import json { Json }
-import time { Date }
+import ./accounts {
+  catch_up_cents, credit_cents, follows_write_offs, stays_within_balances, still_owes,
+}
 import ./balances { Balances, balance_of, total_cents, total_credit }
-import ./credits { Credits, Refund, is_payable, refunded_cents, refunded_to }
+import ./credits { Credits, is_payable }
 import ./debt { Debt, Debts, debt_of, total_paid }
 import ./journal {
-  Entry, Posting, Run, cents_in_by, collected_cents, has_return, has_revision, paid_by,
-  released_cents, written_off_for,
+  Entry, Posting, Run, collected_cents, last_day_of, paid_by, received_by, released_cents,
+  written_off_for,
 }
 import ./money { Amount, Money, is_in_proportion }
 import ./problem { Problem }
 import ./records { Records }
+import ./refund_runs {
+  RefundRun, follows_runs, is_fair_after, is_paced, is_shared_fairly, refunded_by, refunded_in_all,
+  shows_listed_runs, takes_nothing_back, total_refunded,
+}
 import ./revision { Revision, Version, assess_first, assess_next, next_version }
 import ./settlement { settle, settle_return }
-
-pub data RefundRun { date: Date, refunds: List<Refund> }
-
-pub RefundRun is Json
-
-pub spec fn refunded_by(day: Int, runs: [RefundRun]) -> Int {
-  runs.sum(run => if run.date.day_number() <= day { refunded_cents(run.refunds) } else { 0 })
-}
-
-spec fn received_by(day: Int, journal: [Entry]) -> Int {
-  journal.sum(entry => cents_in_by(day, entry))
-}
-
-// There's no day by which more has been refunded than was collected or released.
-pub spec fn is_paced(runs: [RefundRun], journal: [Entry]) -> Bool {
-  every day: Int { refunded_by(day, runs) <= received_by(day, journal) }
-}
-
-pub spec fn refunded_in_all(owner: Text, runs: [RefundRun]) -> Int {
-  runs.sum(run => refunded_to(owner, run.refunds))
-}
-
-pub spec fn total_refunded(runs: [RefundRun]) -> Int {
-  runs.sum(run => refunded_cents(run.refunds))
-}
-
-// A negative refund could otherwise hide one that's too large in a total.
-pub spec fn takes_nothing_back(runs: [RefundRun]) -> Bool {
-  every run in runs {
-    every refund in run.refunds { refund.amount > 0 }
-  }
-}
-
-// Refunds are paid only on the days of the journal's runs. If it ends with one that has no list,
-// they've used all of the money that has come in, or else all that's owed has been refunded.
-pub spec fn follows_runs(runs: [RefundRun], journal: [Entry], credited: Int) -> Bool {
-  (every run in runs {
-    any entry in journal { entry is :refund_run(ordered) and ordered.date == run.date }
-  })
-    and if journal.last() is some(:refund_run(last)) and last.refunds is none {
-      total_refunded(runs) == min(collected_cents(journal) + released_cents(journal), credited)
-    }
-}
-
-// Each list in the journal is shown as a run, with its own date, owners, amounts and order.
-pub spec fn shows_listed_runs(runs: [RefundRun], journal: [Entry]) -> Bool {
-  every entry in journal {
-    if entry is :refund_run(ordered) and ordered.refunds is some(listed) {
-      any run in runs { run.date == ordered.date and run.refunds == listed }
-    }
-  }
-}
-
-pub spec fn is_listed(run: RefundRun, journal: [Entry]) -> Bool {
-  any entry in journal {
-    entry is :refund_run(ordered) and ordered.date == run.date and ordered.refunds == run.refunds
-  }
-}
-
-// Unless the journal lists it, each run from `first` on is shared out in proportion to what the
-// runs before it left each owner waiting for, out of these credits.
-pub spec fn is_shared_fairly(
-  runs: [RefundRun],
-  first: Int,
-  journal: [Entry],
-  credits: Balances,
-) -> Bool {
-  every at, run in runs {
-    at < first or is_listed(run, journal) or is_fair_after(runs[..at], run.refunds, credits)
-  }
-}
-
-spec fn is_fair_after(earlier: [RefundRun], refunds: [Refund], credits: Balances) -> Bool {
-  whole = total_cents(credits) - total_refunded(earlier)
-  every owner: Text {
-    is_in_proportion(
-      refunded_to(owner, refunds),
-      refunded_cents(refunds),
-      balance_of(owner, credits) - refunded_in_all(owner, earlier),
-      whole,
-    )
-  }
-}
-
-// What an owner still owes or, if it's negative, is still owed.
-spec fn still_owes(owner: Text, balances: Balances, journal: [Entry], runs: [RefundRun]) -> Int {
-  balance_of(owner, balances) - paid_by(owner, journal) + refunded_in_all(owner, runs)
-}
-
-pub spec fn catch_up_cents(
-  owner: Text,
-  balances: Balances,
-  journal: [Entry],
-  runs: [RefundRun],
-) -> Int {
-  paid_by(owner, journal) + max(still_owes(owner, balances, journal, runs), 0)
-}
-
-pub spec fn credit_cents(
-  owner: Text,
-  balances: Balances,
-  journal: [Entry],
-  runs: [RefundRun],
-) -> Int {
-  refunded_in_all(owner, runs) + max(-still_owes(owner, balances, journal, runs), 0)
-}
-
-// Only a revision can leave anyone having paid, or having been refunded, more than their balance.
-pub spec fn stays_within_balances(runs: [RefundRun], journal: [Entry], balances: Balances) -> Bool {
-  has_revision(journal) or every owner: Text {
-    paid_by(owner, journal) <= max(balance_of(owner, balances), 0)
-      and refunded_in_all(owner, runs) <= max(-balance_of(owner, balances), 0)
-  }
-}
-
-// What was written off and then paid after all counts as paid. Only a revision, or the return of a
-// payment that reached it, has any lapse.
-spec fn follows_write_offs(owner: Text, debt: Debt, journal: [Entry]) -> Bool {
-  most = min(written_off_for(owner, journal), debt.owed.units - debt.paid.units)
-  if has_revision(journal) or has_return(owner, journal) {
-    debt.written_off.units <= most
-  } else {
-    debt.written_off.units == most
-  }
-}
-
-spec fn last_day_of(journal: [Entry]) -> Int {
-  entry = journal.last() else return Int.min_value()
-  max(last_day_of(journal[..journal.size - 1]), entry.date().day_number())
-}
 
 // Whether an entry may be added to the journal. For a revision, this covers only its dates.
 spec fn Ledger.accepts(self, entry: Entry) -> Bool {
@@ -456,58 +331,4 @@ fn Ledger.revised_version(self, revision: Revision) -> Version fails Problem {
   first_due = revision.installments.first_due
   if first_due < revision.date { fail revision.refusal(:due_before_revision(first_due)) }
   assess_next(version, revision).version
-}
-
-// The ledger that a journal leads to, or none if an entry is refused.
-pub spec fn ledger_after(opening: Ledger, journal: [Entry]) -> Ledger? {
-  entry = journal.last() else return opening
-  recorded(try ledger_after(opening, journal[..journal.size - 1]), entry)
-}
-
-// How many runs were paid above the last entry that resettled the ledger, or 0 if none did.
-pub spec fn runs_above_resettling(opening: Ledger, journal: [Entry]) -> Int {
-  entry = journal.last() else return 0
-  above = journal[..journal.size - 1]
-  if ledger_after(opening, above) is some(ledger) and ledger.is_resettled_by(entry) {
-    return ledger.runs.size
-  }
-
-  runs_above_resettling(opening, above)
-}
-
-// This gives `record` a form that a spec function can call.
-fn recorded(ledger: Ledger, entry: Entry) -> Ledger? {
-  var next = copy ledger
-  next.record(entry) catch _ { return none }
-  next
-}
-
-// However many entries are added, the earlier runs stay as they were.
-pub proof fn runs_only_grow(opening: Ledger, journal: [Entry], longer: [Entry]) {
-  require journal.is_prefix_of(longer)
-  claim if ledger_after(opening, longer) returns some(later) {
-    ledger_after(opening, journal) is some(earlier) and earlier.runs.is_prefix_of(later.runs)
-  }
-
-  if journal.size < longer.size { runs_only_grow(opening, journal, longer[..longer.size - 1]) }
-}
-
-// A return at the end of a journal changes no balance, and no other owner's debt or credit.
-pub proof fn return_leaves_neighbors(
-  opening: Ledger,
-  journal: [Entry],
-  longer: [Entry],
-  returned: Posting,
-) {
-  require identical(longer, journal + [Entry.returned_payment(returned)])
-  claim if ledger_after(opening, longer) returns some(later) {
-    ledger_after(opening, journal) is some(earlier)
-      and identical(later.balances, earlier.balances)
-      and every owner: Text {
-        if owner != returned.owner {
-          debt_of(owner, later.debts) == debt_of(owner, earlier.debts)
-            and balance_of(owner, later.credits.owed) == balance_of(owner, earlier.credits.owed)
-        }
-      }
-  }
 }

@@ -1,18 +1,16 @@
 // The catch-up installments and the matching refunds, as they stand on a given day.
 import json { Json }
 import time { Date }
+import ./accounts { catch_up_cents, credit_cents, stays_within_balances }
 import ./balances { BalanceChange, Balances, balance_of, changes_between, total_cents }
 import ./debt { Bill, Debt, clears_earliest_first, debt_of }
 import ./forecast { due_by, forecast }
+import ./history { ledger_after, runs_above_resettling }
 import ./installments { Terms }
 import ./journal {
   Entry, collected_cents, has_return, has_revision, paid_by, released_cents, written_off_for,
 }
-import ./ledger {
-  Ledger, RefundRun, catch_up_cents, credit_cents, follows_runs, is_paced, is_shared_fairly,
-  ledger_after, refunded_by, refunded_in_all, runs_above_resettling, shows_listed_runs,
-  stays_within_balances, takes_nothing_back, total_refunded,
-}
+import ./ledger { Ledger }
 import ./money { Money }
 import ./ownership { Name }
 import ./plan {
@@ -20,6 +18,10 @@ import ./plan {
   terms_start_from,
 }
 import ./problem { Problem }
+import ./refund_runs {
+  RefundRun, follows_runs, is_paced, is_shared_fairly, refunded_by, refunded_in_all,
+  shows_listed_runs, takes_nothing_back, total_refunded,
+}
 import ./revision { version_after }
 
 pub data CatchUp {

@@ -7,11 +7,12 @@ import ./helpers {
 }
 import ./installments { Terms }
 import ./journal { Entry }
-import ./ledger { Ledger, RefundRun }
+import ./ledger { Ledger }
 import ./money { Money }
 import ./ownership { Name }
 import ./problem { Problem }
 import ./records { Unit }
+import ./refund_runs { RefundRun }
 import ./revision { Revision }
 import ./schedule { Schedule, draw_up }
 import ./shares { Share }
