@@ -62,9 +62,14 @@ pub type Ledger {
   pub readonly credits: Credits,
   pub readonly received: Money = 0,  // payments and releases, less returned payments
   pub readonly refunded: Money = 0,
-  latest_day: Int = Int.min_value(),         // the day number of the latest entry, if there is one
-  internal readonly earlier_runs: Size = 0,  // how many are above the last entry that resettled
-  // of the records, unless it was opened with just balances
+  latest_day: Int = Int.min_value(),  // the day number of the latest entry, if there is one
+
+  // How many runs were paid above the last revision, or the last return that cut a credit. They
+  // were shared out by credits that have since changed, so the claim on fair shares starts after
+  // them.
+  internal readonly runs_above_resettling: Size = 0,
+
+  // The records as last revised, or none if the ledger was opened with just balances.
   internal readonly version: Version? = none,
 }
   claim is_paced(@runs, @journal)
@@ -96,7 +101,7 @@ pub type Ledger {
   claim @credits.is_sound()
   claim @refunded.units == @credits.total_refunded()
   claim takes_nothing_back(@runs)
-  claim is_shared_fairly(@runs, @earlier_runs, @journal, @credits.owed)
+  claim is_shared_fairly(@runs, @runs_above_resettling, @journal, @credits.owed)
   claim follows_runs(@runs, @journal, total_cents(@credits.owed))
   claim shows_listed_runs(@runs, @journal)
 
@@ -111,7 +116,7 @@ pub type Ledger {
     }
   }
 
-pub spec fn Ledger.is_opening(self) -> Bool { @journal.is_empty() and @earlier_runs == 0 }
+pub spec fn Ledger.is_opening(self) -> Bool { @journal.is_empty() and @runs_above_resettling == 0 }
 
 // Without the records, this ledger refuses a revision.
 pub fn Ledger.new(balances: Balances) -> Ledger fails Problem {
@@ -149,7 +154,7 @@ pub spec fn Ledger.is_settled_as(self, other: Ledger) -> Bool {
   identical(@balances, other.balances)
     and identical(@version, other.version)
     and identical(@credits.owed, other.credits.owed)
-    and @earlier_runs == other.earlier_runs
+    and @runs_above_resettling == other.runs_above_resettling
     and every owner: Text {
       debt_of(owner, @debts).owed == debt_of(owner, other.debts).owed
     }
@@ -188,7 +193,7 @@ pub fn Ledger.record(edit self, entry: Entry) fails Problem {
   }
 
   claim if not (old self).is_resettled_by(entry) { @is_settled_as(old self) }
-  claim if succeeds and (old self).is_resettled_by(entry) { @earlier_runs == @runs.size }
+  claim if succeeds and (old self).is_resettled_by(entry) { @runs_above_resettling == @runs.size }
   claim if succeeds and entry is :revision(revision) {
     old @version is some(earlier)
       and @version is not none
@@ -296,12 +301,12 @@ pub fn Ledger.record(edit self, entry: Entry) fails Problem {
       @debts = settled.debts
       @credits = settled.credits
       @version = version
-      @earlier_runs = @runs.size
+      @runs_above_resettling = @runs.size
     }
     :returned_payment(returned) => {
       @check_return(returned)
       set_off = settle_return(edit @debts, edit @credits, returned.owner, returned.amount)
-      if set_off > 0 { @earlier_runs = @runs.size }
+      if set_off > 0 { @runs_above_resettling = @runs.size }
       @received -= returned.amount
     }
   }

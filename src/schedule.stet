@@ -178,7 +178,7 @@ spec fn is_replay(ledger: Ledger, stages: [Stage], opening: Ledger, journal: [En
   identical(ledger.journal, journal)
     and ledger_after(opening, journal) is some(after)
     and identical(after, ledger)
-    and ledger.earlier_runs == runs_above_resettling(opening, journal)
+    and ledger.runs_above_resettling == runs_above_resettling(opening, journal)
     and stages.is_empty() == (not has_revision(journal))
     and (if stages.is_empty() { ledger.is_settled_as(opening) })
     and match opening.version {
