@@ -6,7 +6,7 @@ import ./balances { Balances, balance_of, total_cents, total_credit }
 import ./credits { Credits, is_payable }
 import ./debt { Debt, Debts, debt_of, total_paid }
 import ./journal {
-  Entry, Posting, Run, collected_cents, last_day_of, paid_by, received_by, released_cents,
+  Entry, Posting, Release, Run, collected_cents, last_day_of, paid_by, received_by, released_cents,
   written_off_for,
 }
 import ./money { Amount, Money, is_in_proportion }
@@ -257,65 +257,87 @@ pub fn Ledger.record(edit self, entry: Entry) fails Problem {
   }
 
   match entry {
-    :payment(payment) => {
-      received = @received.checked_add(payment.amount) else fail :too_much_money
-      edit debt = @debts.get(payment.owner) else fail :owes_nothing(payment.owner)
-      if not debt.pay(payment.amount) {
-        fail :overpaid(payment.owner, payment.date, debt.owed - debt.paid)
-      }
-
-      @received = received
-    }
-    :write_off(write_off) => {
-      edit debt = @debts.get(write_off.owner) else fail :owes_nothing(write_off.owner)
-      if not debt.write_off(write_off.amount) {
-        fail :write_off_too_large(write_off.owner, write_off.date)
-      }
-    }
-    :release(release) => @received = @received.checked_add(release.amount) else fail :too_much_money
-    :refund_run(run) => {
-      // A backdated run would spend money before the day that it came in.
-      if run.date.day_number() < @latest_day { fail :backdated_run(run.date) }
-      cash = @received - @refunded
-      refunds = if run.refunds is some(listed) {
-        @credits.pay_listed(listed, cash, run.date)
-        listed
-      } else {
-        @credits.refund(cash)
-      }
-
-      prove if run.refunds is none and not refunds.is_empty() {
-        is_fair_after(@runs, refunds, @credits.owed)
-      }
-
-      @refunded += refunds.sum(refund => refund.amount)
-      if not refunds.is_empty() { @runs.push(RefundRun { date: run.date, refunds }) }
-    }
-    :revision(revision) => {
-      version = @revised_version(revision)
-      settled = settle(version.balances, @debts, @credits) catch reason {
-        fail revision.refusal(reason)
-      }
-
-      @balances = version.balances
-      @debts = settled.debts
-      @credits = settled.credits
-      @version = version
-      @runs_above_resettling = @runs.size
-    }
-    :returned_payment(returned) => {
-      @check_return(returned)
-      set_off = settle_return(edit @debts, edit @credits, returned.owner, returned.amount)
-      if set_off > 0 { @runs_above_resettling = @runs.size }
-      @received -= returned.amount
-    }
+    :payment(payment) => @record_payment(payment)
+    :write_off(write_off) => @record_write_off(write_off)
+    :release(release) => @record_release(release)
+    :refund_run(run) => @record_run(run)
+    :revision(revision) => @record_revision(revision)
+    :returned_payment(returned) => @record_return(returned)
   }
-
-  @latest_day = max(@latest_day, entry.date().day_number())
-  @journal.push(entry)
 }
 
-fn Ledger.check_return(self, returned: Posting) fails Problem {
+// The ledger's claims tie its figures to its journal, and have to hold whenever a method returns.
+// So each method below ends by appending its own entry.
+fn append(edit journal: List<Entry>, edit latest_day: Int, take entry: Entry) {
+  latest_day = max(latest_day, entry.date().day_number())
+  journal.push(entry)
+}
+
+fn Ledger.record_payment(edit self, payment: Posting) fails Problem {
+  received = @received.checked_add(payment.amount) else fail :too_much_money
+  edit debt = @debts.get(payment.owner) else fail :owes_nothing(payment.owner)
+  if not debt.pay(payment.amount) {
+    fail :overpaid(payment.owner, payment.date, debt.owed - debt.paid)
+  }
+
+  @received = received
+  append(edit @journal, edit @latest_day, :payment(payment))
+}
+
+fn Ledger.record_write_off(edit self, write_off: Posting) fails Problem {
+  edit debt = @debts.get(write_off.owner) else fail :owes_nothing(write_off.owner)
+  if not debt.write_off(write_off.amount) {
+    fail :write_off_too_large(write_off.owner, write_off.date)
+  }
+
+  append(edit @journal, edit @latest_day, :write_off(write_off))
+}
+
+fn Ledger.record_release(edit self, release: Release) fails Problem {
+  @received = @received.checked_add(release.amount) else fail :too_much_money
+  append(edit @journal, edit @latest_day, :release(release))
+}
+
+fn Ledger.record_run(edit self, run: Run) fails Problem {
+  // A backdated run would spend money before the day that it came in.
+  if run.date.day_number() < @latest_day { fail :backdated_run(run.date) }
+
+  cash = @cash()
+  refunds = if run.refunds is some(listed) {
+    @credits.pay_listed(listed, cash, run.date)
+    listed
+  } else {
+    @credits.refund(cash)
+  }
+
+  prove if run.refunds is none and not refunds.is_empty() {
+    is_fair_after(@runs, refunds, @credits.owed)
+  }
+
+  @refunded += refunds.sum(refund => refund.amount)
+  if not refunds.is_empty() { @runs.push(RefundRun { date: run.date, refunds }) }
+  append(edit @journal, edit @latest_day, :refund_run(run))
+}
+
+fn Ledger.record_revision(edit self, revision: Revision) fails Problem {
+  earlier = @version else fail revision.refusal(:no_records)
+  if revision.date.day_number() < @latest_day { fail revision.refusal(:backdated_revision) }
+  revision.check_terms(earlier.records.as_of)
+
+  version = assess_next(earlier, revision).version
+  settled = settle(version.balances, @debts, @credits) catch reason {
+    fail revision.refusal(reason)
+  }
+
+  @balances = version.balances
+  @debts = settled.debts
+  @credits = settled.credits
+  @version = version
+  @runs_above_resettling = @runs.size
+  append(edit @journal, edit @latest_day, :revision(revision))
+}
+
+fn Ledger.record_return(edit self, returned: Posting) fails Problem {
   Posting { date, owner, amount } = returned
   if amount == 0 { fail :empty_return(owner, date) }
   if amount > (@debts.get(owner)?.paid else 0) { fail :return_too_large(owner, date) }
@@ -323,17 +345,9 @@ fn Ledger.check_return(self, returned: Posting) fails Problem {
 
   // The refunds that this money paid for can't be undone, and would be ahead of collections.
   if amount > @cash() { fail :return_beyond_cash(owner, date, amount - @cash()) }
-}
 
-fn Ledger.revised_version(self, revision: Revision) -> Version fails Problem {
-  version = @version else fail revision.refusal(:no_records)
-  if revision.date.day_number() < @latest_day { fail revision.refusal(:backdated_revision) }
-  revision.installments.check_start(version.records.as_of) catch reason {
-    fail revision.refusal(reason)
-  }
-
-  // Otherwise an increase would be overdue before anyone was told of it.
-  first_due = revision.installments.first_due
-  if first_due < revision.date { fail revision.refusal(:due_before_revision(first_due)) }
-  assess_next(version, revision).version
+  set_off = settle_return(edit @debts, edit @credits, owner, amount)
+  if set_off > 0 { @runs_above_resettling = @runs.size }
+  @received -= amount
+  append(edit @journal, edit @latest_day, :returned_payment(returned))
 }

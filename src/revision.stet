@@ -27,6 +27,14 @@ internal fn Revision.refusal(self, take reason: Problem) -> Problem {
   :refused_revision(@date, reason)
 }
 
+internal fn Revision.check_terms(self, as_of: Date) fails Problem {
+  @installments.check_start(as_of) catch reason { fail @refusal(reason) }
+
+  // Otherwise an increase would be overdue before anyone was told of it.
+  first_due = @installments.first_due
+  if first_due < @date { fail @refusal(:due_before_revision(first_due)) }
+}
+
 // The records as first written or as a revision left them.
 pub data Version {
   records: Records,
