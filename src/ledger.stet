@@ -1,4 +1,6 @@
 // Follows the journal, and pays refunds only out of the money that it shows has come in.
+part ledger_spec
+
 import ./accounts {
   catch_up_cents, credit_cents, follows_write_offs, stays_within_balances, still_owes,
 }
@@ -18,41 +20,6 @@ import ./refund_runs {
 }
 import ./revision { Revision, Version, assess_first, assess_next, next_version }
 import ./settlement { settle, settle_return }
-
-// Whether an entry may be added to the journal. For a revision, this covers only its dates.
-spec fn Ledger.accepts(self, entry: Entry) -> Bool {
-  room = Int.max_value() - collected_cents(@journal) - released_cents(@journal)
-  match entry {
-    :payment(payment) => {
-      left = max(still_owes(payment.owner, @balances, @journal, @runs), 0)
-      catch_up_cents(payment.owner, @balances, @journal, @runs) > 0
-        and payment.amount.units <= min(left, room)
-    }
-    :write_off(write_off) => {
-      left = max(still_owes(write_off.owner, @balances, @journal, @runs), 0)
-        - debt_of(write_off.owner, @debts).written_off.units
-      catch_up_cents(write_off.owner, @balances, @journal, @runs) > 0
-        and write_off.amount.units <= left
-    }
-    :release(release) => release.amount.units <= room
-    :refund_run(run) => run.date.day_number() >= last_day_of(@journal)
-      and if run.refunds is some(listed) {
-        cash = collected_cents(@journal) + released_cents(@journal) - total_refunded(@runs)
-        is_payable(listed, cash) and every refund in listed {
-          refund.amount.units <= -still_owes(refund.owner, @balances, @journal, @runs)
-        }
-      }
-    :revision(revision) => revision.date.day_number() >= last_day_of(@journal)
-      and revision.date <= revision.installments.first_due
-      and @version is some(version)
-      and version.records.as_of <= revision.installments.first_due
-    :returned_payment(returned) => {
-      cash = collected_cents(@journal) + released_cents(@journal) - total_refunded(@runs)
-      0 < returned.amount.units <= min(paid_by(returned.owner, @journal), cash)
-        and returned.date.day_number() >= last_day_of(@journal)
-    }
-  }
-}
 
 pub type Ledger {
   pub readonly balances: Balances,  // as last revised
@@ -116,8 +83,6 @@ pub type Ledger {
     }
   }
 
-pub spec fn Ledger.is_opening(self) -> Bool { @journal.is_empty() and @runs_above_resettling == 0 }
-
 // Without the records, this ledger refuses a revision.
 pub fn Ledger.new(balances: Balances) -> Ledger fails Problem {
   claim succeeds == (total_credit(balances) <= Int.max_value())
@@ -150,111 +115,33 @@ pub fn Ledger.from_records(records: Records) -> Ledger fails Problem {
 
 pub fn Ledger.cash(self) -> Money { @received - @refunded }
 
-pub spec fn Ledger.is_settled_as(self, other: Ledger) -> Bool {
-  identical(@balances, other.balances)
-    and identical(@version, other.version)
-    and identical(@credits.owed, other.credits.owed)
-    and @runs_above_resettling == other.runs_above_resettling
-    and every owner: Text {
-      debt_of(owner, @debts).owed == debt_of(owner, other.debts).owed
-    }
-}
-
-// Whether an entry may change what any owner's catch-up or credit comes to.
-pub spec fn Ledger.is_resettled_by(self, entry: Entry) -> Bool {
-  match entry {
-    :revision(_) => true
-    :returned_payment(returned) => balance_of(returned.owner, @credits.waiting) > 0
-    else => false
-  }
-}
-
 // Adds an entry to the journal, or refuses it and changes nothing.
 pub fn Ledger.record(edit self, entry: Entry) fails Problem {
-  claim if succeeds { (old self).accepts(entry) }
-  claim if entry is not :revision(_) and (old self).accepts(entry) { succeeds }
+  spec before = old self
+
+  claim if succeeds { before.accepts(entry) }
+  claim if entry is not :revision(_) and before.accepts(entry) { succeeds }
   claim if succeeds {
-    identical(@journal, old @journal + [entry])
+    identical(@journal, before.journal + [entry])
   } else {
-    identical(self, old self)
+    identical(self, before)
   }
 
-  // The figure that an overpayment is refused with is the most that would be accepted in its place.
   claim if entry is :payment(payment) and fails Problem.overpaid(_, _, most) {
-    every amount: Amount {
-      (old self).accepts(:payment(Posting { ..payment, amount })) == (amount <= most)
-    }
+    before.accepts_just_up_to(most, payment)
   }
 
-  // Only a revision changes the balances. Nothing else changes the catch-ups or the credits, but a
-  // return by an owner who is waiting for a refund.
-  claim if entry is not :revision(_) {
-    identical(@balances, old @balances) and identical(@version, old @version)
-  }
+  // What the entry does to the balances, the catch-ups and the credits.
+  claim @keeps_settlement(before, entry)
+  claim if succeeds and before.is_resettled_by(entry) { @runs_above_resettling == @runs.size }
+  claim if succeeds and entry is :revision(revision) { @has_next_version(before, revision) }
+  claim if entry is :returned_payment(returned) { @confines_return(before, returned.owner) }
+  claim if succeeds { @keeps_write_offs(before, entry) }
 
-  claim if not (old self).is_resettled_by(entry) { @is_settled_as(old self) }
-  claim if succeeds and (old self).is_resettled_by(entry) { @runs_above_resettling == @runs.size }
-  claim if succeeds and entry is :revision(revision) {
-    old @version is some(earlier)
-      and @version is not none
-      and identical(@version, next_version(earlier, revision))
-  }
-
-  // A return adds to no catch-up, changes no write-off, and leaves the neighbors alone.
-  claim if entry is :returned_payment(returned) {
-    every owner: Text {
-      debt_of(owner, @debts).owed <= debt_of(owner, old @debts).owed
-        and debt_of(owner, @debts).written_off == debt_of(owner, old @debts).written_off
-        and if owner != returned.owner {
-          debt_of(owner, @debts) == debt_of(owner, old @debts)
-            and balance_of(owner, @credits.owed) == balance_of(owner, old @credits.owed)
-            and balance_of(owner, @credits.waiting) == balance_of(owner, old @credits.waiting)
-        }
-    }
-  }
-
-  // A write-off stands up to what's unpaid, and only another write-off adds to it.
-  claim if succeeds {
-    every owner: Text {
-      debt_of(owner, @debts).written_off.units == min(
-        debt_of(owner, old @debts).written_off.units + written_off_for(owner, [entry]),
-        max(still_owes(owner, @balances, @journal, @runs), 0),
-      )
-    }
-  }
-
-  // Refunds that have been paid stay as they were.
-  claim @runs.size >= old @runs.size and @runs[..old @runs.size] == old @runs
-
-  // Only a run pays new ones, and it pays them on its own day.
-  claim if entry is not :refund_run(_) { @runs == old @runs }
-  claim every day: Int {
-    refunded_by(day, @runs) - refunded_by(day, old @runs)
-      == if entry.date().day_number() <= day { @refunded.units - old @refunded.units } else { 0 }
-  }
-
-  // A run with a list pays that, and nothing else.
-  claim if succeeds and entry is :refund_run(run) and run.refunds is some(listed) {
-    @runs == old @runs + [RefundRun { date: run.date, refunds: listed }]
-  }
-
-  // After any other run, either the cash is gone or everyone has been refunded in full.
-  spec is_worked_out = entry is :refund_run(Run { refunds: none, .. })
-  claim if succeeds and is_worked_out {
-    @refunded == @received or total_cents(@credits.waiting) == 0
-  }
-
-  // It's shared out in proportion to what each owner was still owed.
-  claim if is_worked_out and total_cents(old @credits.waiting) > 0 {
-    every owner: Text {
-      is_in_proportion(
-        refunded_in_all(owner, @runs) - refunded_in_all(owner, old @runs),
-        @refunded.units - old @refunded.units,
-        balance_of(owner, old @credits.waiting),
-        total_cents(old @credits.waiting),
-      )
-    }
-  }
+  // What it does to the refunds.
+  claim @keeps_paid_runs(before, entry)
+  claim if succeeds and entry is :refund_run(run) { @has_paid_out(before, run) }
+  claim if entry is :refund_run(run) and run.refunds is none { @has_shared_in_proportion(before) }
 
   match entry {
     :payment(payment) => @record_payment(payment)
