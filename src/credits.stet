@@ -148,6 +148,8 @@ internal fn Credits.set_off(edit self, owner: Name, most: Amount) -> Amount {
   amount
 }
 
+internal fn Credits.is_waiting(self, owner: Str) -> Bool { (@waiting.get(owner) else 0) > 0 }
+
 pub fn Credits.refunded(self, owner: Str) -> Money {
   (@owed.get(owner) else 0) - (@waiting.get(owner) else 0)
 }

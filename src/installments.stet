@@ -126,9 +126,10 @@ internal fn Terms.resize(self, installments: [Installment], owed: Amount) -> Lis
   merge_by_day(installments + @installments(increase))
 }
 
-fn cut_to(installments: [Installment], owed: Amount) -> List<Installment> {
-  proved require is_orderly(installments) and owed.units <= planned_cents(installments)
-  claim is_orderly(result) and planned_cents(result) == owed.units
+// Takes whatever is more than `owed` off the latest installments.
+pub fn cut_to(installments: [Installment], owed: Amount) -> List<Installment> {
+  proved require is_orderly(installments)
+  claim is_orderly(result) and planned_cents(result) == min(owed.units, planned_cents(installments))
   claim every one in result { has_due_date(installments, one.due) }
   claim every day: Int {
     cents_due_by(day, result) == min(cents_due_by(day, installments), owed.units)

@@ -1,15 +1,21 @@
-// Follows each owner's installments from the case's own terms through each revision.
+// Follows each owner's installments from the case's own terms through each revision and return.
 import time { Date }
 import ./balances { Balances }
 import ./debt { Debts, debt_of }
-import ./installments { Installment, Terms, is_orderly, planned_cents }
+import ./installments { Installment, Terms, cut_to, is_orderly, planned_cents }
+import ./money { Amount }
 import ./ownership { Name }
 import ./problem { Problem }
 import ./revision { Revision }
 
-// A revision, with the balances and the debts that it left. A returned payment below it may shrink
-// a debt further, but never one that it increased, so one cut to the installments does for both.
+// A revision, with the balances and the debts that it left.
 pub data Stage { revision: Revision, balances: Balances, debts: Debts }
+
+// An entry that may have changed what a catch-up comes to. A returned payment does so only if it's
+// set off against a refund that its owner is waiting for.
+pub type Resettlement =
+  | revised(Stage)
+  | set_off(owner: Name, owed: Amount)  // with the catch-up that the return left
 
 pub type Plan = Map<Name, List<Installment>>
 
@@ -32,19 +38,41 @@ pub spec fn is_planned_from(plan: Plan, earliest: Date) -> Bool {
   }
 }
 
-pub spec fn terms_start_from(stages: [Stage], earliest: Date) -> Bool {
-  every stage in stages { earliest <= stage.revision.installments.first_due }
+pub spec fn terms_start_from(resettlements: [Resettlement], earliest: Date) -> Bool {
+  every one in resettlements {
+    if one is :revised(stage) { earliest <= stage.revision.installments.first_due }
+  }
 }
 
-pub spec fn latest_debts(first: Debts, stages: [Stage]) -> Debts { stages.last()?.debts else first }
+// The cents that an owner's catch-up comes to, from their first debt through the resettlements.
+spec fn owed_after(owner: Text, first: Debts, resettlements: [Resettlement]) -> Int {
+  last = resettlements.last() else return debt_of(owner, first).owed.units
+  before = owed_after(owner, first, resettlements[..resettlements.size - 1])
+  match last {
+    :revised(stage) => debt_of(owner, stage.debts).owed.units
+    :set_off(payer, owed) => if owner == payer { min(before, owed.units) } else { before }
+  }
+}
 
-// Returns the installments of the debts that the last stage left, or else of the first ones.
-pub fn plan_installments(first: Debts, terms: Terms, stages: [Stage]) -> Plan fails Problem {
-  claim if succeeds { is_plan_for(result, latest_debts(first, stages)) }
-  claim if succeeds and stages.is_empty() { is_on_terms(result, terms) }
+pub spec fn leads_to(first: Debts, resettlements: [Resettlement], last: Debts) -> Bool {
+  every owner: Text {
+    owed_after(owner, first, resettlements) == debt_of(owner, last).owed.units
+  }
+}
+
+// Spreads the first debts on the case's own terms, and then follows each resettlement in turn.
+pub fn plan_installments(first: Debts, terms: Terms, resettlements: [Resettlement]) -> Plan
+    fails Problem {
+  claim if succeeds {
+    every last: Debts {
+      if leads_to(first, resettlements, last) { is_plan_for(result, last) }
+    }
+  }
+
+  claim if succeeds and resettlements.is_empty() { is_on_terms(result, terms) }
   claim if succeeds {
     every earliest: Date {
-      if earliest <= terms.first_due and terms_start_from(stages, earliest) {
+      if earliest <= terms.first_due and terms_start_from(resettlements, earliest) {
         is_planned_from(result, earliest)
       }
     }
@@ -52,29 +80,37 @@ pub fn plan_installments(first: Debts, terms: Terms, stages: [Stage]) -> Plan fa
 
   var plan = Plan()
   for owner, debt in first { plan[owner] = terms.installments(debt.owed) }
-  for stage in stages {
-    plan = replan(plan, stage.debts, stage.revision.installments) catch reason {
-      fail stage.revision.refusal(reason)
+  for at, resettlement in resettlements {
+    invariant every owner: Text {
+      planned_cents(plan.get(owner) else []) == owed_after(owner, first, resettlements[..at])
+    }
+
+    match resettlement {
+      :revised(stage) => plan = replan(plan, stage)
+      :set_off(owner, owed) => plan[owner] = cut_to(plan[owner], owed)
     }
   }
 
   plan
 }
 
-fn replan(earlier: Plan, debts: Debts, terms: Terms) -> Plan fails Problem {
+fn replan(earlier: Plan, stage: Stage) -> Plan fails Problem {
   proved require every _, installments in earlier { is_orderly(installments) }
-  claim if succeeds { is_plan_for(result, debts) }
+  claim if succeeds { is_plan_for(result, stage.debts) }
   claim if succeeds {
     every earliest: Date {
-      if earliest <= terms.first_due and is_planned_from(earlier, earliest) {
+      if earliest <= stage.revision.installments.first_due and is_planned_from(earlier, earliest) {
         is_planned_from(result, earliest)
       }
     }
   }
 
+  terms = stage.revision.installments
   var plan = Plan()
-  for owner, debt in debts {
-    plan[owner] = terms.resize(earlier.get(owner) else [], debt.owed)
+  for owner, debt in stage.debts {
+    plan[owner] = terms.resize(earlier.get(owner) else [], debt.owed) catch reason {
+      fail stage.revision.refusal(reason)
+    }
   }
 
   plan

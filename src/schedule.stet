@@ -5,7 +5,7 @@ import json { Json }
 import time { Date }
 import ./accounts { catch_up_cents, credit_cents, stays_within_balances }
 import ./balances { BalanceChange, Balances, balance_of, changes_between, total_cents }
-import ./debt { Bill, Debt, clears_earliest_first, debt_of }
+import ./debt { Bill, clears_earliest_first, debt_of }
 import ./forecast { due_by, forecast }
 import ./history { ledger_after, runs_above_resettling }
 import ./installments { Terms }
@@ -16,7 +16,7 @@ import ./ledger { Ledger }
 import ./money { Money }
 import ./ownership { Name }
 import ./plan {
-  Plan, Stage, is_on_terms, is_plan_for, is_planned_from, latest_debts, plan_installments,
+  Plan, Resettlement, Stage, is_on_terms, is_plan_for, is_planned_from, leads_to, plan_installments,
   terms_start_from,
 }
 import ./problem { Problem }
@@ -127,9 +127,9 @@ pub fn draw_up(opening: Ledger, terms: Terms, journal: [Entry], on: Date) -> Sch
   claim if succeeds { result.matches_installments() }
 
   if opening.version is some(first) { terms.check_start(first.records.as_of) }
-  (ledger, stages) = replay(opening, journal, on)
+  (ledger, resettlements) = replay(opening, journal, on)
   prove identical(after, ledger)
-  catch_ups = list_catch_ups(ledger, plan_installments(opening.debts, terms, stages), on)
+  catch_ups = list_catch_ups(ledger, plan_installments(opening.debts, terms, resettlements), on)
   future = forecast(ledger, catch_ups, on)
   prove ledger.runs + future.runs[ledger.runs.size..] == future.runs
   Schedule {
@@ -141,13 +141,16 @@ pub fn draw_up(opening: Ledger, terms: Terms, journal: [Entry], on: Date) -> Sch
     released: ledger.received - catch_ups.sum(catch_up => catch_up.paid),
     cash: ledger.cash(),
     surplus: future.cash(),
-    revisions: list_revisions(opening.balances, stages),
+    revisions: list_revisions(opening.balances, resettlements),
   }
 }
 
-fn replay(opening: Ledger, journal: [Entry], on: Date) -> (Ledger, List<Stage>) fails Problem {
+// Returns the ledger that the journal leads to, and what each entry that resettled it left.
+fn replay(opening: Ledger, journal: [Entry], on: Date) -> (Ledger, List<Resettlement>)
+    fails Problem {
   proved require opening.is_opening()
   claim if succeeds { is_replay(result.0, result.1, opening, journal) }
+  claim if succeeds { leads_to(opening.debts, result.1, result.0.debts) }
   claim if succeeds {
     every entry in journal { entry.date() <= on }
   }
@@ -156,23 +159,33 @@ fn replay(opening: Ledger, journal: [Entry], on: Date) -> (Ledger, List<Stage>) 
     terms_start_from(result.1, first.records.as_of)
   }
 
-  var ledger = copy opening, stages = List<Stage>()
+  var ledger = copy opening, resettlements = List<Resettlement>()
   for at, entry in journal {
-    invariant is_replay(ledger, stages, opening, journal[..at])
-    invariant if opening.version is some(first) { terms_start_from(stages, first.records.as_of) }
-
-    if entry.date() > on { fail :future_entry(entry.date(), on) }
-    ledger.record(entry)
-    if entry is :revision(revision) {
-      stages.push(Stage { revision, balances: ledger.balances, debts: ledger.debts })
+    invariant is_replay(ledger, resettlements, opening, journal[..at])
+    invariant leads_to(opening.debts, resettlements, ledger.debts)
+    invariant if opening.version is some(first) {
+      terms_start_from(resettlements, first.records.as_of)
     }
 
-    if entry is :returned_payment(returned) and edit stages.last() is some(stage) {
-      stage.debts[returned.owner] = ledger.debts.get(returned.owner) else Debt.new(0)
+    if entry.date() > on { fail :future_entry(entry.date(), on) }
+    is_set_off = entry is :returned_payment(returned) and ledger.credits.is_waiting(returned.owner)
+    ledger.record(entry)
+    match entry {
+      :revision(revision) => {
+        stage = Stage { revision, balances: ledger.balances, debts: ledger.debts }
+        resettlements.push(:revised(stage))
+      }
+      :returned_payment(returned) if is_set_off => {
+        // Only a revision can leave an owner who has paid waiting for a refund.
+        prove has_revision(journal[..at])
+        owed = ledger.debts.get(returned.owner)?.owed else 0
+        resettlements.push(:set_off(returned.owner, owed))
+      }
+      else => {}
     }
   }
 
-  (ledger, stages)
+  (ledger, resettlements)
 }
 
 fn list_catch_ups(ledger: Ledger, plan: Plan, on: Date) -> List<CatchUp> {
@@ -256,12 +269,14 @@ fn list_credits(ledger: Ledger, future: Ledger) -> List<Credit> {
   credits
 }
 
-fn list_revisions(first: Balances, stages: [Stage]) -> List<RevisionSummary> {
-  List.filled_by(stages.size, at => {
-    before = if at == 0 { first } else { stages[at - 1].balances }
-    RevisionSummary {
-      date: stages[at].revision.date,
-      changes: changes_between(before, stages[at].balances),
-    }
-  })
+fn list_revisions(first: Balances, resettlements: [Resettlement]) -> List<RevisionSummary> {
+  var summaries = List<RevisionSummary>(), before: read Balances = first
+  for resettlement in resettlements {
+    :revised(stage) = resettlement else continue
+    changes = changes_between(before, stage.balances)
+    summaries.push(RevisionSummary { date: stage.revision.date, changes })
+    before = stage.balances
+  }
+
+  summaries
 }

@@ -169,20 +169,22 @@ pub spec fn Schedule.matches_installments(self) -> Bool {
     }
 }
 
-// The ledger is the one that the journal leads to, and has the catch-ups of the last stage.
-spec fn is_replay(ledger: Ledger, stages: [Stage], opening: Ledger, journal: [Entry]) -> Bool {
+// The ledger is the one that the journal leads to, and only a revision begins the resettlements.
+spec fn is_replay(
+  ledger: Ledger,
+  resettlements: [Resettlement],
+  opening: Ledger,
+  journal: [Entry],
+) -> Bool {
   identical(ledger.journal, journal)
     and ledger_after(opening, journal) is some(after)
     and identical(after, ledger)
     and ledger.runs_above_resettling == runs_above_resettling(opening, journal)
-    and stages.is_empty() == (not has_revision(journal))
-    and (if stages.is_empty() { ledger.is_settled_as(opening) })
+    and resettlements.is_empty() == (not has_revision(journal))
+    and (if resettlements.is_empty() { ledger.is_settled_as(opening) })
     and match opening.version {
       some(first) =>
         ledger.version is not none and identical(ledger.version, version_after(first, journal))
-      none => stages.is_empty()
-    }
-    and every owner: Text {
-      debt_of(owner, ledger.debts).owed == debt_of(owner, latest_debts(opening.debts, stages)).owed
+      none => resettlements.is_empty()
     }
 }
