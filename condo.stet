@@ -15,6 +15,7 @@ import ./src/installments
 import ./src/journal { has_revision }
 import ./src/ledger
 import ./src/money
+import ./src/names
 import ./src/ownership
 import ./src/period
 import ./src/problem
@@ -29,7 +30,7 @@ import ./src/shares
 
 pub type Money = money.Money
 pub type Amount = money.Amount
-pub type Name = ownership.Name
+pub type Name = names.Name
 pub type Problem = problem.Problem
 
 // What the board supplies.

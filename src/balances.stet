@@ -1,6 +1,6 @@
 // Nets each owner's corrections, over all of their units, categories and years.
 import ./money { Money }
-import ./ownership { Name }
+import ./names { Name }
 import ./reassessment { Assessment, UnitCorrection, net_cents }
 
 // An owner with a positive balance has to catch up, and one with a negative balance is refunded.

@@ -3,7 +3,7 @@ import json { Json }
 import time { Date }
 import ./balances { Balances, balance_of, total_cents, total_credit }
 import ./money { Amount, Money, apportion, is_in_proportion }
-import ./ownership { Name }
+import ./names { Name }
 import ./problem { Problem }
 
 pub data Refund { owner: Text, amount: Money }

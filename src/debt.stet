@@ -3,7 +3,7 @@ import json { Json }
 import time { Date }
 import ./installments { Installment }
 import ./money { Amount, Money }
-import ./ownership { Name }
+import ./names { Name }
 import ./problem { Problem }
 
 pub type Debt {

@@ -5,7 +5,8 @@ import ./credits { Refund }
 import ./installments { Terms }
 import ./journal { Entry, Posting, Release, Run }
 import ./money { Amount, Money }
-import ./ownership { Deed, Name }
+import ./names { Name }
+import ./ownership { Deed }
 import ./period { Period }
 import ./records { Budget, Category, Cost, Records, Unit }
 import ./revision { Revision }

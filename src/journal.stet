@@ -3,7 +3,7 @@ import json { Json }
 import time { Date }
 import ./credits { Refund }
 import ./money { Amount }
-import ./ownership { Name }
+import ./names { Name }
 import ./revision { Revision }
 
 pub type Entry =

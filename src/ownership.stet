@@ -2,11 +2,9 @@
 import json { Json }
 import time { Date }
 import ./money { Money, is_in_proportion }
+import ./names { Name }
 import ./period { Period }
 import ./problem { Problem }
-
-// The name of an owner, a unit or a category. Names are compared exactly.
-pub type Name = Text where not it.is_blank(), "can't be blank"
 
 // An owner holds a unit from the deed's date until the next deed's, so no day has two owners.
 pub data Deed {

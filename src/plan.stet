@@ -4,7 +4,7 @@ import ./balances { Balances }
 import ./debt { Debts, debt_of }
 import ./installments { Installment, Terms, cut_to, is_orderly, planned_cents }
 import ./money { Amount }
-import ./ownership { Name }
+import ./names { Name }
 import ./problem { Problem }
 import ./revision { Revision }
 

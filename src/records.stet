@@ -1,8 +1,11 @@
 // What the board supplies about the past, and the costs in it that may be reopened.
+part records_spec
+
 import json { Json }
 import time { Date }
 import ./money { Amount, is_nearest_cent }
-import ./ownership { Deed, Name }
+import ./names { Name, Spellings, add_spelling }
+import ./ownership { Deed }
 import ./period { Period }
 import ./problem { Problem }
 import ./shares { Rule, Share }
@@ -42,11 +45,6 @@ internal fn Records.category(self, name: Str) -> read Category fails Problem {
   @categories.get(name) else fail :unknown_category(name)
 }
 
-// No two units have names that are the same without their spaces and the capitals A to Z.
-pub spec fn Records.has_distinct_units(self) -> Bool {
-  @units.all_distinct(unit => unit.name.replace(" ", "").lower_ascii())
-}
-
 // Refuses records that would charge something twice or that name what doesn't exist.
 internal fn Records.check(self) fails Problem {
   claim if succeeds { @has_distinct_units() }
@@ -58,12 +56,13 @@ internal fn Records.check(self) fails Problem {
     }
 
     invariant @units[..at].all_distinct(done => done.name.replace(" ", "").lower_ascii())
+    invariant every _, name in unit_spellings { units.has(name) }
 
     if units.has(unit.name) { fail :repeated_unit(unit.name) }
-    key = spelling_key(unit.name)
-    if unit_spellings.get(key) is some(first) { fail :similar_units(first, unit.name) }
     units.add(unit.name)
-    unit_spellings[key] = unit.name
+    if add_spelling(edit unit_spellings, unit.name) is some(first) {
+      fail :similar_units(first, unit.name)
+    }
   }
 
   var spellings = Spellings()
@@ -85,111 +84,16 @@ internal fn Records.check(self) fails Problem {
   }
 }
 
-// Each owner's or unit's name, by what's left of it without spaces or capitals.
-pub type Spellings = Map<Text, Text>
-
-fn spelling_key(name: Str) -> Text { name.replace(" ", "").lower_ascii() }
-
 // Adds the owners' names. Refuses two spellings of one name, which would keep a person's debts and
 // credits from being netted.
 internal fn Records.check_owners(self, edit spellings: Spellings) fails Problem {
   for unit in @units {
     for deed in unit.deeds {
-      first = spellings.get_or_insert(spelling_key(deed.owner), deed.owner)
-      if first != deed.owner { fail :similar_owners(first, deed.owner) }
-    }
-  }
-}
-
-// The day number on which a budget year starts. One that's outside the calendar never does.
-spec fn Records.year_start(self, year: Int) -> Int {
-  if not 0 <= year <= 9999 { return Int.max_value() }
-  Date { year, month: @year_starts_in_month, day: 1 }.day_number()
-}
-
-// The day numbers of a budget year that may be reopened run from this one up to `open_until`.
-spec fn Records.open_from(self, year: Int) -> Int {
-  limit = @as_of.plus_months(-@look_back_months) else return @year_start(year)
-  max(@year_start(year), limit.day_number())
-}
-
-spec fn Records.open_until(self, year: Int) -> Int {
-  min(@year_start(year + 1), @as_of.day_number())
-}
-
-// A pool is for just the days of its year that are inside the look-back limit, and reopens their
-// part of the budget.
-pub spec fn Records.limits(self, pool: Pool) -> Bool {
-  pool.period.from.day_number() == @open_from(pool.year)
-    and pool.period.until.day_number() == @open_until(pool.year)
-    and is_nearest_cent(
-      pool.reopened.units,
-      pool.budgeted.units,
-      pool.period.days(),
-      @year_start(pool.year + 1) - @year_start(pool.year),
-    )
-}
-
-spec fn cost_cents(costs: [Cost], category: Text, billed_as: Text) -> Int {
-  costs.sum(
-    cost => if cost.category == category and (cost.billed_as else cost.category) == billed_as {
-      cost.amount.units
-    } else {
-      0
-    }
-  )
-}
-
-spec fn budgeted_cents(budgets: [Budget], year: Int, category: Text, billed_as: Text) -> Int {
-  budgets.sum(budget => if budget.year == year {
-    cost_cents(budget.costs, category, billed_as)
-  } else {
-    0
-  })
-}
-
-spec fn pooled_cents(pools: [Pool], year: Int, category: Text, billed_as: Text) -> Int {
-  pools.sum(
-    pool => if pool.year == year and pool.category == category and pool.billed_as == billed_as {
-      pool.budgeted.units
-    } else {
-      0
-    }
-  )
-}
-
-// If a year has a day inside the limit, each of its costs is pooled once, under the right names.
-pub spec fn Records.is_pooled_in(self, pools: [Pool]) -> Bool {
-  every year: Int, category: Text, billed_as: Text {
-    if @open_from(year) < @open_until(year) {
-      pooled_cents(pools, year, category, billed_as)
-        == budgeted_cents(@budgets, year, category, billed_as)
-    }
-  }
-}
-
-// Each year that has a day inside the limit has a budget.
-pub spec fn Records.has_every_budget(self) -> Bool {
-  every year: Int {
-    if @open_from(year) < @open_until(year) {
-      any budget in @budgets { budget.year == year }
-    }
-  }
-}
-
-// Each year that the earlier records lack has a day inside the limit, and each category that they
-// lack is named by a cost of such a year.
-pub spec fn Records.adds_only_reopened(self, earlier: Records) -> Bool {
-  (every budget in @budgets {
-    @open_from(budget.year) < @open_until(budget.year)
-      or any listed in earlier.budgets { listed.year == budget.year }
-  })
-    and every name, _ in @categories {
-      earlier.categories.has(name) or any budget in @budgets {
-        @open_from(budget.year) < @open_until(budget.year)
-          and any cost in budget.costs { cost.category == name or cost.billed_as == name }
+      if add_spelling(edit spellings, deed.owner) is some(first) {
+        fail :similar_owners(first, deed.owner)
       }
     }
+  }
 }
 
 fn Records.budget_year_of(self, day: Date) -> Int {

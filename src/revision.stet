@@ -4,11 +4,12 @@ import time { Date }
 import ./balances { Balances, is_net_of, net, total_cents }
 import ./installments { Terms }
 import ./journal { Entry, has_revision }
+import ./names { Spellings }
 import ./problem { Problem }
 import ./reassessment {
   Assessment, follows_owners, follows_shares, is_complete, net_cents, reassess, spares_the_exempt,
 }
-import ./records { Budget, Category, Records, Spellings, Unit }
+import ./records { Budget, Category, Records, Unit }
 
 // Each unit, category or budget replaces the whole one with that name or year, or is added at the
 // end. The rest of the records carries over.

@@ -1,5 +1,5 @@
 import ./helpers { bare_revision, day, flat, sample_records }
-import ./ownership { Name }
+import ./names { Name }
 import ./records { Cost }
 
 const bare = bare_revision("2026-03-01")

@@ -14,7 +14,7 @@ import ./journal {
 }
 import ./ledger { Ledger }
 import ./money { Money }
-import ./ownership { Name }
+import ./names { Name }
 import ./plan {
   Plan, Resettlement, Stage, is_on_terms, is_plan_for, is_planned_from, leads_to, plan_installments,
   terms_start_from,

@@ -9,7 +9,7 @@ import ./installments { Terms }
 import ./journal { Entry }
 import ./ledger { Ledger }
 import ./money { Money }
-import ./ownership { Name }
+import ./names { Name }
 import ./problem { Problem }
 import ./records { Unit }
 import ./refund_runs { RefundRun }

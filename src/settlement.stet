@@ -4,7 +4,7 @@ import ./balances { Balances, balance_of }
 import ./credits { Credits }
 import ./debt { Debt, Debts, debt_of, total_paid }
 import ./money { Amount }
-import ./ownership { Name }
+import ./names { Name }
 import ./problem { Problem }
 
 pub data Settlement { debts: Debts, credits: Credits }
