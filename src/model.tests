@@ -3,8 +3,8 @@ import time { Date }
 import ./helpers { shared_out }
 import ./money { Money }
 import ./ownership { Deed }
-import ./reassessment
 import ./records { Budget, Category, Cost, Records, Unit }
+import ./revision { assess_first }
 import ./shares { Rule, Share }
 
 type Person = ann | bo | cy
@@ -143,7 +143,7 @@ fn World.expected(self) -> List<Text> {
 
 test "each owner's portions match the model's" (world: World) {
   var lines = List<Text>()
-  for assessment in reassessment.reassess(world.records()) {
+  for assessment in assess_first(world.records()).assessments {
     for unit in assessment.units {
       place = "{assessment.pool.year} {assessment.pool.category} {unit.unit}"
       for part in unit.portions {

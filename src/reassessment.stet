@@ -105,6 +105,7 @@ pub spec fn follows_owners(records: Records, pool: Pool, units: [UnitCorrection]
 
 // Returns an assessment of every unit for each reopened cost, oldest year first.
 pub fn reassess(records: Records) -> List<Assessment> fails Problem {
+  proved require records.check() returns _
   claim if succeeds {
     every assessment in result { net_cents(assessment.units) == 0 }
   }
@@ -134,7 +135,6 @@ pub fn reassess(records: Records) -> List<Assessment> fails Problem {
     }
   }
 
-  records.check()
   titles = records.units.map(unit => Title.new(unit.name, unit.deeds, records.as_of))
 
   pools = records.pools()

@@ -1,9 +1,10 @@
 import ./helpers { sample_records }
 import ./records { Budget, Category, Cost }
+import ./revision { assess_first }
 import ./shares { Rule }
 
 fn corrections(records: Records) -> List<Text> {
-  reassess(records).map(assessment => {
+  assess_first(records).assessments.map(assessment => {
     portions =
       assessment.units.flat_map(unit => unit.portions.map(part => "{part.owner} {part.amount}"))
     "{assessment.pool.year} {assessment.pool.category}: {portions.join(", ")}"
@@ -48,7 +49,8 @@ test "nothing is corrected if the shares were right, on whatever scale" (cents: 
 test "the largest budget that can be added up doesn't overflow" {
   var records = with_one_cost(Cost { category: "elevator", amount: Money.units(Int.max_value()) })
   for edit unit in records.units { unit.corrected_share = 9_000_000_000_000 }
-  expect reassess(records)[0].units.map(unit => unit.corrected.units) == [0, 1 << 62, (1 << 62) - 1]
+  expect assess_first(records).assessments[0].units.map(unit => unit.corrected.units)
+    == [0, 1 << 62, (1 << 62) - 1]
 }
 
 test "a cost in an unknown category is refused" {
@@ -56,5 +58,5 @@ test "a cost in an unknown category is refused" {
     Cost { category: "lift", amount: 1 },
     Cost { category: "general", amount: 1, billed_as: "lift" },
   )
-  expect reassess(with_one_cost(cost)) fails :unknown_category("lift")
+  expect assess_first(with_one_cost(cost)) fails :unknown_category("lift")
 }

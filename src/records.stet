@@ -45,55 +45,77 @@ internal fn Records.category(self, name: Str) -> read Category fails Problem {
   @categories.get(name) else fail :unknown_category(name)
 }
 
-// Refuses records that would charge something twice or that name what doesn't exist.
-internal fn Records.check(self) fails Problem {
+// Refuses records that would charge something twice or that name what doesn't exist. Returns the
+// owners' names, which have to agree with those of the other versions too.
+internal fn Records.check(self) -> Spellings fails Problem {
   claim if succeeds { @has_distinct_units() }
 
-  var units = Set<Text>(), unit_spellings = Spellings()
+  units = @check_units()
+  owners = @check_owners()
+  @check_rules(units)
+  @check_budgets()
+  owners
+}
+
+// Returns the units' names.
+fn Records.check_units(self) -> Set<Text> fails Problem {
+  claim if succeeds { @has_distinct_units() }
+
+  var units = Set<Text>(), spellings = Spellings()
   for at, unit in @units {
-    invariant every done in @units[..at] {
-      unit_spellings.has(done.name.replace(" ", "").lower_ascii())
-    }
-
+    invariant every done in @units[..at] { spellings.has(done.name.replace(" ", "").lower_ascii()) }
     invariant @units[..at].all_distinct(done => done.name.replace(" ", "").lower_ascii())
-    invariant every _, name in unit_spellings { units.has(name) }
+    invariant every _, name in spellings { units.has(name) }
 
-    if units.has(unit.name) { fail :repeated_unit(unit.name) }
-    units.add(unit.name)
-    if add_spelling(edit unit_spellings, unit.name) is some(first) {
+    add_unit(edit units, unit.name)
+    if add_spelling(edit spellings, unit.name) is some(first) {
       fail :similar_units(first, unit.name)
     }
   }
 
-  var spellings = Spellings()
-  @check_owners(edit spellings)
+  units
+}
 
+// Returns the owners' names.
+fn Records.check_owners(self) -> Spellings fails Problem {
+  var owners = Spellings()
+  for unit in @units {
+    for deed in unit.deeds { add_owner(edit owners, deed.owner) }
+  }
+
+  owners
+}
+
+fn Records.check_rules(self, units: Set<Text>) fails Problem {
   for name, category in @categories {
     category.old_rule.check_units(name, units)
     if category.corrected_rule is some(rule) { rule.check_units(name, units) }
   }
+}
 
-  // No charge or balance can exceed the total of the budgets, so this check covers later sums too.
+// No charge or balance can exceed the total of the budgets, so this check covers later sums too.
+fn Records.check_budgets(self) fails Problem {
   var years = Set<Int>(), total: Amount = 0
   for budget in @budgets {
-    if years.has(budget.year) { fail :repeated_year(budget.year) }
-    years.add(budget.year)
+    add_year(edit years, budget.year)
     for cost in budget.costs {
       total = total.checked_add(cost.amount) else fail :too_much_money
     }
   }
 }
 
-// Adds the owners' names. Refuses two spellings of one name, which would keep a person's debts and
-// credits from being netted.
-internal fn Records.check_owners(self, edit spellings: Spellings) fails Problem {
-  for unit in @units {
-    for deed in unit.deeds {
-      if add_spelling(edit spellings, deed.owner) is some(first) {
-        fail :similar_owners(first, deed.owner)
-      }
-    }
-  }
+// These three add to what has been seen so far, or refuse. A revision is checked with them too.
+pub fn add_unit(edit units: Set<Text>, name: Str) fails Problem {
+  if not units.add(name) { fail :repeated_unit(name) }
+}
+
+pub fn add_year(edit years: Set<Int>, year: Int) fails Problem {
+  if not years.add(year) { fail :repeated_year(year) }
+}
+
+// Two spellings of one name would keep a person's debts and credits from being netted.
+pub fn add_owner(edit owners: Spellings, name: Str) fails Problem {
+  if add_spelling(edit owners, name) is some(first) { fail :similar_owners(first, name) }
 }
 
 fn Records.budget_year_of(self, day: Date) -> Int {

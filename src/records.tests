@@ -38,7 +38,7 @@ test "costs are merged if they were billed alike" {
 
 test "nothing can be listed twice" {
   records = sample_records()
-  records.check()
+  expect records.check() succeeds
   expect Records { ..records, units: records.units + records.units }.check() fails :repeated_unit(
     "G"
   )
@@ -128,7 +128,7 @@ test "records are refused just when any two deeds spell one person's name in dif
   }
 
   if clashes.is_empty() {
-    records.check()
+    expect records.check() succeeds
   } else {
     expect records.check() fails :similar_owners(first, second) and clashes.has((first, second))
   }
@@ -143,5 +143,5 @@ test "a deed after as_of has its name checked too" {
 test "a tab or a no-break space is compared exactly" {
   var records = sample_records()
   records.units[1].deeds[0].owner = each("Ann\t", "Ann\u{a0}")
-  records.check()
+  expect records.check() succeeds
 }

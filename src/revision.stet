@@ -9,7 +9,7 @@ import ./problem { Problem }
 import ./reassessment {
   Assessment, follows_owners, follows_shares, is_complete, net_cents, reassess, spares_the_exempt,
 }
-import ./records { Budget, Category, Records, Unit }
+import ./records { Budget, Category, Records, Unit, add_owner, add_unit, add_year }
 
 // Each unit, category or budget replaces the whole one with that name or year, or is added at the
 // end. The rest of the records carries over.
@@ -103,29 +103,32 @@ pub fn assess_latest(records: Records, journal: [Entry]) -> Assessed fails Probl
   latest
 }
 
-// A name is held to its earlier spelling, or its owner's payments would be left with a stranger.
 fn assess(take records: Records, take spellings: Spellings) -> Assessed fails Problem {
   claim if succeeds { result.follows_records() }
 
+  owners = records.check()
   assessments = reassess(records)
-  records.check_owners(edit spellings)
+
+  // A name is held to its earlier spelling, or its owner's payments would be left with a stranger.
+  for _, owner in owners { add_owner(edit spellings, owner) }
   Assessed { version: Version { records, balances: net(assessments), spellings }, assessments }
 }
 
-fn Revision.apply_to(self, records: Records) -> Records fails Problem {
-  var units = Map.of(records.units, unit => (unit.name, unit)), names = Set<Text>()
-  for unit in @units {
-    if names.has(unit.name) { fail :repeated_unit(unit.name) }
-    names.add(unit.name)
-    units[unit.name] = unit
-  }
+// The revised records wouldn't show a repeat, since the second would have replaced the first.
+fn Revision.check_repeats(self) fails Problem {
+  var units = Set<Text>(), years = Set<Int>()
+  for unit in @units { add_unit(edit units, unit.name) }
+  for budget in @budgets { add_year(edit years, budget.year) }
+}
 
-  var budgets = Map.of(records.budgets, budget => (budget.year, budget)), years = Set<Int>()
-  for budget in @budgets {
-    if years.has(budget.year) { fail :repeated_year(budget.year) }
-    years.add(budget.year)
-    budgets[budget.year] = budget
-  }
+fn Revision.apply_to(self, records: Records) -> Records fails Problem {
+  @check_repeats()
+
+  var units = Map.of(records.units, unit => (unit.name, unit))
+  for unit in @units { units[unit.name] = unit }
+
+  var budgets = Map.of(records.budgets, budget => (budget.year, budget))
+  for budget in @budgets { budgets[budget.year] = budget }
 
   var categories = copy records.categories
   for name, category in @categories { categories[name] = category }
