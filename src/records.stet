@@ -118,24 +118,49 @@ pub fn add_owner(edit owners: Spellings, name: Str) fails Problem {
   if add_spelling(edit owners, name) is some(first) { fail :similar_owners(first, name) }
 }
 
+// The days inside the look-back limit, and the budget years that they fall in.
+data Reopened { days: Period, first_year: Int, last_year: Int }
+
+fn Reopened.has_year(self, year: Int) -> Bool { @first_year <= year <= @last_year }
+
+// Returns none if the limit is 0 months.
+fn Records.reopened(self) -> Reopened? fails Problem {
+  claim if succeeds and result is some(reopened) {
+    reopened.days.from == @as_of.plus_months(-@look_back_months) and reopened.days.until == @as_of
+  }
+
+  claim if succeeds {
+    every year in 0..10_000 {
+      (result is some(reopened) and reopened.has_year(year))
+        == (@open_from(year) < @open_until(year))
+    }
+  }
+
+  days = try Period.look_back(@as_of, @look_back_months)
+  Reopened {
+    days,
+    first_year: @budget_year_of(days.from),
+    last_year: @budget_year_of(days.last_day()),
+  }
+}
+
 fn Records.budget_year_of(self, day: Date) -> Int {
   claim every year in 0..10_000 { (@year_start(year) <= day.day_number()) == (year <= result) }
 
   if day.month < @year_starts_in_month { day.year - 1 } else { day.year }
 }
 
-// Refuses the earliest year of the period that has no budget, since it would go uncorrected.
-fn Records.check_budgeted(self, period: Period) fails Problem {
+// Refuses the earliest reopened year that has no budget, since it would go uncorrected.
+fn Records.check_budgeted(self, reopened: Reopened) fails Problem {
   claim if succeeds {
-    every year in 0..10_000 {
-      if @year_start(year) < period.until.day_number()
-          and period.from.day_number() < @year_start(year + 1) {
+    every year: Int {
+      if reopened.has_year(year) {
         any budget in @budgets { budget.year == year }
       }
     }
   }
 
-  for year in @budget_year_of(period.from)..=@budget_year_of(period.last_day()) {
+  for year in reopened.first_year..=reopened.last_year {
     if not @budgets.any(budget => budget.year == year) { fail :missing_year(year) }
   }
 }
@@ -143,8 +168,7 @@ fn Records.check_budgeted(self, period: Period) fails Problem {
 fn Records.reopens_year(self, year: time.Year) -> Bool fails Problem {
   claim if succeeds { result == (@open_from(year) < @open_until(year)) }
 
-  look_back = Period.look_back(@as_of, @look_back_months) else return false
-  @budget_year_of(look_back.from) <= year <= @budget_year_of(look_back.last_day())
+  @reopened() is some(reopened) and reopened.has_year(year)
 }
 
 fn Records.reopens_category(self, name: Str) -> Bool fails Problem {
@@ -179,8 +203,8 @@ internal fn Records.pools(self) -> List<Pool> fails Problem {
   claim if succeeds { @is_pooled_in(result) }
   claim if succeeds { @has_every_budget() }
 
-  look_back = Period.look_back(@as_of, @look_back_months) else return []
-  @check_budgeted(look_back)
+  reopened = @reopened() else return []
+  @check_budgeted(reopened)
 
   var pools = List<Pool>()
   budgets = @budgets.sorted_by(budget => budget.year)
@@ -192,8 +216,11 @@ internal fn Records.pools(self) -> List<Pool> fails Problem {
       }
     }
 
+    // This refuses a year that runs off the calendar, whether or not it's reopened.
     whole_year = Period.budget_year(budget.year, @year_starts_in_month)
-    period = whole_year.overlap(look_back) else continue
+    if not reopened.has_year(budget.year) { continue }
+
+    period = whole_year.overlap(reopened.days) else panic("a reopened year has a reopened day")
     pools.append(budget.pools(whole_year, period))
   }
 
