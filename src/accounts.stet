@@ -1,6 +1,5 @@
 // Says, for claims, what the balances, the journal and the refund runs come to for one owner.
 import ./balances { Balances, balance_of }
-import ./debt { Debt }
 import ./journal { Entry, has_return, has_revision, paid_by, written_off_for }
 import ./refund_runs { RefundRun, refunded_in_all }
 
@@ -42,11 +41,13 @@ pub spec fn stays_within_balances(runs: [RefundRun], journal: [Entry], balances:
 
 // What was written off and then paid after all counts as paid. Only a revision, or the return of a
 // payment that reached it, has any lapse.
-pub spec fn follows_write_offs(owner: Text, debt: Debt, journal: [Entry]) -> Bool {
-  most = min(written_off_for(owner, journal), debt.owed.units - debt.paid.units)
-  if has_revision(journal) or has_return(owner, journal) {
-    debt.written_off.units <= most
-  } else {
-    debt.written_off.units == most
-  }
+pub spec fn follows_write_offs(
+  owner: Text,
+  written_off: Int,
+  unpaid: Int,
+  journal: [Entry],
+) -> Bool {
+  most = min(written_off_for(owner, journal), unpaid)
+  may_lapse = has_revision(journal) or has_return(owner, journal)
+  0 <= written_off <= most and (may_lapse or written_off == most)
 }

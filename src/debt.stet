@@ -1,7 +1,7 @@
 // One owner's catch-up, and what has become of it.
 import json { Json }
 import time { Date }
-import ./installments { Installment }
+import ./installments { Installment, planned_cents }
 import ./money { Amount, Money }
 import ./names { Name }
 import ./problem { Problem }
@@ -88,7 +88,7 @@ internal fn Debt.settled(self, unpaid: Amount) -> Debt fails Problem {
 
 // Payments and write-offs both clear the earliest installments that are left.
 internal fn Debt.bills(self, installments: [Installment]) -> List<Bill> {
-  proved require installments.sum(installment => installment.amount.units) == @owed.units
+  proved require planned_cents(installments) == @owed.units
   proved require every installment in installments { installment.amount > 0 }
   claim result.sum(bill => bill.amount.units) == @owed.units
   claim result.sum(bill => bill.outstanding.units) == @owed.units - @paid.units - @written_off.units

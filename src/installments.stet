@@ -29,14 +29,7 @@ internal fn Terms.check_start(self, as_of: Date) fails Problem {
 // The installments are equal, except that the earliest ones carry the odd cents.
 internal fn Terms.installments(self, owed: Amount) -> List<Installment> fails Problem {
   require owed > 0
-  claim if succeeds {
-    result.sum(installment => installment.amount.units) == owed.units
-  }
-
-  claim if succeeds {
-    result.size <= @count and every installment in result { installment.amount > 0 }
-  }
-
+  claim if succeeds { planned_cents(result) == owed.units }
   claim if succeeds {
     every at, installment in result {
       @allows(at, result.size, installment.due, installment.amount)
@@ -54,8 +47,7 @@ internal fn Terms.installments(self, owed: Amount) -> List<Installment> fails Pr
 
   var installments = List<Installment>()
   for at in 0..count {
-    invariant installments.sum(installment => installment.amount.units)
-      == base * at + min(at, odd_cents)
+    invariant planned_cents(installments) == base * at + min(at, odd_cents)
 
     due = @first_due.plus_months(at) else fail :beyond_calendar
     installments.push(Installment {

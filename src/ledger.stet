@@ -54,7 +54,10 @@ pub type Ledger {
   claim every owner: Text {
     debt_of(owner, @debts).paid.units == paid_by(owner, @journal)
   }
-  claim every owner: Text { follows_write_offs(owner, debt_of(owner, @debts), @journal) }
+  claim every owner: Text {
+    debt = debt_of(owner, @debts)
+    follows_write_offs(owner, debt.written_off.units, debt.owed.units - debt.paid.units, @journal)
+  }
   claim total_paid(@debts) == collected_cents(@journal)
 
   // What an owner has been refunded and what they're waiting for add up to their credit.

@@ -3,15 +3,13 @@ part schedule_spec
 
 import json { Json }
 import time { Date }
-import ./accounts { catch_up_cents, credit_cents, stays_within_balances }
+import ./accounts { catch_up_cents, credit_cents, follows_write_offs, stays_within_balances }
 import ./balances { BalanceChange, Balances, balance_of, changes_between, total_cents }
 import ./debt { Bill, clears_earliest_first, debt_of }
 import ./forecast { due_by, forecast }
 import ./history { ledger_after, runs_above_resettling }
 import ./installments { Terms }
-import ./journal {
-  Entry, collected_cents, has_return, has_revision, paid_by, released_cents, written_off_for,
-}
+import ./journal { Entry, collected_cents, has_revision, paid_by, released_cents }
 import ./ledger { Ledger }
 import ./money { Money }
 import ./names { Name }

@@ -32,15 +32,10 @@ spec fn bills_what_is_owed(catch_up: CatchUp) -> Bool {
     }
 }
 
-// What was written off and then paid after all counts as paid. Only a revision, or the return of a
-// payment that reached it, has any lapse.
 spec fn follows_journal(catch_up: CatchUp, journal: [Entry]) -> Bool {
-  paid = paid_by(catch_up.owner, journal)
-  most = min(written_off_for(catch_up.owner, journal), catch_up.owed.units - paid)
-  may_lapse = has_revision(journal) or has_return(catch_up.owner, journal)
-  catch_up.paid.units == paid
-    and 0 <= catch_up.written_off.units <= most
-    and (may_lapse or catch_up.written_off.units == most)
+  unpaid = catch_up.owed.units - catch_up.paid.units
+  catch_up.paid.units == paid_by(catch_up.owner, journal)
+    and follows_write_offs(catch_up.owner, catch_up.written_off.units, unpaid, journal)
 }
 
 spec fn overdue_cents(bills: [Bill], on: Date) -> Int {
