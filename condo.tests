@@ -1,5 +1,5 @@
 import ./src/helpers {
-  bare_revision, day, flat, listed_run, one_cost_records, payment, refund_run, release,
+  bare_revision, day, flat, listed_run, one_cost_records, payment, refund_rows, refund_run, release,
   returned_payment, write_off,
 }
 
@@ -74,24 +74,20 @@ fn example_listing(refunds: [(Str, Str)]) -> Case {
   Case.from_json(example.utf8_lossy().replace(`"refund_run"`, run))
 }
 
-fn rows(runs: [RefundRun]) -> List<Text> {
-  runs.flat_map(run => run.refunds.map(refund => "{run.date} {refund.owner} {refund.amount}"))
-}
-
 test "correcting the records doesn't rewrite the checks that a run lists" {
   var case = example_listing([("Ana Ruiz", "528.13"), ("Chloe Park", "571.87")])
   case.records.units[1].corrected_share = 58
   schedule = case.mid_august()
   expect schedule.credits.map(credit => "{credit.owner} {credit.owed} {credit.refunded}")
     == ["Ana Ruiz 1520.03 528.13", "Chloe Park 1421.95 571.87"]
-  expect rows(schedule.forecast_runs[..1])
+  expect refund_rows(schedule.forecast_runs[..1])
     == ["2026-09-01 Ana Ruiz 499.32", "2026-09-01 Chloe Park 427.93"]
 }
 
 test "a listed run may be out of proportion, and leave cash for the forecast" {
   schedule = example_listing([("Ana Ruiz", "1000.00")]).mid_august()
-  expect rows(schedule.paid_runs) == ["2026-08-10 Ana Ruiz 1000.00"] and schedule.cash == 100
-  expect rows(schedule.forecast_runs[..1])
+  expect refund_rows(schedule.paid_runs) == ["2026-08-10 Ana Ruiz 1000.00"] and schedule.cash == 100
+  expect refund_rows(schedule.forecast_runs[..1])
     == ["2026-08-15 Ana Ruiz 22.89", "2026-08-15 Chloe Park 77.11"]
 }
 
@@ -116,7 +112,7 @@ test "a list that can't have been paid is refused, with the date, the reason and
 test "a list may give an owner all that they're owed, and no more" {
   var in_full = example_listing([("Ana Ruiz", "1473.81")])
   in_full.journal[0] = release("2026-07-20", 3000)
-  expect rows(in_full.mid_august().paid_runs) == ["2026-08-10 Ana Ruiz 1473.81"]
+  expect refund_rows(in_full.mid_august().paid_runs) == ["2026-08-10 Ana Ruiz 1473.81"]
 
   var too_much = example_listing([("Ana Ruiz", "1473.82")])
   too_much.journal[0] = release("2026-07-20", 3000)
@@ -166,8 +162,8 @@ fn small_case(units: List<Unit>, cost: Amount, released: Amount) -> Case {
 
 test "a run's odd cent goes to the owner whose name sorts first" {
   units: List<Unit> = [flat("A", "Zoe", 1, 0), flat("B", "Bob", 1, 0), flat("C", "Cy", 1, 1)]
-  expect rows(small_case(units, 300, 0.01).mid_august().paid_runs) == ["2026-01-03 Bob 0.01"]
-  expect rows(small_case(units, 300, 0.03).mid_august().paid_runs)
+  expect refund_rows(small_case(units, 300, 0.01).mid_august().paid_runs) == ["2026-01-03 Bob 0.01"]
+  expect refund_rows(small_case(units, 300, 0.03).mid_august().paid_runs)
     == ["2026-01-03 Zoe 0.01", "2026-01-03 Bob 0.02"]
 }
 
@@ -176,7 +172,7 @@ fn statements(case: Case) -> List<Text> {
   schedule = case.mid_august()
   lines = schedule.catch_ups.map(one => "{one}")
     + schedule.credits.map(one => "{one}")
-    + rows(schedule.paid_runs + schedule.forecast_runs)
+    + refund_rows(schedule.paid_runs + schedule.forecast_runs)
   lines.sorted()
 }
 
@@ -354,7 +350,7 @@ const no_exemption = `"categories": {"elevator": {}}`
 // The schedule for August 15, in which the run of August 10 has to stand.
 fn Case.revised_schedule(self) -> Schedule {
   schedule = @mid_august()
-  expect rows(schedule.paid_runs[..1])
+  expect refund_rows(schedule.paid_runs[..1])
     == ["2026-08-10 Ana Ruiz 528.13", "2026-08-10 Chloe Park 571.87"]
   schedule
 }
@@ -374,9 +370,7 @@ fn dues_of(schedule: Schedule, owner: Str) -> List<Text> {
 }
 
 fn forecast_on(schedule: Schedule, date: Str) -> List<Text> {
-  schedule.forecast_runs
-    .filter(run => run.date == day(date))
-    .flat_map(run => run.refunds.map(refund => "{refund.owner} {refund.amount}"))
+  refund_rows(schedule.forecast_runs).filter_map(row => copy try row.strip_prefix("{date} "))
 }
 
 test "an appeal adds to one owner's installments, and cuts another's short" {
@@ -413,7 +407,7 @@ test "such an owner can't pay more, and can be listed for just what they're owed
 
   funded = case.then([release("2026-08-15", 300)])
   schedule = funded.then([listed_run("2026-08-15", [("Dev Shah", 292.67)])]).revised_schedule()
-  expect rows(schedule.paid_runs[1..]) == ["2026-08-15 Dev Shah 292.67"]
+  expect refund_rows(schedule.paid_runs[1..]) == ["2026-08-15 Dev Shah 292.67"]
   expect funded.then([listed_run("2026-08-15", [("Dev Shah", 292.68)])])
     .mid_august() fails :refund_too_large("Dev Shah", _)
 }
@@ -431,7 +425,7 @@ test "an owner who was refunded too much has a catch-up, whether or not the run 
   expect catch_up_of(schedule, "Ana Ruiz").owed == 320.28
   expect dues_of(schedule, "Ana Ruiz") == ["2026-10-01 160.14", "2026-11-01 160.14"]
   expect credit_of(schedule, "Dev Shah").owed == 568.19
-  expect rows(schedule.forecast_runs).filter(row => row.contains("Dev Shah"))
+  expect refund_rows(schedule.forecast_runs).filter(row => row.contains("Dev Shah"))
     == ["2026-09-01 Dev Shah 196.84", "2026-10-01 Dev Shah 214.77", "2026-11-01 Dev Shah 156.58"]
 }
 
@@ -581,7 +575,7 @@ test "part of a payment may be returned, and a run shares out the rest" {
   femi = catch_up_of(september(entries), "Femi Cole")
   expect femi.paid == 900 and femi.overdue == 94.44
   expect outstanding_of(september(entries), "Femi Cole") == [0, 94.44, 497.21]
-  expect rows(september(entries + [refund_run("2026-09-05")]).paid_runs[1..])
+  expect refund_rows(september(entries + [refund_run("2026-09-05")]).paid_runs[1..])
     == ["2026-09-05 Ana Ruiz 192.05", "2026-09-05 Chloe Park 207.95"]
 }
 

@@ -9,6 +9,7 @@ import ./names { Name }
 import ./ownership { Deed }
 import ./period { Period }
 import ./records { Budget, Category, Cost, Records, Unit }
+import ./refund_runs { RefundRun }
 import ./revision { Revision }
 import ./shares { Share }
 
@@ -35,6 +36,11 @@ pub fn refund_run(date: Str) -> Entry { :refund_run(Run { date: day(date) }) }
 pub fn listed_run(date: Str, checks: [(Text, Money)]) -> Entry {
   refunds = checks.map(((owner, amount)) => Refund { owner, amount })
   :refund_run(Run { date: day(date), refunds })
+}
+
+// A line for each refund, with the date of its run.
+pub fn refund_rows(runs: [RefundRun]) -> List<Text> {
+  runs.flat_map(run => run.refunds.map(refund => "{run.date} {refund.owner} {refund.amount}"))
 }
 
 // A revision that gives only its date and terms.

@@ -1,35 +1,31 @@
 import ./helpers {
-  bare_revision, day, flat, listed_run, one_cost_records, payment, refund_run, release,
+  bare_revision, day, flat, listed_run, one_cost_records, payment, refund_rows, refund_run, release,
   returned_payment, write_off,
 }
 import ./installments { Terms }
 import ./records { Budget, Unit }
 
 // Ann and Di are owed 100 and 300, which Bo and Cy owe.
-fn after(entries: [Entry]) -> Ledger {
+fn with_balances(entries: [Entry]) -> Ledger {
   var ledger = Ledger.new(Map.of_pairs([("Ann", -100), ("Di", -300), ("Bo", 240), ("Cy", 160)]))
   for entry in entries { ledger.record(entry) }
   ledger
 }
 
-fn Ledger.paid(self) -> List<Text> {
-  @runs.flat_map(run => run.refunds.map(refund => "{run.date} {refund.owner} {refund.amount}"))
-}
-
 test "a run pays out what was collected and released before it" {
-  ledger = after([
+  ledger = with_balances([
     refund_run("2026-01-15"),
     payment("2026-02-01", "Bo", 60),
     release("2026-02-15", 20),
     refund_run("2026-02-15"),
     payment("2026-02-15", "Cy", 40),
   ])
-  expect ledger.paid() == ["2026-02-15 Ann 20.00", "2026-02-15 Di 60.00"]
+  expect refund_rows(ledger.runs) == ["2026-02-15 Ann 20.00", "2026-02-15 Di 60.00"]
   expect ledger.cash() == 40
 }
 
 test "a write-off funds nothing, so the refunds wait for the reserve" {
-  var ledger = after([
+  var ledger = with_balances([
     payment("2026-02-01", "Bo", 240),
     write_off("2026-02-01", "Cy", 160),
     refund_run("2026-02-02"),
@@ -42,19 +38,19 @@ test "a write-off funds nothing, so the refunds wait for the reserve" {
 }
 
 test "a payment that's recorded late funds only later runs" {
-  ledger = after([
+  ledger = with_balances([
     payment("2026-02-01", "Bo", 4),
     refund_run("2026-02-15"),
     payment("2026-02-02", "Cy", 40),
     refund_run("2026-03-15"),
   ])
-  expect ledger.paid()
+  expect refund_rows(ledger.runs)
     == ["2026-02-15 Ann 1.00", "2026-02-15 Di 3.00", "2026-03-15 Ann 10.00", "2026-03-15 Di 30.00"]
 }
 
 test "a run can't spend money that comes in later" {
   income = each(payment("2026-03-01", "Bo", 4), release("2026-03-01", 4))
-  expect after([
+  expect with_balances([
     income,
     payment("2026-01-01", "Cy", 1),
     refund_run("2026-02-28"),
@@ -62,15 +58,18 @@ test "a run can't spend money that comes in later" {
 }
 
 test "an entry has to fit its owner's catch-up" {
-  expect after([payment("2026-02-01", "Ann", 1)]) fails :owes_nothing("Ann")
-  expect after([write_off("2026-02-01", "bo", 1)]) fails :owes_nothing("bo")
-  expect after([payment("2026-02-01", "Bo", 240.01)]) fails :overpaid("Bo", _, 240)
-  expect after([write_off("2026-02-01", "Bo", 240.01)]) fails :write_off_too_large("Bo", _)
+  expect with_balances([payment("2026-02-01", "Ann", 1)]) fails :owes_nothing("Ann")
+  expect with_balances([write_off("2026-02-01", "bo", 1)]) fails :owes_nothing("bo")
+  expect with_balances([payment("2026-02-01", "Bo", 240.01)]) fails :overpaid("Bo", _, 240)
+  expect with_balances([write_off("2026-02-01", "Bo", 240.01)]) fails :write_off_too_large("Bo", _)
 }
 
 test "income that's too large to add up is refused" {
   more = each(payment("2026-02-01", "Bo", 1), release("2026-02-01", 1))
-  expect after([release("2026-02-01", Money.units(Int.max_value())), more]) fails :too_much_money
+  expect with_balances([
+    release("2026-02-01", Money.units(Int.max_value())),
+    more,
+  ]) fails :too_much_money
 }
 
 test "a list is held to the cash and the credits at its place in the journal" {
@@ -78,14 +77,14 @@ test "a list is held to the cash and the credits at its place in the journal" {
     release("2026-02-01", 150),
     listed_run("2026-02-01", [("Di", 1), ("Ann", 90)]),
   ]
-  expect after(start).paid() == ["2026-02-01 Di 1.00", "2026-02-01 Ann 90.00"]
-  expect after(start + [listed_run("2026-02-01", [("Ann", 10), ("Di", 49)])]).cash() == 0
+  expect refund_rows(with_balances(start).runs) == ["2026-02-01 Di 1.00", "2026-02-01 Ann 90.00"]
+  expect with_balances(start + [listed_run("2026-02-01", [("Ann", 10), ("Di", 49)])]).cash() == 0
 
   beyond_credit = listed_run("2026-02-01", [("Ann", 10.01)])
-  expect after(start + [beyond_credit]) fails :refund_too_large("Ann", _)
+  expect with_balances(start + [beyond_credit]) fails :refund_too_large("Ann", _)
   beyond_cash = listed_run("2026-02-01", [("Di", 59.01)])
-  expect after(start + [beyond_cash, release("2026-01-01", 9)]) fails :run_beyond_cash(_)
-  expect after(start + [listed_run("2026-01-31", [("Di", 1)])]) fails :backdated_run(_)
+  expect with_balances(start + [beyond_cash, release("2026-01-01", 9)]) fails :run_beyond_cash(_)
+  expect with_balances(start + [listed_run("2026-01-31", [("Di", 1)])]) fails :backdated_run(_)
 }
 
 test "a list with one bad refund pays none of the others" {
@@ -100,7 +99,7 @@ test "a list with one bad refund pays none of the others" {
     ("di", 1),
     ("", 1),
   ]
-  before = after([release("2026-02-01", 150)])
+  before = with_balances([release("2026-02-01", 150)])
   var ledger = copy before
   expect ledger.record(listed_run("2026-03-01", [("Ann", 1), bad[each(0..bad.size)]])) fails _
   expect ledger == before
@@ -151,7 +150,7 @@ test "a revision bills a refund that proves too large, and returns a payment tha
   // Bo's money comes back no sooner than Di's.
   ledger.record(payment("2026-03-02", "Ann", 22))
   ledger.record(refund_run("2026-03-02"))
-  expect ledger.paid()[2..] == ["2026-03-02 Di 15.00", "2026-03-02 Bo 7.00"]
+  expect refund_rows(ledger.runs)[2..] == ["2026-03-02 Di 15.00", "2026-03-02 Bo 7.00"]
 }
 
 test "owners who no longer have a balance come last, by name" {
@@ -194,7 +193,7 @@ test "a revision that's refused changes nothing" {
 }
 
 test "a ledger that has only balances refuses a revision" {
-  expect after([revising([])]) fails :refused_revision(_, :no_records)
+  expect with_balances([revising([])]) fails :refused_revision(_, :no_records)
 }
 
 test "a revision is refused if its catch-ups or credits are too large to add up" {
@@ -228,7 +227,7 @@ test "a return that's refused changes nothing" {
       Problem.return_beyond_cash("Bo", day("2026-03-01"), 0.01),
     ),
   )
-  before = after(money_moved + [release("2026-02-03", 100)])
+  before = with_balances(money_moved + [release("2026-02-03", 100)])
   var ledger = copy before
   expect ledger.record(entry) fails Problem(problem) and problem == reason
   expect ledger == before
@@ -240,9 +239,11 @@ test "one return may cover several payments, and a run can't spend what was retu
     payment("2026-02-02", "Bo", 60),
     returned_payment("2026-02-03", "Bo", 100),
   ]
-  expect after(returned + [refund_run("2026-02-03")]).paid()
+  expect refund_rows(with_balances(returned + [refund_run("2026-02-03")]).runs)
     == ["2026-02-03 Ann 5.00", "2026-02-03 Di 15.00"]
-  expect after(returned + [listed_run("2026-02-03", [("Di", 20.01)])]) fails :run_beyond_cash(_)
+  expect with_balances(
+    returned + [listed_run("2026-02-03", [("Di", 20.01)])]
+  ) fails :run_beyond_cash(_)
 }
 
 test "a return that leaves no catch-up or credit drops those rows, and keeps the others' order" {

@@ -37,20 +37,20 @@ data World {
 
 fn date(year: Int, month: Int) -> Date { Date.of(year, month, 1) else panic("a valid month") }
 
-fn after(start: Date, days: Int) -> Date { start.plus_days(days) else panic("a nearby date") }
+fn add_days(start: Date, days: Int) -> Date { start.plus_days(days) else panic("a nearby date") }
 
 fn Flat.deeds(self) -> List<Deed> {
   var from = date(2023, 1)
   var deeds: List<Deed> = [Deed { owner: @first_owner.name, from }]
   for sale in @sales {
-    from = after(from, sale.days_later)
+    from = add_days(from, sale.days_later)
     deeds.push(Deed { owner: sale.buyer.name, from, takes_over_past: sale.takes_over_past })
   }
 
   deeds
 }
 
-fn World.as_of(self) -> Date { after(date(2025, 1), @days_into_2025) }
+fn World.as_of(self) -> Date { add_days(date(2025, 1), @days_into_2025) }
 
 fn World.names(self) -> List<Text> { List.filled_by(3, at => "{@flats[at].initial} unit {at}") }
 
@@ -109,7 +109,7 @@ fn World.expected(self) -> List<Text> {
   limit = as_of.plus_months(-@look_back_months) else panic("a nearby date")
   var lines = List<Text>()
   for index, spent in @spending {
-    year = date(2023 + index, @first_month).through(after(date(2024 + index, @first_month), -1))
+    year = date(2023 + index, @first_month).through(add_days(date(2024 + index, @first_month), -1))
     open_days = year.filter(day => limit <= day and day < as_of)
     if open_days.is_empty() { continue }
 

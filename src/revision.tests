@@ -4,14 +4,14 @@ import ./records { Cost }
 
 const bare = bare_revision("2026-03-01")
 
-fn after(revisions: [Revision]) -> Version {
+fn revised_sample(revisions: [Revision]) -> Version {
   var version = assess_first(sample_records()).version
   for revision in revisions { version = assess_next(version, revision).version }
   version
 }
 
 fn reason_for(revisions: [Revision]) -> Problem? {
-  _ = after(revisions) catch :refused_revision(date, reason) {
+  _ = revised_sample(revisions) catch :refused_revision(date, reason) {
     expect date == day("2026-03-01")
     return reason
   }
@@ -19,13 +19,15 @@ fn reason_for(revisions: [Revision]) -> Problem? {
   none
 }
 
-test "a revision that gives nothing changes nothing" { expect after([bare]) == after([]) }
+test "a revision that gives nothing changes nothing" {
+  expect revised_sample([bare]) == revised_sample([])
+}
 
 test "a unit replaces the whole one with its name, or is added at the end" {
   added = flat("3", "Ed", 0, 10)
   replaced = flat("G", "Flo", 50, 60)
   before = sample_records()
-  expect after([Revision { ..bare, units: [added, replaced] }]).records
+  expect revised_sample([Revision { ..bare, units: [added, replaced] }]).records
     == Records { ..before, units: [replaced, before.units[1], before.units[2], added] }
 }
 
@@ -34,7 +36,7 @@ test "so does a category or a budget" {
   added = Budget { year: 2022, costs: [Cost { category: "roof", amount: 1 }] }
   replaced = Budget { year: 2024, costs: [] }
   revision = Revision { ..bare, categories, budgets: [added, replaced], look_back_months: 48 }
-  records = after([revision]).records
+  records = revised_sample([revision]).records
 
   before = sample_records()
   expect records.categories.keys() == ["general", "elevator", "roof"]
@@ -43,7 +45,7 @@ test "so does a category or a budget" {
 }
 
 test "revisions build on one another" {
-  version = after([
+  version = revised_sample([
     Revision { ..bare, look_back_months: 12, units: [flat("2", "Bo", 50, 75)] },
     Revision { ..bare, units: [flat("1", "Di", 100, 75)] },
   ])

@@ -1,4 +1,4 @@
-import ./helpers { day, payment, refund_run, release, returned_payment, write_off }
+import ./helpers { day, payment, refund_rows, refund_run, release, returned_payment, write_off }
 import ./money { Amount }
 
 // Ann and Di are owed 100 and 300, which Bo and Cy pay on the first of February and of March.
@@ -7,33 +7,38 @@ fn schedule_on(date: Str, journal: [Entry]) -> Schedule {
   Schedule.new(balances, Terms { first_due: day("2026-02-01"), count: 2 }, journal, day(date))
 }
 
-fn listed(runs: [RefundRun]) -> List<Text> {
-  runs.map(
-    run => "{run.date} {run.refunds.map(refund => "{refund.owner} {refund.amount}").join(" ")}"
-  )
-}
-
 test "at the start, the refunds match the installments month by month" {
   schedule = schedule_on(each("2026-01-01", "2026-02-01"), [])
   expect schedule.catch_ups.map(catch_up => catch_up.installments.map(bill => bill.amount))
     == [[120, 120], [80, 80]]
   expect schedule.paid_runs.is_empty()
-  expect listed(schedule.forecast_runs)
-    == ["2026-02-01 Ann 50.00 Di 150.00", "2026-03-01 Ann 50.00 Di 150.00"]
+  expect schedule.forecast_runs.size == 2
+  expect refund_rows(schedule.forecast_runs) == [
+    "2026-02-01 Ann 50.00",
+    "2026-02-01 Di 150.00",
+    "2026-03-01 Ann 50.00",
+    "2026-03-01 Di 150.00",
+  ]
 }
 
 test "an overdue installment isn't counted on" {
   schedule = schedule_on("2026-02-02", [payment("2026-02-01", "Bo", 120), refund_run("2026-02-02")])
   expect schedule.catch_ups.map(catch_up => catch_up.overdue) == [0, 80]
-  expect listed(schedule.paid_runs) == ["2026-02-02 Ann 30.00 Di 90.00"]
+  expect schedule.paid_runs.size == 1
+  expect refund_rows(schedule.paid_runs) == ["2026-02-02 Ann 30.00", "2026-02-02 Di 90.00"]
   expect schedule.credits[0]
     == Credit { owner: "Ann", owed: 100, refunded: 30, forecast: 50, unfunded: 20 }
 }
 
 test "reserve money brings refunds forward, and later collections repay it" {
   schedule = schedule_on("2026-01-10", [release("2026-01-05", 300)])
-  expect listed(schedule.forecast_runs)
-    == ["2026-01-10 Ann 75.00 Di 225.00", "2026-02-01 Ann 25.00 Di 75.00"]
+  expect schedule.forecast_runs.size == 2
+  expect refund_rows(schedule.forecast_runs) == [
+    "2026-01-10 Ann 75.00",
+    "2026-01-10 Di 225.00",
+    "2026-02-01 Ann 25.00",
+    "2026-02-01 Di 75.00",
+  ]
   expect schedule.released == 300 and schedule.cash == 300 and schedule.surplus == 300
 }
 

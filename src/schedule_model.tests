@@ -2,8 +2,8 @@
 import time { Date }
 import ./balances { Balances }
 import ./helpers {
-  day, flat, listed_run, one_cost_records, payment, refund_run, release, returned_payment,
-  shared_out, write_off,
+  day, flat, listed_run, one_cost_records, payment, refund_rows, refund_run, release,
+  returned_payment, shared_out, write_off,
 }
 import ./installments { Terms }
 import ./journal { Entry }
@@ -12,7 +12,6 @@ import ./money { Money }
 import ./names { Name }
 import ./problem { Problem }
 import ./records { Unit }
-import ./refund_runs { RefundRun }
 import ./revision { Revision }
 import ./schedule { Schedule, draw_up }
 import ./shares { Share }
@@ -203,7 +202,7 @@ fn Model.send(edit self, wanted: [(Pick, Cents)]) -> List<(Text, Money)> {
     }
   }
 
-  for owner, cents in checks { @refunds.push("{@today} {owner} {cents}") }
+  for owner, cents in checks { @refunds.push("{@today} {owner} {Money.units(cents)}") }
   checks.map((owner, cents) => (owner, Money.units(cents)))
 }
 
@@ -212,7 +211,7 @@ fn Model.refund(edit self) {
   if @cash == 0 or waiting.sum() == 0 { return }
   names = @accounts.map(account => account.owner)
   for at, cents in shared_out(min(@cash, waiting.sum()), waiting, names) {
-    if cents > 0 { @refunds.push("{@today} {names[at]} {cents}") }
+    if cents > 0 { @refunds.push("{@today} {names[at]} {Money.units(cents)}") }
     @pay_back(at, cents)
   }
 }
@@ -239,10 +238,6 @@ fn bills(debt: [Cent]) -> List<(Date, Int, Int)> {
     .map((due, cents) => (due, Int(cents.size), Int(cents.count(cent => cent.state == :open))))
 }
 
-fn listed(runs: [RefundRun]) -> List<Text> {
-  runs.flat_map(run => run.refunds.map(refund => "{run.date} {refund.owner} {refund.amount.units}"))
-}
-
 fn Model.expect_to_match(self, schedule: Schedule) {
   debtors = @accounts.filter(has_catch_up)
   expect schedule.catch_ups.map(one => (one.owner, one.owed.units, one.paid.units))
@@ -257,8 +252,8 @@ fn Model.expect_to_match(self, schedule: Schedule) {
   }
 
   future = @future()
-  expect listed(schedule.paid_runs) == @refunds
-  expect listed(schedule.forecast_runs) == future.refunds
+  expect refund_rows(schedule.paid_runs) == @refunds
+  expect refund_rows(schedule.forecast_runs) == future.refunds
   expect schedule.credits.map(one => (one.owner, one.owed.units, one.refunded.units))
     == @accounts.filter(has_credit)
       .map(one => (one.owner, one.refunded + one.waiting, one.refunded))
