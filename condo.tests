@@ -21,44 +21,6 @@ test "a write-off doesn't change the corrections" {
   expect case.corrections() == Case { ..case, journal: [] }.corrections()
 }
 
-// The limit leaves January to June 2024 of a budget year that began in July: 182 of its 366 days.
-test "a case may use every optional field" {
-  case = Case.from_json("""
-    \{
-      "records": \{
-        "as_of": "2026-01-01", "look_back_months": 24, "year_starts_in_month": 7,
-        "units": [
-          \{"name": "A", "old_share": 1, "corrected_share": 1, "deeds": [
-            \{"owner": "Bo", "from": "2025-01-01", "takes_over_past": true},
-            \{"owner": "Ann", "from": "2010-01-01"}]},
-          \{"name": "B", "old_share": 1, "corrected_share": 1, "deeds": [
-            \{"owner": "Cy", "from": "2010-01-01"}, \{"owner": "Di", "from": "2024-04-01"}]},
-          \{"name": "C", "old_share": 1, "corrected_share": 1, "deeds": [
-            \{"owner": "Ed", "from": "2024-01-01"}]}
-        ],
-        "categories": \{
-          "heat": \{"old_rule": \{"shares": \{"A": 0.25, "B": 0.25, "C": 0.5}}},
-          "stairs": \{"corrected_rule": \{"exempt": ["C"], "shares": \{"A": 1, "B": 3}}}
-        },
-        "budgets": [
-          \{"year": 2023, "costs": [\{"category": "stairs", "amount": 732, "billed_as": "heat"}]},
-          \{"year": 2024, "costs": [\{"category": "heat", "amount": 100}]},
-          \{"year": 2025, "costs": []},
-          \{"year": 2022, "costs": [\{"category": "long gone", "amount": 1}]}
-        ]
-      },
-      "installments": \{"first_due": "2026-02-01", "count": 12, "minimum": 45}
-    }
-    """)
-
-  expect case.corrections().balances
-    == Map.of_pairs([("Bo", 0), ("Cy", 91), ("Di", 91), ("Ed", -182)])
-  schedule = case.schedule(Date { year: 2026, month: 1, day: 1 })
-  expect schedule.catch_ups.map(one => (one.owner, Int(one.installments.size)))
-    == [("Cy", 2), ("Di", 2)]
-  expect schedule.credits.map(one => (one.owner, one.forecast)) == [("Ed", 182)]
-}
-
 test "a forecast that's too large to add up is refused" {
   journal: List<Entry> = [release("2026-07-20", Money.units(Int.max_value()))]
   case = Case { ..Case.from_json(example), journal }
@@ -67,56 +29,9 @@ test "a forecast that's too large to add up is refused" {
 
 fn Case.mid_august(self) -> Schedule { @schedule(day("2026-08-15")) }
 
-// The example, with a list of refunds in its run of August 10.
-fn example_listing(refunds: [(Str, Str)]) -> Case {
-  items = refunds.map(((owner, amount)) => "\{\"owner\": \"{owner}\", \"amount\": {amount}}")
-  run = "\"refund_run\", \"refunds\": [{items.join(", ")}]"
-  Case.from_json(example.utf8_lossy().replace(`"refund_run"`, run))
-}
-
-test "correcting the records doesn't rewrite the checks that a run lists" {
-  var case = example_listing([("Ana Ruiz", "528.13"), ("Chloe Park", "571.87")])
-  case.records.units[1].corrected_share = 58
-  schedule = case.mid_august()
-  expect schedule.credits.map(credit => "{credit.owner} {credit.owed} {credit.refunded}")
-    == ["Ana Ruiz 1520.03 528.13", "Chloe Park 1421.95 571.87"]
-  expect refund_rows(schedule.forecast_runs[..1])
-    == ["2026-09-01 Ana Ruiz 499.32", "2026-09-01 Chloe Park 427.93"]
-}
-
-test "a listed run may be out of proportion, and leave cash for the forecast" {
-  schedule = example_listing([("Ana Ruiz", "1000.00")]).mid_august()
-  expect refund_rows(schedule.paid_runs) == ["2026-08-10 Ana Ruiz 1000.00"] and schedule.cash == 100
-  expect refund_rows(schedule.forecast_runs[..1])
-    == ["2026-08-15 Ana Ruiz 22.89", "2026-08-15 Chloe Park 77.11"]
-}
-
 fn Case.refusal(self) -> Text? {
   _ = @mid_august() catch problem { return "{problem}" }
   none
-}
-
-test "a list that can't have been paid is refused, with the date, the reason and the owner" {
-  run = "the refund run on 2026-08-10"
-  expect example_listing([("Ana Ruiz", "528.14"), ("Chloe Park", "571.87")]).refusal()
-    == "{run} adds up to more than the cash in hand"
-  expect example_listing([("Dev Shah", "1.00")]).refusal()
-    == "{run} gives Dev Shah more than they're still owed"
-  expect example_listing([("Ana Ruiz", "1.00"), ("Ana Ruiz", "1.00")]).refusal()
-    == "{run} names Ana Ruiz twice"
-  expect example_listing([("Ana Ruiz", each("0.00", "-1.00"))]).refusal()
-    == "{run} gives Ana Ruiz an amount that isn't above zero"
-  expect example_listing([]).refusal() == "{run} has an empty list of refunds"
-}
-
-test "a list may give an owner all that they're owed, and no more" {
-  var in_full = example_listing([("Ana Ruiz", "1473.81")])
-  in_full.journal[0] = release("2026-07-20", 3000)
-  expect refund_rows(in_full.mid_august().paid_runs) == ["2026-08-10 Ana Ruiz 1473.81"]
-
-  var too_much = example_listing([("Ana Ruiz", "1473.82")])
-  too_much.journal[0] = release("2026-07-20", 3000)
-  expect too_much.mid_august() fails :refund_too_large("Ana Ruiz", _)
 }
 
 test "a mistyped year is refused" {
@@ -319,12 +234,6 @@ test "a revision that leaves unsound records is refused, with its date and the r
   refusal = "the revision on 2026-08-14 is refused: {reason}"
   expect case.corrections() fails Problem(problem) and "{problem}" == refusal
   expect case.refusal() == refusal
-}
-
-test "a revision can't move as_of or the budget year" {
-  gives = each(`"as_of": "2026-08-01"`, `"year_starts_in_month": 7`)
-  expect example_revised(gives) fails json.Error(mistake)
-    and "{mistake}".contains("isn't allowed here")
 }
 
 test "a revision can't mend records that are refused as first written" {

@@ -1,7 +1,7 @@
 // Each of these cases has two faults, and only the one that's checked first is named.
-import ../condo { Budget, Category, Cost, Money }
+import ../condo { Budget, Cost, Money }
 import ../src/helpers { flat, payment, returned_payment }
-import ./linden_court { example, example_unit, mid_august, revision }
+import ./linden_court { example, example_unit, mid_august, no_exemption, revision }
 
 test "a return is held to what was paid, then to its date, and then to the cash" {
   unpaid = example([returned_payment("2026-08-11", "Eva Lind", 1)])
@@ -57,7 +57,7 @@ test "so it is with a repeated year and a budget that's too large to add up" {
 
 test "every entry is judged before any installment is planned" {
   case = example([
-    revision(categories: [("elevator", Category {})], first_due: "9999-12-01"),
+    revision(categories: no_exemption, first_due: "9999-12-01"),
     payment("2026-08-14", "Nobody", 1),
   ])
   expect mid_august(case) fails :owes_nothing("Nobody")

@@ -1,20 +1,24 @@
 // Builds cases from examples/linden-court.json, and reads their answers, for the tests that start
 // from it. An entry is always added as a value. case_file.tests checks how each kind is written.
-import time { Date }
 import ../condo {
-  Budget, Case, CatchUp, Category, Credit, Entry, Money, Revision, Schedule, Share, Terms, Unit,
+  Budget, Case, CatchUp, Category, Credit, Deed, Entry, Money, Revision, Schedule, Share, Terms,
+  Unit,
 }
-import ../src/helpers { day }
+import ../src/helpers { day, refund_rows }
 
 pub const example_json: [u8] = embed "../examples/linden-court.json"
 
 // The example, with any more entries at the end of its journal.
 pub fn example(entries: [Entry] = []) -> Case {
-  var case = Case.from_json(example_json)
+  with_entries(Case.from_json(example_json), entries)
+}
+
+pub fn with_entries(take case: Case, entries: [Entry]) -> Case {
   case.journal.extend(entries)
   case
 }
 
+// A revision on the usual day and terms, unless others are given.
 pub fn revision(
   units: [Unit] = [],
   categories: [(Text, Category)] = [],
@@ -42,7 +46,25 @@ pub fn surveyed(name: Str, corrected_share: Share) -> Unit {
   Unit { ..example_unit(name), corrected_share }
 }
 
+// Gus bought G1, and took over Ana's past, but the records missed it.
+pub fn g1_sold() -> Unit {
+  var unit = example_unit("G1")
+  unit.deeds.push(Deed { owner: "Gus Hale", from: day("2026-01-01"), takes_over_past: true })
+  unit
+}
+
+// The ground floor was rightly billed for the elevator after all.
+pub const no_exemption: List<(Text, Category)> = [("elevator", Category {})]
+
 pub fn mid_august(case: Case) -> Schedule { case.schedule(day("2026-08-15")) }
+
+// The schedule for August 15, in which the run of August 10 has to stand.
+pub fn revised_schedule(case: Case) -> Schedule {
+  schedule = mid_august(case)
+  expect refund_rows(schedule.paid_runs[..1])
+    == ["2026-08-10 Ana Ruiz 528.13", "2026-08-10 Chloe Park 571.87"]
+  schedule
+}
 
 // The example's schedule for September 5, with more entries at the end of its journal.
 pub fn september(entries: [Entry]) -> Schedule { example(entries).schedule(day("2026-09-05")) }
@@ -79,4 +101,15 @@ pub fn dues_of(schedule: Schedule, owner: Str) -> List<Text> {
 
 pub fn outstanding_of(schedule: Schedule, owner: Str) -> List<Money> {
   catch_up_of(schedule, owner).installments.map(bill => bill.outstanding)
+}
+
+pub fn forecast_on(schedule: Schedule, date: Str) -> List<Text> {
+  refund_rows(schedule.forecast_runs).filter_map(row => copy try row.strip_prefix("{date} "))
+}
+
+// A line for each balance that a revision changed.
+pub fn changes(case: Case) -> List<Text> {
+  revised_schedule(case).revisions.flat_map(
+    summary => summary.changes.map(one => "{summary.date} {one.owner} {one.before} {one.after}")
+  )
 }
