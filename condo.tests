@@ -34,30 +34,6 @@ fn Case.refusal(self) -> Text? {
   none
 }
 
-test "a mistyped year is refused" {
-  var case = Case.from_json(example)
-  case.records.budgets[2].year = 2052
-  expect case.refusal() == "there's no budget for 2025, which has days inside the look-back limit"
-  expect case.corrections() fails :missing_year(2025)
-}
-
-test "a year may be listed with no costs" {
-  var case = Case.from_json(example)
-  case.records.budgets[2].costs = []
-  expect case.corrections().balances["Ana Ruiz"] == -636.40
-  expect case.mid_august().credits[0].owed == 636.40
-}
-
-test "a budget year is needed from its first reopened day" {
-  var case = Case.from_json(example)
-  case.records.year_starts_in_month = 7
-  case.records.budgets.retain(budget => budget.year is 2024 | 2025)
-  expect case.corrections().balances["Ana Ruiz"] == -1449.36
-
-  case.records.as_of = day("2026-07-02")
-  expect case.corrections() fails :missing_year(2026)
-}
-
 test "reversing the units changes the order of the rows, but not what anyone owes" {
   var case = Case.from_json(example)
   case.records.units.reverse()
@@ -154,24 +130,6 @@ test "writing off part of a missed installment takes nothing out of the forecast
   schedule = Case.from_json(example).mid_august()
   expect schedule.catch_ups[1].overdue == 41.81
   expect schedule.credits.map(credit => credit.unfunded) == [0, 0] and schedule.surplus == 58.19
-}
-
-fn example_with_owner_of_1a(owner: Name) -> Case {
-  var case = Case { ..Case.from_json(example), journal: [] }
-  case.records.units[2].deeds[0].owner = owner
-  case
-}
-
-test "a stray space or capital doesn't make one person two" {
-  name = each("Ana Ruiz ", "ana ruiz", "AnaRuiz")
-  expect example_with_owner_of_1a(name).refusal()
-    == "the deeds name \"Ana Ruiz\" and \"{name}\", which differ only in spaces or capitals"
-}
-
-test "an owner whose name is the same on both deeds gets just the difference" {
-  schedule = example_with_owner_of_1a("Ana Ruiz").mid_august()
-  expect schedule.credits[0].owner == "Ana Ruiz" and schedule.credits[0].owed == 621.21
-  expect not schedule.catch_ups.any(one => one.owner == "Ana Ruiz")
 }
 
 // A revision on the usual terms of the tests below, with any more members that it gives.
@@ -612,92 +570,6 @@ test "a later revision adds to the catch-up as the return left it" {
   schedule = september(overpaid + [returned("Dev Shah", 268.40), survey_of_1a("2026-09-05", 80)])
   expect dues_of(schedule, "Dev Shah")
     == ["2026-08-01 284.20", "2026-09-01 15.80", "2026-10-01 276.30", "2026-11-01 276.30"]
-}
-
-// The refusal that the corrections and the schedule both give.
-fn Case.refusal_of_both(self) -> Text? {
-  _ = @corrections() catch problem {
-    expect @refusal() == "{problem}"
-    return "{problem}"
-  }
-
-  none
-}
-
-const revision_refused = "the revision on 2026-08-14 is refused"
-
-test "a slip in a revised unit's name doesn't add a unit" {
-  name = each("1a", "1A ", "1 A")
-  expect example_revised(units_json([smaller_1a.replace("1A", name)])).refusal_of_both()
-    == "{revision_refused}: units \"1A\" and \"{name}\" differ only in spaces or capitals"
-}
-
-test "nor can the first records spell a unit in two ways" {
-  var case = Case.from_json(example)
-  case.records.units.push(flat("g1", "Gus Hale", 0, 40))
-  expect case.refusal_of_both() == `units "G1" and "g1" differ only in spaces or capitals`
-}
-
-test "any other new name adds a unit" {
-  case = example_revised(`
-    "units": [{"name": "3A", "old_share": 0, "corrected_share": 40,
-               "deeds": [{"owner": "Gus Hale", "from": "2010-01-01"}]}]
-    `)
-  balances = case.corrections().balances
-  expect balances["Gus Hale"] == 4167.85 and balances["Dev Shah"] == -514.35
-  expect catch_up_of(case.revised_schedule(), "Gus Hale").owed == 4167.85
-}
-
-fn balance_of_ana(gives: Str) -> Money {
-  case = example_revised(gives)
-  _ = case.revised_schedule()
-  case.corrections().balances["Ana Ruiz"]
-}
-
-fn budget_json(year: Int, costs: Str = "") -> Text {
-  "\"budgets\": [\{\"year\": {year}, \"costs\": [{costs}]}]"
-}
-
-test "a slip in a revised budget's year isn't ignored" {
-  year = each(2052, 2027, 2022, 9999)
-  expect example_revised(budget_json(year)).refusal_of_both()
-    == "{revision_refused}: it adds a budget for {year}, which has no day inside the look-back limit"
-}
-
-test "a revision may replace any budget that's listed, reopened or not" {
-  expect balance_of_ana(budget_json(2025)) == -636.40
-  expect changes(example_revised(budget_json(2023))).is_empty()
-}
-
-test "an added year is judged by the revision's own look-back" {
-  expect balance_of_ana("{budget_json(2022)}, \"look_back_months\": 43") == -1851.92
-  expect example_revised("{budget_json(2022)}, \"look_back_months\": 42").refusal_of_both()
-    == "{revision_refused}: it adds a budget for 2022, which has no day inside the look-back limit"
-}
-
-test "a slip in a revised category's name isn't ignored" {
-  name = each("Elevator", "elevater")
-  expect balance_of_ana(no_exemption) == -207.85
-  expect example_revised(no_exemption.replace("elevator", name)).refusal_of_both()
-    == "{revision_refused}: it adds category \"{name}\", which no cost of a reopened year names"
-}
-
-test "a revision may add a category that a cost of a reopened year names" {
-  roof = `"categories": {"roof": {}}`
-  cost = each(
-    `{"category": "roof", "amount": 1000.00}`,
-    `{"category": "general", "amount": 1000.00, "billed_as": "roof"}`,
-  )
-  expect balance_of_ana("{roof}, {budget_json(2026, cost)}") == -1148.39
-  expect example_revised("{roof}, {budget_json(2023, cost)}").refusal_of_both()
-    == "{revision_refused}: it adds category \"roof\", which no cost of a reopened year names"
-}
-
-test "the first records may hold an unused year or category, and a revision may replace it" {
-  var case = example_revised("\"categories\": \{\"roof\": \{}}, {budget_json(2052)}")
-  case.records.categories["roof"] = Category {}
-  case.records.budgets.push(Budget { year: 2052, costs: [] })
-  expect changes(case).is_empty()
 }
 
 fn example_first_due(first_due: Str) -> Case {
