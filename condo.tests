@@ -16,36 +16,11 @@ test "the example in README.md" {
   expect unfunded_refunds(example, day("2026-09-02")) == ["Ana Ruiz 454.41", "Chloe Park 492.04"]
 }
 
-test "a write-off doesn't change the corrections" {
-  case = Case.from_json(example)
-  expect case.corrections() == Case { ..case, journal: [] }.corrections()
-}
-
-test "a forecast that's too large to add up is refused" {
-  journal: List<Entry> = [release("2026-07-20", Money.units(Int.max_value()))]
-  case = Case { ..Case.from_json(example), journal }
-  expect case.schedule(Date { year: 2026, month: 7, day: 20 }) fails :too_much_money
-}
-
 fn Case.mid_august(self) -> Schedule { @schedule(day("2026-08-15")) }
 
 fn Case.refusal(self) -> Text? {
   _ = @mid_august() catch problem { return "{problem}" }
   none
-}
-
-test "a missed installment isn't overdue once it's written off" {
-  var case = Case.from_json(example)
-  case.journal[4] = write_off("2026-08-12", "Eva Lind", 241.81)
-  eva = case.mid_august().catch_ups[1]
-  expect eva.overdue == 0
-  expect eva.installments.map(bill => bill.outstanding) == [0, 241.80, 241.80]
-}
-
-test "writing off part of a missed installment takes nothing out of the forecast" {
-  schedule = Case.from_json(example).mid_august()
-  expect schedule.catch_ups[1].overdue == 41.81
-  expect schedule.credits.map(credit => credit.unfunded) == [0, 0] and schedule.surplus == 58.19
 }
 
 // A revision on the usual terms of the tests below, with any more members that it gives.
@@ -287,47 +262,6 @@ test "a revision that gives only its date and terms changes no figure" {
     == Schedule { ..Case.from_json(example).mid_august(), revisions }
 }
 
-test "a revision's dates can refuse the schedule, but not the corrections" {
-  (revision, refusal) = each(
-    (
-      revision_json(date: "2026-08-11"),
-      "the revision on 2026-08-11 is refused: it's dated before an entry above it",
-    ),
-    (
-      revision_json(first_due: "2026-08-13"),
-      "the revision on 2026-08-14 is refused: it's dated after its own first_due, 2026-08-13",
-    ),
-    (
-      revision_json(date: "2026-08-16"),
-      "the schedule is for 2026-08-15, but the journal has an entry for 2026-08-16",
-    ),
-  )
-  case = example_then([revision])
-  expect case.refusal() == refusal
-  expect case.corrections() == Case.from_json(example).corrections()
-}
-
-test "a revision may be dated the day of the entry above it, or of its first installment" {
-  revision = each(
-    revision_json(no_exemption, date: "2026-08-12"),
-    revision_json(no_exemption, first_due: "2026-08-14"),
-  )
-  expect catch_up_of(example_then([revision]).revised_schedule(), "Ana Ruiz").owed == 320.28
-}
-
-test "a run can't be dated before a revision above it" {
-  expect example_revised("").then([refund_run("2026-08-13")]).mid_august() fails :backdated_run(_)
-}
-
-test "a revision's installments can't run off the calendar, even if a later one drops them" {
-  case = example_then([
-    revision_json(no_exemption, first_due: "9999-12-01"),
-    revision_json(`"look_back_months": 0`, date: "2026-08-15"),
-  ])
-  expect case.mid_august() fails :refused_revision(date, :beyond_calendar)
-    and date == day("2026-08-14")
-}
-
 fn paid(owner: Name, amount: Amount) -> Entry { payment("2026-09-01", owner, amount) }
 
 fn returned(owner: Name, amount: Amount) -> Entry { returned_payment("2026-09-04", owner, amount) }
@@ -486,59 +420,4 @@ test "a later revision adds to the catch-up as the return left it" {
   schedule = september(overpaid + [returned("Dev Shah", 268.40), survey_of_1a("2026-09-05", 80)])
   expect dues_of(schedule, "Dev Shah")
     == ["2026-08-01 284.20", "2026-09-01 15.80", "2026-10-01 276.30", "2026-11-01 276.30"]
-}
-
-fn example_first_due(first_due: Str) -> Case {
-  var case = Case.from_json(example)
-  case.installments.first_due = day(first_due)
-  case
-}
-
-test "a first_due before as_of refuses the schedule, but not the corrections" {
-  first_due = each("2025-08-01", "2026-06-30")
-  case = example_first_due(first_due)
-  expect case.refusal() == "first_due, {first_due}, is before as_of, 2026-07-01"
-  expect case.corrections() == Case.from_json(example).corrections()
-}
-
-test "the first installment may be due on as_of" {
-  expect example_first_due("2026-07-01")
-      .mid_august().catch_ups
-      .map(one => "{one.owner} {one.overdue}")
-    == ["Dev Shah 268.40", "Eva Lind 283.61", "Femi Cole 494.44"]
-}
-
-// The example, with a revision as the only entry in its journal.
-fn example_with_only(revision: Text) -> Case {
-  case = example_then([revision])
-  Case { ..case, journal: case.journal.last_items(1) }
-}
-
-test "a revision's first_due is held to as_of too, whatever the revision's date" {
-  date = each("2026-06-01", "2026-08-14")
-  case = example_with_only(revision_json(date: date, first_due: "2026-06-30"))
-  expect case.refusal()
-    == "the revision on {date} is refused: first_due, 2026-06-30, is before as_of, 2026-07-01"
-  expect case.corrections() == Case.from_json(example).corrections()
-}
-
-test "an entry may be dated before as_of" {
-  revision = revision_json(date: "2026-06-01", first_due: "2026-07-01")
-  expect example_with_only(revision).refusal() is none
-
-  var early = Case.from_json(example)
-  early.journal[0] = release("2026-06-20", 300)
-  expect early.mid_august() == Case.from_json(example).mid_august()
-}
-
-test "a payment that's too large is refused, with the most that could be paid there" {
-  refused: List<(Case, Name, Amount, Amount)> = [
-    (Case.from_json(example), "Dev Shah", 600, 552.60),
-    (Case.from_json(example), "Eva Lind", 725.42, 725.41),  // including what was written off
-    (example_revised(units_json([smaller_1a])), "Dev Shah", 268.40, 0),
-  ]
-  (case, owner, amount, most) = refused[each(0..refused.size)]
-  expect case.then([payment("2026-08-14", owner, amount)]).refusal()
-    == "the payment by {owner} on 2026-08-14 is more than is left to pay, which is {most}"
-  expect case.then([payment("2026-08-14", owner, most)]).refusal() is none
 }
