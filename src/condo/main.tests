@@ -1,14 +1,14 @@
 // These tests run the real main on a simulated machine.
-import condo { Corrections, Schedule }
+import condo { Budget, Category, Corrections, Entry, Schedule, Unit }
 import server/scenarios { CommandResult, run_command }
+import /src/helpers { payment, returned_payment }
+import /tests/linden_court { example, example_json, g1_sold, revision, revision_refused, surveyed }
 
-const example: [u8] = embed "../../examples/linden-court.json"
 const expected_corrections: [u8] = embed "../../examples/corrections.txt"
 const expected_schedule: [u8] = embed "../../examples/schedule.txt"
 
-// Runs the command where the file `case` holds the example, with one piece of text replaced.
-fn run_edited(arguments: Str, original: Str, replacement: Str) -> CommandResult {
-  text = example.utf8_lossy().replace(original, replacement)
+// Runs the command where the file `case` holds this text.
+fn run_on(arguments: Str, text: Str) -> CommandResult {
   var outcome = CommandResult {}
   scenarios.run(
     main,
@@ -19,7 +19,17 @@ fn run_edited(arguments: Str, original: Str, replacement: Str) -> CommandResult 
   outcome
 }
 
-fn run(arguments: Str) -> CommandResult { run_edited(arguments, "2026", "2026") }
+fn run(arguments: Str) -> CommandResult { run_on(arguments, example_json.utf8_lossy()) }
+
+// Runs it on the example, with one piece of text replaced.
+fn run_edited(arguments: Str, original: Str, replacement: Str) -> CommandResult {
+  run_on(arguments, example_json.utf8_lossy().replace(original, replacement))
+}
+
+// Runs it on the example, with more entries at the end of its journal.
+fn run_with(arguments: Str, entries: [Entry]) -> CommandResult {
+  run_on(arguments, json.encode(example(entries)))
+}
 
 fn refusal(message: Str) -> CommandResult {
   CommandResult { exit_code: 1, stderr: "condo: {message}\n" }
@@ -77,29 +87,16 @@ test "both commands write JSON" with scenarios {
 }
 
 test "the JSON reads back as just what the library returned" with scenarios {
-  case = Case.from_json(example)
+  case = example()
   expect json.decode_strict<Corrections>(run("corrections case --json").stdout)
     == case.corrections()
   expect json.decode_strict<Schedule>(run("schedule case --on 2026-08-15 --json").stdout)
     == case.schedule(Date { year: 2026, month: 8, day: 15 })
 }
 
-// Runs the command with a revision at the end of the example's journal, which gives these members.
-fn run_revised(arguments: Str, gives: Str) -> CommandResult {
-  last = `"amount": 200.00}`
-  start = `{"type": "revision", "date": "2026-08-14"`
-  terms = `"installments": {"first_due": "2026-10-01", "count": 2, "minimum": 50.00}`
-  run_edited(arguments, last, "{last}, {start}, {gives} {terms}}")
-}
-
-const g1_sold = `
-  "units": [{"name": "G1", "old_share": 62.0, "corrected_share": 62.0, "deeds": [
-    {"owner": "Ana Ruiz", "from": "2015-04-01"},
-    {"owner": "Gus Hale", "from": "2026-01-01", "takes_over_past": true}]}],
-  `
-
 test "a revision's changes are printed as a table, and as JSON" with scenarios {
-  expect run_revised("schedule case --on 2026-08-15", g1_sold).stdout.contains("""
+  sold = revision(units: [g1_sold()])
+  expect run_with("schedule case --on 2026-08-15", [sold]).stdout.contains("""
     Revisions
     Date        Owner       Before     After
     2026-08-14  Ana Ruiz  -1473.81      0.00
@@ -107,17 +104,19 @@ test "a revision's changes are printed as a table, and as JSON" with scenarios {
 
     """)
 
-  printed = run_revised("schedule case --on 2026-08-15 --json", g1_sold).stdout
-  revision = json.parse(printed).at("revisions").item(0).tree()
-  expect json.encode(revision)
+  printed = run_with("schedule case --on 2026-08-15 --json", [sold]).stdout
+  summary = json.parse(printed).at("revisions").item(0).tree()
+  expect json.encode(summary)
     == `{"date":"2026-08-14","changes":[`
       + `{"owner":"Ana Ruiz","before":-1473.81,"after":0.00},`
       + `{"owner":"Gus Hale","before":0.00,"after":-1473.81}]}`
 }
 
 test "without a change there's no table, and the JSON has empty lists" with scenarios {
-  expect run_revised("schedule case --on 2026-08-15", "").stdout == expected_schedule.utf8_lossy()
-  expect run_revised("schedule case --on 2026-08-15 --json", "").stdout.contains(`"changes": []`)
+  expect run_with("schedule case --on 2026-08-15", [revision()]).stdout
+    == expected_schedule.utf8_lossy()
+  expect run_with("schedule case --on 2026-08-15 --json", [revision()]).stdout
+    .contains(`"changes": []`)
   expect run("schedule case --on 2026-08-15 --json").stdout.contains(`"revisions": []`)
 }
 
@@ -130,37 +129,36 @@ test "a schedule that was saved before there were revisions still reads" with sc
 
 test "both commands explain why a revision is refused" with scenarios {
   arguments = each("corrections case", "schedule case --on 2026-08-15")
-  (gives, reason) = each(
+  (entry, reason) = each(
     (
-      `"look_back_months": 48,`,
+      revision(look_back_months: 48),
       "there's no budget for 2022, which has days inside the look-back limit",
     ),
     (
-      `"units": [{"name": "1A ", "old_share": 80, "corrected_share": 70, "deeds": []}],`,
+      revision(units: [Unit { ..surveyed("1A", 70), name: "1A ", deeds: [] }]),
       `units "1A" and "1A " differ only in spaces or capitals`,
     ),
     (
-      `"budgets": [{"year": 2052, "costs": []}],`,
+      revision(budgets: [Budget { year: 2052, costs: [] }]),
       "it adds a budget for 2052, which has no day inside the look-back limit",
     ),
     (
-      `"categories": {"Elevator": {}},`,
+      revision(categories: [("Elevator", Category {})]),
       `it adds category "Elevator", which no cost of a reopened year names`,
     ),
   )
-  expect run_revised(arguments, gives) == refusal("the revision on 2026-08-14 is refused: {reason}")
+  expect run_with(arguments, [entry]) == refusal("{revision_refused}: {reason}")
 }
 
 test "a returned payment leaves no trace in the report, and a bad one is explained" with scenarios {
-  last = `"amount": 200.00}`
-  posting = `"date": "2026-08-14", "owner": "Dev Shah", "amount"`
-  start =
-    "{last}, \{\"type\": \"payment\", {posting}: 50}, \{\"type\": \"returned_payment\", {posting}"
+  paid = payment("2026-08-14", "Dev Shah", 50)
+  in_full = [paid, returned_payment("2026-08-14", "Dev Shah", 50)]
+  empty = [paid, returned_payment("2026-08-14", "Dev Shah", 0)]
   arguments = each("schedule case --on 2026-08-15", "schedule case --on 2026-08-15 --json")
-  expect run_edited(arguments, last, "{start}: 50}") == run(arguments)
-  expect run_edited(arguments, last, "{start}: 0}")
+  expect run_with(arguments, in_full) == run(arguments)
+  expect run_with(arguments, empty)
     == refusal("the returned payment for Dev Shah on 2026-08-14 has an amount of zero")
-  expect run_edited("corrections case", last, "{start}: 0}") == run("corrections case")
+  expect run_with("corrections case", empty) == run("corrections case")
 }
 
 test "a mistake in the case is explained" with scenarios {
@@ -242,7 +240,7 @@ test "a missing file or date is a mistake in the command line" with scenarios {
 }
 
 test "a damaged case is answered or refused, and never panics" (position: u16, new_byte: u8) {
-  var damaged = copy example
+  var damaged = copy example_json
   damaged[Int(position) % damaged.size] = new_byte
   case = Case.from_json(damaged) catch _ { return }
   _ = case.schedule(Date { year: 2026, month: 8, day: 15 }) catch _ { return }
