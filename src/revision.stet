@@ -104,7 +104,9 @@ pub fn assess_latest(records: Records, journal: [Entry]) -> Assessed fails Probl
 }
 
 fn assess(take records: Records, take spellings: Spellings) -> Assessed fails Problem {
-  claim if succeeds { result.follows_records() }
+  claim if succeeds {
+    result.follows_records() and identical(result.version.records, records)
+  }
 
   owners = records.check()
   assessments = reassess(records)
