@@ -123,6 +123,11 @@ internal fn Credits.settled(self, unsettled: Balances) -> Credits fails Problem 
   Credits { owed, waiting }
 }
 
+// How much of this amount would be set off against the refund that an owner is waiting for.
+internal fn Credits.set_off_for(self, owner: Str, amount: Amount) -> Amount {
+  min(amount, @waiting.get(owner) else 0)
+}
+
 // Cancels up to this much of the refund that an owner is waiting for, and returns how much it did.
 internal fn Credits.set_off(edit self, owner: Name, most: Amount) -> Amount {
   proved require @is_sound()
@@ -135,7 +140,7 @@ internal fn Credits.set_off(edit self, owner: Name, most: Amount) -> Amount {
       and @refunded_so_far(one) == (old self).refunded_so_far(one)
   }
 
-  amount = min(most, @waiting.get(owner) else 0)
+  amount = @set_off_for(owner, most)
   if amount == 0 { return 0 }
 
   @waiting[owner] -= amount
@@ -147,8 +152,6 @@ internal fn Credits.set_off(edit self, owner: Name, most: Amount) -> Amount {
 
   amount
 }
-
-internal fn Credits.is_waiting(self, owner: Str) -> Bool { (@waiting.get(owner) else 0) > 0 }
 
 pub fn Credits.refunded(self, owner: Str) -> Money {
   (@owed.get(owner) else 0) - (@waiting.get(owner) else 0)

@@ -114,31 +114,42 @@ internal fn Terms.resize(self, installments: [Installment], owed: Amount) -> Lis
   }
 
   increase = owed - installments.sum(installment => installment.amount)
-  if increase <= 0 { return cut_to(installments, owed) }
-  merge_by_day(installments + @installments(increase))
+  if increase > 0 { return merge_by_day(installments + @installments(increase)) }
+
+  var kept = copy installments
+  shorten(edit kept, -increase)
+  kept
 }
 
-// Takes whatever is more than `owed` off the latest installments.
-pub fn cut_to(installments: [Installment], owed: Amount) -> List<Installment> {
+// Takes an amount off the latest installments, and drops any that it uses up.
+pub fn shorten(edit installments: List<Installment>, cut: Amount) {
   proved require is_orderly(installments)
-  claim is_orderly(result) and planned_cents(result) == min(owed.units, planned_cents(installments))
-  claim every one in result { has_due_date(installments, one.due) }
+  spec before = old installments
+
+  claim is_orderly(installments)
+  claim planned_cents(installments) == max(planned_cents(before) - cut.units, 0)
+  claim every one in installments { has_due_date(before, one.due) }
   claim every day: Int {
-    cents_due_by(day, result) == min(cents_due_by(day, installments), owed.units)
+    cents_due_by(day, installments) == min(cents_due_by(day, before), planned_cents(installments))
   }
 
-  var kept = List<Installment>(), left = owed
-  for at, installment in installments {
-    invariant planned_cents(kept) + left.units == owed.units
-    invariant left.units == max(owed.units - planned_cents(installments[..at]), 0)
+  var left = cut
+  while left > 0 {
+    invariant is_orderly(installments)
+    invariant planned_cents(installments) - left.units == planned_cents(before) - cut.units
+    invariant every one in installments { has_due_date(before, one.due) }
+    invariant every day: Int {
+      cents_due_by(day, installments) == min(cents_due_by(day, before), planned_cents(installments))
+    }
 
-    if left == 0 { break }
-    amount = min(installment.amount, left)
-    kept.push(Installment { due: installment.due, amount })
-    left -= amount
+    last = installments.pop() else break
+    taken = min(last.amount, left)
+    if taken < last.amount {
+      installments.push(Installment { ..last, amount: last.amount - taken })
+    }
+
+    left -= taken
   }
-
-  kept
 }
 
 fn merge_by_day(installments: [Installment]) -> List<Installment> {

@@ -2,7 +2,7 @@
 import time { Date }
 import ./balances { Balances }
 import ./debt { Debts, debt_of }
-import ./installments { Installment, Terms, cut_to, is_orderly, planned_cents }
+import ./installments { Installment, Terms, is_orderly, planned_cents, shorten }
 import ./money { Amount }
 import ./names { Name }
 import ./problem { Problem }
@@ -15,7 +15,7 @@ pub data Stage { revision: Revision, balances: Balances, debts: Debts }
 // set off against a refund that its owner is waiting for.
 pub type Resettlement =
   | revised(Stage)
-  | set_off(owner: Name, owed: Amount)  // with the catch-up that the return left
+  | set_off(owner: Name, amount: Amount)  // which comes off their catch-up too
 
 pub type Plan = Map<Name, List<Installment>>
 
@@ -50,7 +50,7 @@ spec fn owed_after(owner: Text, first: Debts, resettlements: [Resettlement]) -> 
   before = owed_after(owner, first, resettlements[..resettlements.size - 1])
   match last {
     :revised(stage) => debt_of(owner, stage.debts).owed.units
-    :set_off(payer, owed) => if owner == payer { min(before, owed.units) } else { before }
+    :set_off(payer, amount) => if owner == payer { max(before - amount.units, 0) } else { before }
   }
 }
 
@@ -87,7 +87,7 @@ pub fn plan_installments(first: Debts, terms: Terms, resettlements: [Resettlemen
 
     match resettlement {
       :revised(stage) => plan = replan(plan, stage)
-      :set_off(owner, owed) => plan[owner] = cut_to(plan[owner], owed)
+      :set_off(owner, amount) => shorten(edit plan[owner], amount)
     }
   }
 

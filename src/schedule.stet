@@ -166,20 +166,21 @@ fn replay(opening: Ledger, journal: [Entry], on: Date) -> (Ledger, List<Resettle
     }
 
     if entry.date() > on { fail :future_entry(entry.date(), on) }
-    is_set_off = entry is :returned_payment(returned) and ledger.credits.is_waiting(returned.owner)
-    ledger.record(entry)
     match entry {
       :revision(revision) => {
+        ledger.record(entry)
         stage = Stage { revision, balances: ledger.balances, debts: ledger.debts }
         resettlements.push(:revised(stage))
       }
-      :returned_payment(returned) if is_set_off => {
+      :returned_payment(returned) => {
+        set_off = ledger.credits.set_off_for(returned.owner, returned.amount)
+        ledger.record(entry)
+
         // Only a revision can leave an owner who has paid waiting for a refund.
-        prove has_revision(journal[..at])
-        owed = ledger.debts.get(returned.owner)?.owed else 0
-        resettlements.push(:set_off(returned.owner, owed))
+        prove set_off == 0 or has_revision(journal[..at])
+        if set_off > 0 { resettlements.push(:set_off(returned.owner, set_off)) }
       }
-      else => {}
+      else => ledger.record(entry)
     }
   }
 
