@@ -14,7 +14,7 @@ pub data Stage { revision: Revision, balances: Balances, debts: Debts }
 // An entry that may have changed what a catch-up comes to. A returned payment does so only if it's
 // set off against a refund that its owner is waiting for.
 pub type Resettlement =
-  | revised(Stage)
+  | revised(Frozen<Stage>)  // held by pointer, since there may be very many of the other case
   | set_off(owner: Name, amount: Amount)  // which comes off their catch-up too
 
 pub type Plan = Map<Name, List<Installment>>

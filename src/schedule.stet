@@ -170,7 +170,7 @@ fn replay(opening: Ledger, journal: [Entry], on: Date) -> (Ledger, List<Resettle
       :revision(revision) => {
         ledger.record(entry)
         stage = Stage { revision, balances: ledger.balances, debts: ledger.debts }
-        resettlements.push(:revised(stage))
+        resettlements.push(:revised(Frozen.of(stage)))
       }
       :returned_payment(returned) => {
         set_off = ledger.credits.set_off_for(returned.owner, returned.amount)
