@@ -207,6 +207,15 @@ fn Ledger.record_run(edit self, run: Run) fails Problem {
   @refunded += refunds.sum(refund => refund.amount)
   if not refunds.is_empty() { @runs.push(RefundRun { date: run.date, refunds }) }
   append(edit @journal, edit @latest_day, :refund_run(run))
+
+  // A refund moves money within an owner's credit. Saying so keeps the prover's search short.
+  prove every owner: Text {
+    paid_by(owner, @journal) == paid_by(owner, old @journal)
+      and refunded_in_all(owner, @runs)
+        == refunded_in_all(owner, old @runs)
+          + balance_of(owner, old @credits.waiting)
+          - balance_of(owner, @credits.waiting)
+  }
 }
 
 fn Ledger.record_revision(edit self, revision: Revision) fails Problem {

@@ -220,6 +220,8 @@ internal fn Records.pools(self) -> List<Pool> fails Problem {
     whole_year = Period.budget_year(budget.year, @year_starts_in_month)
     if not reopened.has_year(budget.year) { continue }
 
+    // So the panic below can't happen.
+    prove reopened.days.days_within(whole_year.from, whole_year.until) > 0
     period = whole_year.overlap(reopened.days) else panic("a reopened year has a reopened day")
     pools.append(budget.pools(whole_year, period))
   }
